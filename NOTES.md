@@ -1,0 +1,33 @@
+# Notes
+
+## Open questions
+SPEC.md leaves these open. Each says what the program does today.
+
+- **What does it mean to depend on a booking?** An alternative fits only if the other booking has
+  a place, and ends by the time that the alternative starts. Any room and any gap will do. If the
+  other booking is unplaced, so is this one.
+- **May a request depend on one that its desk hasn't heard of?** No, the desk refuses it. Otherwise
+  the office could confirm the talk as unplaced, for good, just before it heard of the sitting.
+- **Which order does the office make permanent?** The order in which requests reach it, and the
+  desks' common order among those that arrive together. It doesn't wait for a silent building, so a
+  request that was made first can lose its room to one that reached the office first.
+- **What counts as displaced?** A booking whose place is now further down its list than the one
+  that its desk first offered, or that was offered a place and now has none.
+
+## Rules that must always hold
+1. No desk ever shows two bookings in one room at the same time.
+2. I get the first of my alternatives that fits at my place in the order. If none fits, I'm told
+   that my request is unplaced.
+3. My talk is never scheduled without its sitting, or before that sitting ends.
+4. Once any desk shows my booking as confirmed, it never moves, and no desk confirms it elsewhere,
+   whatever arrives late and whatever crashes.
+5. A request that a desk has accepted is never lost, and never booked twice.
+6. Desks that have heard the same news show the same schedule, and once the links work, every
+   request is confirmed everywhere.
+
+## Other rules
+- A booking may start at the very minute that another ends.
+- Tentative requests are ordered by a logical clock, and ties by the desk's name. So a request comes
+  after all that its desk had heard of, and the time of day when it was made doesn't count.
+- The office takes bookings too, and confirms them at once.
+- A request that's confirmed as unplaced stays unplaced. Nothing can be canceled or edited.

@@ -1,0 +1,32 @@
+// Small values for tests. There are few rooms and hours, so that generated requests often clash.
+import ./requests { Request, RequestId, Slot, Wish }
+
+pub type Room = hall | hut
+pub type Hour = Int where 0 <= it <= 5
+pub type Length = Int where 1 <= it <= 3
+pub data SmallSlot { room: Room, hour: Hour, length: Length }
+
+// `after` picks one of the requests that came before, if there are any.
+pub data SmallWish { first: SmallSlot, second: SmallSlot?, third: SmallSlot?, after: u8? }
+
+pub fn slot(room: Str, from: Int, to: Int) -> Slot {
+  Slot { room, start: Moment.epoch() + 1h * from, end: Moment.epoch() + 1h * to }
+}
+
+pub fn SmallWish.wish(self, title: Str, known: [Request]) -> Wish {
+  var choices = List<Slot>()
+  for choice in [some(@first), @second, @third] {
+    small = choice else continue
+    choices.push(slot(small.room.name, small.hour, small.hour + small.length))
+  }
+
+  var after: RequestId? = none
+  if @after is some(pick) and known.size > 0 { after = known[Int(pick) % known.size].id }
+  Wish { title, choices, after }
+}
+
+pub fn id(stamp: Int, desk: Str = "north") -> RequestId { RequestId { stamp, desk } }
+
+pub fn request(id_: RequestId, choices: [Slot], after: RequestId? = none) -> Request {
+  Request { id: id_, wish: Wish { title: "{id_.desk}{id_.stamp}", choices: copy choices, after } }
+}

@@ -1,0 +1,103 @@
+// Runs requests in a given order, giving each the first of its choices that fits.
+import ./requests { Request, RequestId, Slot, Wish }
+
+// A request and the slot that it got, which is none if it's unplaced.
+pub data Booking { request: Request, slot: Slot? }
+
+pub type Schedule { pub readonly bookings: List<Booking> = [] }
+  // Each request has its first choice that fits after the bookings before it, or none if none does.
+  claim every at, booking in @bookings {
+    is_first_fit(@bookings[..at], booking.request.wish, booking.slot)
+  }
+  // No room is ever held by two bookings at once.
+  claim every later in 0..@bookings.size {
+    every earlier in 0..later {
+      every now: Moment { not share_a_room(@bookings[earlier], @bookings[later], now) }
+    }
+  }
+  // A booking that depends on another has a place only if that one does, and is over by then.
+  claim every booking in @bookings {
+    if booking.slot is some(slot) and booking.request.wish.after is some(id) {
+      any other in @bookings { is_over_by(other, id, slot.start) }
+    }
+  }
+
+pub spec fn share_a_room(a: Booking, b: Booking, now: Moment) -> Bool {
+  a.slot is some(x)
+    and b.slot is some(y)
+    and x.room == y.room
+    and x.start <= now < x.end
+    and y.start <= now < y.end
+}
+
+pub spec fn is_over_by(booking: Booking, id: RequestId, start: Moment) -> Bool {
+  booking.request.id == id and booking.slot is some(slot) and slot.end <= start
+}
+
+pub spec fn leaves_free(booking: Booking, slot: Slot) -> Bool {
+  held = booking.slot else return true
+  held.room != slot.room or held.end <= slot.start or slot.end <= held.start
+}
+
+pub spec fn fits(earlier: [Booking], wish: Wish, slot: Slot) -> Bool {
+  (every booking in earlier { leaves_free(booking, slot) })
+    and if wish.after is some(id) {
+      any booking in earlier { is_over_by(booking, id, slot.start) }
+    }
+}
+
+pub spec fn is_first_fit(earlier: [Booking], wish: Wish, given: Slot?) -> Bool {
+  slot = given else return every choice in wish.choices { not fits(earlier, wish, choice) }
+  fits(earlier, wish, slot) and any rank, choice in wish.choices {
+    choice == slot and every better in 0..rank { not fits(earlier, wish, wish.choices[better]) }
+  }
+}
+
+// Why a choice doesn't fit.
+pub type Obstacle =
+  | taken(by: Size)       // The booking at this position has the room.
+  | not_after(RequestId)  // That booking is unplaced, or isn't over in time.
+
+pub fn obstacle(earlier: [Booking], wish: Wish, slot: Slot) -> Obstacle? {
+  claim (result is none) == fits(earlier, wish, slot)
+
+  // Both searches go backward, since what they're looking for is usually recent.
+  if wish.after is some(id) and earlier.find_last_where(other => other.precedes(id, slot)) is none {
+    return :not_after(id)
+  }
+
+  :taken(try earlier.find_last_where(other => other.slot is some(held) and held.overlaps(slot)))
+}
+
+fn Booking.precedes(self, id: RequestId, slot: Slot) -> Bool {
+  @request.id == id and @slot is some(held) and held.end <= slot.start
+}
+
+// Returns the slot that this wish would get if it came next.
+pub fn Schedule.first_fit(self, wish: Wish) -> Slot? {
+  claim is_first_fit(@bookings, wish, result)
+
+  for choice in wish.choices {
+    if obstacle(@bookings, wish, choice) is none { return choice }
+  }
+
+  none
+}
+
+pub fn Schedule.add(edit self, take request: Request) {
+  claim @bookings.size == (old @bookings).size + 1
+  claim (old @bookings).is_prefix_of(@bookings)
+  claim @bookings[@bookings.size - 1].request == old request
+
+  slot = @first_fit(request.wish)
+  @bookings.push(Booking { request, slot })
+}
+
+// Takes back every booking but the first `count`, and returns those that it took back.
+pub fn Schedule.roll_back(edit self, count: Size) -> List<Booking> {
+  require count <= @bookings.size
+  claim @bookings == (old @bookings)[..count]
+  claim result == (old @bookings)[count..]
+
+  @bookings.split_off(count)
+}

@@ -1,0 +1,126 @@
+// The requests that a node knows of, in the order that it runs them, and how two nodes compare and
+// pass them on. The confirmed requests come first, in the office's order. The tentative ones
+// follow, in the order of their ids.
+import ./requests { Request, RequestId }
+
+pub type Role = office | desk
+
+// What a node already has, so that a neighbor can send it just the rest.
+pub data Summary { confirmed: Size, tentative: Set<RequestId> }
+
+// `confirmed` is a stretch of the office's order, which starts at position `from`.
+pub data News { from: Size = 0, confirmed: List<Request> = [], tentative: List<Request> = [] }
+
+pub type Log {
+  pub readonly role: Role,
+  pub readonly confirmed: List<Request> = [],
+  pub readonly tentative: List<Request> = [],
+  confirmed_ids: Set<RequestId> = Set(),
+}
+  claim every id in @confirmed_ids { has_id(@confirmed, id) }
+  claim every request in @confirmed { @confirmed_ids.has(request.id) }
+  // Tentative requests are in the common order. None is there twice, or is also confirmed.
+  claim every later in 0..@tentative.size {
+    every earlier in 0..later { @tentative[earlier].id < @tentative[later].id }
+  }
+  claim every request in @tentative { not has_id(@confirmed, request.id) }
+  // The office leaves nothing tentative, and confirms nothing twice.
+  claim if @role is :office { @tentative.is_empty() and has_no_repeats(@confirmed) }
+  // A confirmed request keeps its place in the order, and no request is forgotten.
+  claim every method {
+    (old @confirmed).is_prefix_of(@confirmed) and @role == old @role
+  }
+  claim every method {
+    every request in old @tentative { @knows(request.id) }
+  }
+
+pub spec fn has_id(list: [Request], id: RequestId) -> Bool {
+  any request in list { request.id == id }
+}
+
+pub spec fn has_no_repeats(list: [Request]) -> Bool {
+  every later in 0..list.size {
+    every earlier in 0..later { list[earlier].id != list[later].id }
+  }
+}
+
+pub spec fn Log.knows(self, id: RequestId) -> Bool {
+  has_id(@confirmed, id) or has_id(@tentative, id)
+}
+
+// Whether this news says only what the office's order says.
+pub spec fn News.agrees_with(self, official: [Request]) -> Bool {
+  every at, request in @confirmed {
+    @from + at < official.size and official[@from + at] == request
+  }
+}
+
+pub fn Log.new(role: Role) -> Log {
+  claim result.role == role and result.confirmed.is_empty() and result.tentative.is_empty()
+
+  Log { role }
+}
+
+// The id for a request that's made here now.
+pub fn Log.next_id(self, desk: Str) -> RequestId {
+  // It comes after every request that's known here, including any that it depends on.
+  claim every request in @confirmed { request.id < result }
+  claim every request in @tentative { request.id < result }
+
+  var latest = 0
+  for request in @confirmed { latest = max(latest, request.id.stamp) }
+  for request in @tentative { latest = max(latest, request.id.stamp) }
+  RequestId { stamp: latest + 1, desk }
+}
+
+pub fn Log.summary(self) -> Summary {
+  Summary { confirmed: @confirmed.size, tentative: Set.of(@tentative.map(request => request.id)) }
+}
+
+// Everything known here that the node with this summary lacks. It goes in one message, so that a
+// request never arrives ahead of the one that it depends on.
+pub fn Log.news_for(self, other: Summary) -> News {
+  claim result.agrees_with(@confirmed)
+
+  from = min(other.confirmed, @confirmed.size)
+  News {
+    from,
+    confirmed: copy @confirmed[from..],
+    tentative: @tentative.filter(request => not other.tentative.has(request.id)),
+  }
+}
+
+// Takes in news, which may be late or a repeat.
+pub fn Log.learn(edit self, news: News) {
+  claim every request in news.tentative { @knows(request.id) }
+
+  // A desk confirms only what the news says is confirmed, and at the position that it says.
+  claim if @role is :desk {
+    every at in (old @confirmed).size..@confirmed.size {
+      0 <= at - news.from < news.confirmed.size and @confirmed[at] == news.confirmed[at - news.from]
+    }
+  }
+
+  if @role is :desk and news.from <= @confirmed.size < news.from + news.confirmed.size {
+    confirm(edit @confirmed, edit @confirmed_ids, news.confirmed[@confirmed.size - news.from..])
+  }
+
+  @tentative = in_common_order(@tentative + news.tentative, @confirmed_ids)
+  if @role is :office {
+    confirm(edit @confirmed, edit @confirmed_ids, @tentative)
+    @tentative.clear()
+  }
+}
+
+fn confirm(edit confirmed: List<Request>, edit ids: Set<RequestId>, more: [Request]) {
+  confirmed.extend(more)
+  for request in more { ids.add(request.id) }
+}
+
+// Sorts the requests by id, leaving out repeats and those that are confirmed.
+fn in_common_order(take waiting: List<Request>, confirmed_ids: Set<RequestId>) -> List<Request> {
+  waiting.retain(request => not confirmed_ids.has(request.id))
+  waiting.sort_by(request => request.id)
+  waiting.dedup_by(request => request.id)
+  waiting
+}

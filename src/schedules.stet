@@ -73,6 +73,8 @@ fn Booking.precedes(self, id: RequestId, slot: Slot) -> Bool {
   @request.id == id and @slot is some(held) and held.end <= slot.start
 }
 
+pub fn Schedule.new() -> Schedule { Schedule {} }
+
 // Returns the slot that this wish would get if it came next.
 pub fn Schedule.first_fit(self, wish: Wish) -> Slot? {
   claim is_first_fit(@bookings, wish, result)
@@ -84,7 +86,7 @@ pub fn Schedule.first_fit(self, wish: Wish) -> Slot? {
   none
 }
 
-pub fn Schedule.add(edit self, take request: Request) {
+fn Schedule.add(edit self, take request: Request) {
   claim @bookings.size == (old @bookings).size + 1
   claim (old @bookings).is_prefix_of(@bookings)
   claim @bookings[@bookings.size - 1].request == old request
@@ -94,10 +96,26 @@ pub fn Schedule.add(edit self, take request: Request) {
 }
 
 // Takes back every booking but the first `count`, and returns those that it took back.
-pub fn Schedule.roll_back(edit self, count: Size) -> List<Booking> {
+fn Schedule.roll_back(edit self, count: Size) -> List<Booking> {
   require count <= @bookings.size
   claim @bookings == (old @bookings)[..count]
   claim result == (old @bookings)[count..]
 
   @bookings.split_off(count)
+}
+
+// Makes `order` the requests from position `from` on. It only reruns them from the first one that
+// differs, and returns the bookings that it took back to do that.
+pub fn Schedule.rerun(edit self, from: Size, order: [Request]) -> List<Booking> {
+  require from <= @bookings.size
+  claim @bookings.size == from + order.size
+  claim every at in 0..from { @bookings[at] == (old @bookings)[at] }
+  claim every at in from..@bookings.size { @bookings[at].request == order[at - from] }
+
+  var kept = 0
+  while kept < order.size and @bookings.get(from + kept)?.request == order[kept] { kept += 1 }
+
+  undone = @roll_back(from + kept)
+  for request in order[kept..] { @add(request) }
+  undone
 }

@@ -1,0 +1,70 @@
+// The rules that each desk, and the office, follows. A node does no input or output. Whoever runs
+// it has to add each piece of news to the node's journal before calling `learn`, and never sends or
+// shows anything that isn't in the journal.
+import ./logs { Log, News, Role }
+import ./requests { Request, RequestId, Slot, Wish }
+import ./schedules { Booking, Schedule }
+
+pub type Node { pub readonly name: Text, pub readonly log: Log, pub readonly schedule: Schedule }
+  // The schedule is never stale: it has each request of the log, in the log's order.
+  claim @schedule.bookings.size == @log.confirmed.size + @log.tentative.size
+  claim every at, request in @log.confirmed { @schedule.bookings[at].request == request }
+  claim every at, request in @log.tentative {
+    @schedule.bookings[@log.confirmed.size + at].request == request
+  }
+  // A confirmed booking stays confirmed, and never moves.
+  claim every method {
+    old @log.confirmed.size <= @log.confirmed.size and every at in 0..old @log.confirmed.size {
+      @schedule.bookings[at] == (old @schedule.bookings)[at]
+    }
+  }
+
+// What a desk has to tell a teacher who booked there.
+pub type Notice = moved(Booking, from: Slot?) | confirmed(Booking)
+
+pub data UnknownBooking {}
+
+// Starts a node from what it had saved. A new node's journal is empty.
+pub fn Node.recover(name: Str, role: Role, journal: [News]) -> Node {
+  var log = Log.new(role), schedule = Schedule.new()
+  for news in journal { log.learn(news) }
+  _ = schedule.rerun(0, log.confirmed + log.tentative)
+  Node { name, log, schedule }
+}
+
+// Turns a wish into a request, which is accepted once it's been saved and learned like other news.
+pub fn Node.draft(self, wish: Wish) -> Request {
+  claim fails == (wish.after is some(id) and not @log.knows(id))
+  claim if succeeds { result.wish == wish and not @log.knows(result.id) }
+
+  if wish.after is some(id) and not @schedule.bookings.any(booking => booking.request.id == id) {
+    fail UnknownBooking {}
+  }
+
+  Request { id: @log.next_id(@name), wish, first_offer: @schedule.first_fit(wish) }
+}
+
+// Takes in news, and reruns the requests that weren't yet confirmed.
+pub fn Node.learn(edit self, news: News) -> List<Notice> {
+  settled = @log.confirmed.size
+  @log.learn(news)
+  undone = @schedule.rerun(settled, @log.confirmed[settled..] + @log.tentative)
+  @notices(settled, undone)
+}
+
+// `settled` is how many bookings were confirmed before the news, which made it rerun `undone`.
+fn Node.notices(self, settled: Size, undone: [Booking]) -> List<Notice> {
+  earlier_slots = Map.of(undone, booking => (booking.request.id, booking.slot))
+  var notices = List<Notice>()
+  for at in settled..@schedule.bookings.size {
+    booking = @schedule.bookings[at]
+    if booking.request.id.desk != @name { continue }
+    if earlier_slots.get(booking.request.id) is some(from) and from != booking.slot {
+      notices.push(:moved(booking, from))
+    }
+
+    if at < @log.confirmed.size { notices.push(:confirmed(booking)) }
+  }
+
+  notices
+}

@@ -1,0 +1,60 @@
+import ./samples { id, slot }
+
+fn wish(title: Str, choices: [Slot], after: RequestId? = none) -> Wish {
+  Wish { title, choices: copy choices, after }
+}
+
+fn Node.book(edit self, wish_: Wish) -> List<Notice> { @learn(News { tentative: [@draft(wish_)] }) }
+
+fn Node.hear_from(edit self, other: Node) -> List<Notice> {
+  @learn(other.log.news_for(@log.summary()))
+}
+
+fn desk(name: Str) -> Node { Node.recover(name, :desk, []) }
+
+fn hall_or_hut(title: Str) -> Wish { wish(title, [slot("hall", 9, 10), slot("hut", 9, 10)]) }
+
+test "news displaces a tentative booking, and the office's order can bring it back" {
+  var north = desk("north"), south = desk("south"), office = Node.recover("office", :office, [])
+  expect north.book(hall_or_hut("sitting")) == [] and south.book(hall_or_hut("yoga")) == []
+  expect office.hear_from(south) == []
+
+  [:moved(displaced, from)] = south.hear_from(north) else panic("yoga should have moved")
+  expect displaced.slot == slot("hut", 9, 10) and from == slot("hall", 9, 10)
+  expect displaced.request.first_offer == from
+
+  restored = Booking { ..displaced, slot: from }
+  expect south.hear_from(office) == [:moved(restored, displaced.slot), :confirmed(restored)]
+  expect south.hear_from(office) == []
+}
+
+test "a confirmed booking doesn't yield to an older request that arrives late" {
+  var north = desk("north"), office = Node.recover("office", :office, [])
+  _ = north.book(hall_or_hut("sitting"))
+  expect office.book(hall_or_hut("yoga")) is [:confirmed(_)]
+  _ = office.hear_from(north)
+  expect office.schedule.bookings.map(booking => (booking.request.wish.title, booking.slot))
+    == [("yoga", slot("hall", 9, 10)), ("sitting", slot("hut", 9, 10))]
+}
+
+test "a desk refuses to follow a booking until it has heard of it" {
+  var north = desk("north"), south = desk("south")
+  _ = south.book(hall_or_hut("sitting"))
+  talk = wish("talk", [slot("hall", 10, 11)], after: id(1, "south"))
+  expect north.draft(talk) fails UnknownBooking {}
+  _ = north.hear_from(south)
+  expect north.draft(talk).first_offer == slot("hall", 10, 11)
+}
+
+test "a node recovers its schedule from its journal, and doesn't reuse an id" {
+  var north = desk("north"), journal = List<News>()
+  for title in ["sitting", "yoga", "tea"] {
+    news = News { tentative: [north.draft(hall_or_hut(title))] }
+    journal.push(news)
+    _ = north.learn(news)
+  }
+
+  recovered = Node.recover("north", :desk, journal)
+  expect recovered.schedule.bookings == north.schedule.bookings
+  expect recovered.draft(hall_or_hut("talk")).id == id(4, "north")
+}

@@ -20,7 +20,7 @@ pub type Node { pub readonly name: Text, pub readonly log: Log, pub readonly sch
   }
 
 // What a desk has to tell a teacher who booked there.
-pub type Notice = moved(Booking, from: Slot?) | confirmed(Booking)
+pub type Notice = accepted(Booking) | moved(Booking, from: Slot?) | confirmed(Booking)
 
 pub data UnknownBooking {}
 
@@ -47,20 +47,23 @@ pub fn Node.draft(self, wish: Wish) -> Request {
 // Takes in news, and reruns the requests that weren't yet confirmed.
 pub fn Node.learn(edit self, news: News) -> List<Notice> {
   settled = @log.confirmed.size
+  size_before = @schedule.bookings.size
   @log.learn(news)
   undone = @schedule.rerun(settled, @log.confirmed[settled..] + @log.tentative)
-  @notices(settled, undone)
+  @notices(settled, size_before - undone.size, undone)
 }
 
-// `settled` is how many bookings were confirmed before the news, which made it rerun `undone`.
-fn Node.notices(self, settled: Size, undone: [Booking]) -> List<Notice> {
+// Before the news, the first `settled` bookings were confirmed. It left the first `kept` alone, and
+// took back the rest, which are `undone`.
+fn Node.notices(self, settled: Size, kept: Size, undone: [Booking]) -> List<Notice> {
   earlier_slots = Map.of(undone, booking => (booking.request.id, booking.slot))
   var notices = List<Notice>()
   for at in settled..@schedule.bookings.size {
     booking = @schedule.bookings[at]
     if booking.request.id.desk != @name { continue }
-    if earlier_slots.get(booking.request.id) is some(from) and from != booking.slot {
-      notices.push(:moved(booking, from))
+    match earlier_slots.get(booking.request.id) {
+      some(from) => if from != booking.slot { notices.push(:moved(booking, from)) }
+      none => if at >= kept { notices.push(:accepted(booking)) }
     }
 
     if at < @log.confirmed.size { notices.push(:confirmed(booking)) }

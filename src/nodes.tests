@@ -16,7 +16,8 @@ fn hall_or_hut(title: Str) -> Wish { wish(title, [slot("hall", 9, 10), slot("hut
 
 test "news displaces a tentative booking, and the office's order can bring it back" {
   var north = desk("north"), south = desk("south"), office = Node.recover("office", :office, [])
-  expect north.book(hall_or_hut("sitting")) == [] and south.book(hall_or_hut("yoga")) == []
+  expect north.book(hall_or_hut("sitting")) is [:accepted(_)]
+  expect south.book(hall_or_hut("yoga")) is [:accepted(_)]
   expect office.hear_from(south) == []
 
   [:moved(displaced, from)] = south.hear_from(north) else panic("yoga should have moved")
@@ -31,7 +32,7 @@ test "news displaces a tentative booking, and the office's order can bring it ba
 test "a confirmed booking doesn't yield to an older request that arrives late" {
   var north = desk("north"), office = Node.recover("office", :office, [])
   _ = north.book(hall_or_hut("sitting"))
-  expect office.book(hall_or_hut("yoga")) is [:confirmed(_)]
+  expect office.book(hall_or_hut("yoga")) is [:accepted(_), :confirmed(_)]
   _ = office.hear_from(north)
   expect office.schedule.bookings.map(booking => (booking.request.wish.title, booking.slot))
     == [("yoga", slot("hall", 9, 10)), ("sitting", slot("hut", 9, 10))]

@@ -11,6 +11,8 @@ pub data Summary { confirmed: Size, tentative: Set<RequestId> }
 // `confirmed` is a stretch of the office's order, which starts at position `from`.
 pub data News { from: Size = 0, confirmed: List<Request> = [], tentative: List<Request> = [] }
 
+pub fn News.is_empty(self) -> Bool { @confirmed.is_empty() and @tentative.is_empty() }
+
 pub type Log {
   pub readonly role: Role,
   pub readonly confirmed: List<Request> = [],

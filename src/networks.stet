@@ -1,0 +1,175 @@
+// Simulates the office, the desks and the faulty links between them. Time passes in ticks. In each,
+// every node sends its summary to each neighbor, who answers with whatever that node lacks. Nothing
+// is acknowledged: if either message is lost, the next tick asks again.
+import random
+import ./logs { News, Summary }
+import ./machines { Machine }
+import ./nodes { Notice }
+import ./requests { Choices, RequestId, Wish }
+
+// Nodes are numbered by their position in `Network.machines`.
+pub const office = 0
+pub const office_name = "office"
+
+// A machine that crashes by chance is down for up to this many ticks.
+const longest_outage = 5
+
+pub type Percent = Int where 0 <= it <= 100
+
+pub data Faults {
+  loss: Percent = 0,       // The chance that a message is lost.
+  duplicate: Percent = 0,  // The chance that one is sent twice.
+  delay: Size = 0,         // A message takes up to this many extra ticks, so others may pass it.
+  crash: Percent = 0,      // The chance that a machine crashes just before or after a save.
+}
+
+type Message = ask(Summary) | tell(News)
+data Packet { from: Size, to: Size, message: Message, ticks_left: Size }
+
+pub type Refusal = desk_is_down | crashed_before_saving | unknown_booking
+
+pub type Happening = notice(Notice) | refused(title: Text, Refusal) | crashed | restarted
+pub data Event { tick: Int, node: Text, what: Happening }
+
+pub data Traffic { sent: Int = 0, lost: Int = 0, duplicated: Int = 0 }
+
+pub type Network {
+  pub readonly machines: List<Machine>,
+  pub readonly now: Int = 0,
+  pub readonly traffic: Traffic = Traffic {},
+  pub faults: Faults = Faults {},
+  rng: random.Rng,
+  links: Set<(Size, Size)> = Set(),  // Each link is here in both directions.
+  in_flight: List<Packet> = [],
+  ids_by_title: Map<Text, RequestId> = Map(),  // How teachers name each other's bookings.
+  events: List<Event> = [],
+}
+
+// Every link starts out down. The desks' names have to differ, from each other and the office's.
+pub fn Network.new(desks: [Text], seed: Int) -> Network {
+  machines = [Machine.new(office_name, :office)] + desks.map(name => Machine.new(name, :desk))
+  Network { machines, rng: random.new(seed) }
+}
+
+// Returns what has happened since the last call.
+pub fn Network.take_events(edit self) -> List<Event> { replace(edit @events, []) }
+
+pub fn Network.link(edit self, a: Size, b: Size) { @links.extend([(a, b), (b, a)]) }
+
+pub fn Network.cut(edit self, a: Size, b: Size) {
+  @links.retain(link => link != (a, b) and link != (b, a))
+}
+
+pub fn Network.crash(edit self, at: Size, ticks: Size) {
+  @machines[at].crash(ticks)
+  @record(at, :crashed)
+}
+
+// A teacher comes to a desk. `after` is the title of the booking that this one has to follow.
+pub fn Network.book(edit self, at: Size, title: Str, choices: Choices, after: Text?) {
+  @try_booking(at, title, choices, after) catch refusal { @record(at, :refused(title, refusal)) }
+}
+
+fn Network.try_booking(edit self, at: Size, title: Str, choices: Choices, after: Text?) {
+  node = @machines[at].node() else fail Refusal.desk_is_down
+  var wish = Wish { title, choices }
+  if after is some(other) {
+    wish.after = @ids_by_title.get(other) else fail Refusal.unknown_booking
+  }
+
+  request = node.draft(wish) catch _ { fail Refusal.unknown_booking }
+  if not @take_in(at, News { tentative: [request] }) { fail Refusal.crashed_before_saving }
+  @ids_by_title[title] = request.id
+}
+
+// Returns true if the news was saved, even if the machine then crashed.
+fn Network.take_in(edit self, at: Size, take news: News) -> Bool {
+  crashes = @happens(@faults.crash)
+  is_saved = not crashes or @happens(50)
+  if is_saved { @machines[at].save(news) }
+  if crashes {
+    @crash(at, @rng.between(1, longest_outage))
+  } else {
+    @announce(at, @machines[at].catch_up())
+  }
+
+  is_saved
+}
+
+pub fn Network.tick(edit self) {
+  @now += 1
+  for at in 0..@machines.size {
+    if @machines[at].count_down() { @restart(at) }
+  }
+
+  for packet in replace(edit @in_flight, []) {
+    if packet.ticks_left == 0 {
+      @deliver(packet)
+    } else {
+      @in_flight.push(Packet { ..packet, ticks_left: packet.ticks_left - 1 })
+    }
+  }
+
+  for (from, to) in @links.keys() {
+    if @machines[from].node() is some(node) { @send(from, to, :ask(node.log.summary())) }
+  }
+}
+
+// Ends the faults, restarts every machine, links each desk to the office, and waits until every
+// node has confirmed every request.
+pub fn Network.heal(edit self) {
+  @faults = Faults {}
+  for at in 0..@machines.size {
+    if @machines[at].node() is none { @restart(at) }
+    if at != office { @link(office, at) }
+  }
+
+  while not @is_settled() { @tick() }
+}
+
+fn Network.is_settled(self) -> Bool {
+  home = @machines[office].node() else return false
+  @machines.all(machine => {
+    node = machine.node() else return false
+    node.log.tentative.is_empty() and node.log.confirmed.size == home.log.confirmed.size
+  })
+}
+
+fn Network.send(edit self, from: Size, to: Size, message: Message) {
+  copies = if @happens(@faults.duplicate) { 2 } else { 1 }
+  @traffic.sent += 1
+  @traffic.duplicated += copies - 1
+  for _ in 0..copies {
+    @in_flight.push(Packet { from, to, message, ticks_left: @rng.between(0, @faults.delay) })
+  }
+}
+
+fn Network.deliver(edit self, packet: Packet) {
+  gets_through = @links.has((packet.from, packet.to)) and not @happens(@faults.loss)
+  if gets_through and @machines[packet.to].node() is some(node) {
+    match packet.message {
+      :ask(summary) => {
+        news = node.log.news_for(summary)
+        if not news.is_empty() { @send(packet.to, packet.from, :tell(news)) }
+      }
+      :tell(news) => _ = @take_in(packet.to, news)
+    }
+  } else {
+    @traffic.lost += 1
+  }
+}
+
+fn Network.restart(edit self, at: Size) {
+  @record(at, :restarted)
+  @announce(at, @machines[at].restart())
+}
+
+fn Network.announce(edit self, at: Size, take notices: List<Notice>) {
+  for notice in take notices { @record(at, :notice(notice)) }
+}
+
+fn Network.record(edit self, at: Size, take what: Happening) {
+  @events.push(Event { tick: @now, node: @machines[at].name, what })
+}
+
+fn Network.happens(edit self, chance: Percent) -> Bool { @rng.below(100) < chance }

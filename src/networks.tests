@@ -1,0 +1,67 @@
+import ./samples { slot }
+
+const north = 1
+const south = 2
+
+fn two_desks() -> Network { Network.new(["north", "south"], 1) }
+
+fn Network.wait(edit self, ticks: Int) {
+  for _ in 0..ticks { @tick() }
+}
+
+// The number of confirmed and tentative requests at a node.
+fn Network.counts(self, at: Size) -> (Int, Int) {
+  node = @machines[at].node() else panic("the node is down")
+  (node.log.confirmed.size, node.log.tentative.size)
+}
+
+test "a desk that never meets the office gets its confirmation through another" {
+  var network = two_desks()
+  network.book(south, "yoga", [slot("hall", 9, 10)], none)
+  for (a, b) in [(north, south), (north, office), (north, south)] {
+    expect network.counts(south) == (0, 1)
+    network.link(a, b)
+    network.wait(6)
+    network.cut(b, a)
+  }
+
+  expect network.counts(south) == (1, 0)
+}
+
+test "nothing crosses a link that's cut or loses everything" (is_cut: Bool) {
+  var network = two_desks()
+  network.book(south, "yoga", [slot("hall", 9, 10)], none)
+  network.link(north, south)
+  network.wait(2)
+  if is_cut { network.cut(north, south) } else { network.faults.loss = 100 }
+  network.wait(20)
+  expect network.counts(north) == (0, 0)
+}
+
+test "requests get through bad links in the end, without healing" (seed: u8) {
+  var network = two_desks()
+  network.rng = random.new(seed)
+  for at in [north, south] {
+    network.book(at, "sitting {at}", [slot("hall", 9, 10)], none)
+    network.link(at - 1, at)
+  }
+
+  network.faults = Faults { loss: 50, duplicate: 30, delay: 4, crash: 20 }
+  network.wait(400)
+  expect network.is_settled() and network.counts(south) == (2, 0)
+}
+
+test "a teacher is told why a booking is refused" {
+  var network = two_desks()
+  network.book(south, "sitting", [slot("hall", 9, 10)], none)
+  network.crash(south, 5)
+  _ = network.take_events()
+  network.book(south, "yoga", [slot("hall", 9, 10)], none)
+  network.book(north, "talk", [slot("hall", 10, 11)], "sitting")
+  network.book(north, "tea", [slot("hall", 10, 11)], "yoga")
+  expect network.take_events().map(event => event.what) == [
+    :refused("yoga", :desk_is_down),
+    :refused("talk", :unknown_booking),
+    :refused("tea", :unknown_booking),
+  ]
+}

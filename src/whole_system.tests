@@ -1,0 +1,178 @@
+// Runs whole networks through faults, and checks the rules in NOTES.md after every step. It looks
+// only at what a teacher could see: each desk's schedule, and the notices.
+import random
+import ./model
+import ./networks { Faults, Network }
+import ./requests { Request, Slot }
+import ./samples { SmallSlot, SmallWish }
+
+type Place = Int where 0 <= it <= 3
+type Ticks = Int where 1 <= it <= 6
+type Chance = Int where 0 <= it <= 100
+
+type Step =
+  | book(Place, SmallWish)
+  | link(Place, Place)
+  | cut(Place, Place)
+  | crash(Place, Ticks)
+  | faults(loss: Chance, duplicate: Chance, delay: Ticks, crash: Chance)
+  | wait(Ticks)
+
+type Witness {
+  network: Network,
+  asked: Int = 0,
+  accepted: List<Request> = [],
+  told: Map<Text, Slot?> = Map(),  // What each teacher last heard.
+  told_confirmed: Set<Text> = Set(),
+  confirmed: List<(Text, Slot?)> = [],         // All that any node has ever shown as confirmed.
+  shown: Map<Text, (Int, Set<Text>)> = Map(),  // Each node's confirmed count and titles, last time.
+  moves: Int = 0,
+}
+
+fn Witness.new(seed: Int) -> Witness {
+  Witness { network: Network.new(["north", "south", "east"], seed) }
+}
+
+fn Witness.perform(edit self, step: Step) {
+  match step {
+    :book(at, small) => {
+      @asked += 1
+      wish = small.wish("request {@asked}", @accepted)
+      after = @accepted.first_where(other => other.id == wish.after)?.wish.title
+      @network.book(at, wish.title, wish.choices, after)
+    }
+    :link(a, b) => if a != b { @network.link(a, b) }
+    :cut(a, b) => @network.cut(a, b)
+    :crash(at, ticks) => @network.crash(at, ticks)
+    :faults(loss, duplicate, delay, crash) => {
+      @network.faults = Faults { loss, duplicate, delay: delay - 1, crash }
+    }
+    :wait(ticks) => for _ in 0..ticks {
+      @network.tick()
+      @check()
+    }
+  }
+
+  @check()
+}
+
+// Each notice has to follow from the last one about that booking.
+fn Witness.read_notices(edit self) {
+  for event in @network.take_events() {
+    :notice(notice) = event.what else continue
+    match notice {
+      :accepted(booking) => {
+        expect not @told.has(booking.request.wish.title)
+        expect booking.slot == booking.request.first_offer
+        @accepted.push(booking.request)
+        @told[booking.request.wish.title] = booking.slot
+      }
+      :moved(booking, from) => {
+        title = booking.request.wish.title
+        expect @told[title] == from and from != booking.slot and not @told_confirmed.has(title)
+        @told[title] = booking.slot
+        @moves += 1
+      }
+      :confirmed(booking) => {
+        title = booking.request.wish.title
+        expect @told[title] == booking.slot and not @told_confirmed.has(title)
+        @told_confirmed.add(title)
+      }
+    }
+  }
+}
+
+fn Witness.check(edit self) {
+  @read_notices()
+  for machine in @network.machines {
+    node = machine.node() else continue
+    order = node.schedule.bookings.map(booking => booking.request)
+    rows = node.schedule.bookings.map(booking => (booking.request.wish.title, booking.slot))
+
+    // Rules 1 to 3: the places are the model's, and a request comes after the one it depends on.
+    expect rows.map(row => row.1) == model.slots_for(order)
+    for at, request in order {
+      if request.wish.after is some(id) { expect order[..at].any(other => other.id == id) }
+    }
+
+    // Rule 4: every node confirms the same things, for all time.
+    count = node.log.confirmed.size
+    if count > @confirmed.size { @confirmed.extend(rows[@confirmed.size..count]) }
+    expect rows[..count] == @confirmed[..count]
+
+    // Rule 5: nothing is there twice, and nothing is forgotten, even in a crash.
+    titles = Set.of(rows.map(row => row.0))
+    expect titles.size == rows.size
+    if @shown.get(node.name) is some((count_before, titles_before)) {
+      expect count >= count_before and titles.has_all(titles_before)
+    }
+
+    @shown[node.name] = (count, titles)
+
+    // Rule 6: tentative requests are in the common order.
+    expect order[count..].map(request => (request.id.stamp, request.id.desk)).is_sorted()
+
+    // A teacher who booked here has been told what the schedule now says.
+    for at, (title, slot) in rows {
+      if order[at].id.desk != node.name { continue }
+      expect @told[title] == slot and @told_confirmed.has(title) == (at < count)
+    }
+  }
+}
+
+// Rules 5 and 6: in the end, every node has confirmed just the requests that were accepted.
+fn Witness.finish(edit self) {
+  @network.heal()
+  @check()
+  expect @confirmed.size == @accepted.size and @told_confirmed.size == @accepted.size
+  for machine in @network.machines {
+    node = machine.node() else panic("healing restarts every machine")
+    expect node.log.confirmed.size == @accepted.size
+    expect @accepted.all(request => node.log.confirmed.has(request))
+  }
+}
+
+test "the rules hold through any steps" (steps: List<Step>, seed: u8) {
+  var witness = Witness.new(seed)
+  for step in steps { witness.perform(step) }
+  witness.finish()
+}
+
+fn any_slot(edit rng: random.Rng) -> SmallSlot {
+  SmallSlot {
+    room: if rng.chance(0.5) { :hall } else { :hut },
+    hour: rng.below(6),
+    length: if rng.chance(0.8) { 1 } else { 2 },
+  }
+}
+
+fn any_step(edit rng: random.Rng) -> Step {
+  at = rng.below(4)
+  match rng.below(20) {
+    0..=5 => :book(at, SmallWish {
+      first: any_slot(edit rng),
+      second: any_slot(edit rng),
+      third: any_slot(edit rng),
+      after: if rng.chance(0.3) { u8(rng.below(256)) } else { none },
+    })
+    6..=9 => :link(at, rng.below(4))
+    10..=12 => :cut(at, rng.below(4))
+    13 => :crash(at, rng.between(1, 6))
+    else => :wait(rng.between(1, 4))
+  }
+}
+
+// Generated lists are mostly short, so these runs make sure that faults meet real reshuffling.
+test "the rules hold through long, busy runs" {
+  set_time_limit(120s)
+  var moves = 0
+  for seed in 0..100 {
+    var witness = Witness.new(seed), rng = random.stream(seed, 1)
+    witness.perform(:faults(25, 25, 4, 15))
+    for _ in 0..100 { witness.perform(any_step(edit rng)) }
+    witness.finish()
+    moves += witness.moves
+  }
+
+  expect moves > 200
+}

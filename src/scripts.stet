@@ -1,0 +1,157 @@
+// Reads a script, which says what teachers ask for and what happens to the network. README.md has
+// the format. The whole script is checked before any of it is played.
+import ./networks { Faults, Percent }
+import ./requests { Choices, Slot }
+import ./slot_text
+
+// Nodes are numbered as they are in a Network: the office, and then the desks.
+pub type Step =
+  | book(at: Size, title: Text, choices: Choices, after: Text?)
+  | link(Size, Size)
+  | cut(Size, Size)
+  | crash(at: Size, ticks: Size)
+  | faults(Faults)
+  | wait(ticks: Size)
+  | heal
+  | show(nodes: List<Size>)  // With none, it shows them all.
+
+pub data Script { desks: List<Text>, steps: List<Step> }
+
+pub data BadLine { number: Int, message: Text }
+
+data Mistake { message: Text }
+
+table Command | usage: Str {
+  rooms       | "rooms NAME..."
+  desks       | "desks NAME..."
+  book        | "book NODE TITLE [after TITLE]: CHOICE, CHOICE..."
+  link        | "link NODE NODE"
+  cut         | "cut NODE NODE"
+  crash       | "crash NODE TICKS"
+  faults      | "faults [loss PERCENT] [duplicate PERCENT] [delay TICKS] [crash PERCENT]"
+  wait        | "wait TICKS"
+  heal        | "heal"
+  show        | "show [NODE...]"
+}
+
+fn Command.misuse(self) -> Mistake { Mistake { message: "expected `{@usage}`" } }
+
+type Reader {
+  nodes: List<Text> = [networks.office_name],
+  rooms: Set<Text> = Set(),
+  titles: Set<Text> = Set(),
+  steps: List<Step> = [],
+}
+
+pub fn parse(text: Str) -> Script {
+  var reader = Reader {}
+  for index, line in text.lines() {
+    reader.read_line(line.cut('#').0) catch e {
+      fail BadLine { number: index + 1, message: e.message }
+    }
+  }
+
+  Script { desks: copy reader.nodes[1..], steps: take reader.steps }
+}
+
+fn Reader.read_line(edit self, line: Str) {
+  if line.is_blank() { return }
+  (head, tail) = line.cut(':')
+  words = head.words().list()
+  verb = words.first() else ":"
+  command = Command.from_name(verb) else fail Mistake { message: "`{verb}` isn't a command" }
+  if (tail is not none) != (command is :book) { fail command.misuse() }
+
+  rest = words[1..]
+  match (command, rest) {
+    (:rooms, [_, ..]) => for name in rest {
+      check_new_name(name, @rooms.has(name))
+      @rooms.add(name)
+    }
+    (:desks, [_, ..]) => for name in rest {
+      check_new_name(name, @nodes.has(name))
+      @nodes.push(name)
+    }
+    else => @steps.push(@step(command, rest, tail else ""))
+  }
+
+  if command is :book { @titles.add(rest[1]) }
+}
+
+// `choices` is what comes after the colon, which only `book` has.
+fn Reader.step(self, command: Command, words: [Str], choices: Str) -> Step {
+  match (command, words) {
+    (:book, [at, title]) => @booking(at, title, choices, none)
+    (:book, [at, title, "after", other]) => @booking(at, title, choices, other)
+    (:link | :cut, [a, b]) if a == b => fail Mistake { message: "a link needs two different nodes" }
+    (:link, [a, b]) => :link(@node(a), @node(b))
+    (:cut, [a, b]) => :cut(@node(a), @node(b))
+    (:crash, [at, length]) => :crash(@node(at), ticks(length, least: 1))
+    (:faults, _) => :faults(faults(words))
+    (:wait, [length]) => :wait(ticks(length))
+    (:heal, []) => :heal
+    (:show, _) => :show(words.map(name => @node(name)))
+    else => fail command.misuse()
+  }
+}
+
+fn Reader.booking(self, at: Str, title: Str, choices: Str, after: Text?) -> Step {
+  check_new_name(title, @titles.has(title))
+  if after is some(other) and not @titles.has(other) {
+    fail Mistake { message: "no earlier line books `{other}`" }
+  }
+
+  :book(@node(at), title, choices.split(',').map(choice => @slot(choice)), after)
+}
+
+// Rooms have to be declared, or a misspelled hall could be booked beside the real one.
+fn Reader.slot(self, text: Str) -> Slot {
+  slot = slot_text.parse(text) catch problem { fail Mistake { message: problem.message } }
+  if not @rooms.has(slot.room) {
+    fail Mistake { message: "there's no room called `{slot.room}`" }
+  }
+
+  slot
+}
+
+fn Reader.node(self, name: Str) -> Size {
+  @nodes.find(name) else fail Mistake { message: "there's no desk called `{name}`" }
+}
+
+fn check_new_name(name: Str, is_taken: Bool) {
+  if name.chars.any(c => c == ',' or c.is_unsafe_to_print()) {
+    fail Mistake { message: "a name can't have a comma or a control character" }
+  }
+
+  if is_taken {
+    fail Mistake { message: "the name `{name}` is already in use" }
+  }
+}
+
+fn faults(words: [Str]) -> Faults {
+  var found = Faults {}
+  for pair in words.chunks(2) {
+    match pair {
+      ["loss", chance] => found.loss = percent(chance)
+      ["duplicate", chance] => found.duplicate = percent(chance)
+      ["delay", length] => found.delay = ticks(length)
+      ["crash", chance] => found.crash = percent(chance)
+      else => fail Command.faults.misuse()
+    }
+  }
+
+  found
+}
+
+fn percent(word: Str) -> Percent {
+  if word.parse_digits(10) is some(number) and number <= 100 { return number }
+  fail Mistake { message: "`{word}` isn't a percentage from 0 to 100" }
+}
+
+fn ticks(word: Str, least: Int = 0) -> Size {
+  if word.parse_digits(10) is some(number) and Size.of(number) is some(count) and count >= least {
+    return count
+  }
+
+  fail Mistake { message: "`{word}` isn't a number of ticks, from {least} up" }
+}

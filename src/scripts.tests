@@ -1,0 +1,74 @@
+const nine = "hall 2027-03-01 09:00 to 10:00"
+const ten = "hall 2027-03-01 10:00 to 11:00"
+
+const every_command = """
+  # Comments and blank lines are skipped.
+
+  rooms hall hut
+  desks north south
+  book north sitting: hall 2027-03-01 09:00 to 10:00  # So is this.
+  book office talk after sitting: hall 2027-03-01 10:00 to 11:00,hall 2027-03-01 09:00 to 10:00
+  link north south
+  cut south office
+  crash south 3
+  faults delay 2 loss 100 duplicate 5 crash 1
+  faults
+  wait 4
+  heal
+  show south office
+  """
+
+test "every command is read" {
+  (first, second) = (slot_text.parse(nine), slot_text.parse(ten))
+  script = parse(every_command)
+  expect script.desks == ["north", "south"]
+  expect script.steps == [
+    :book(1, "sitting", [first], none),
+    :book(0, "talk", [second, first], "sitting"),
+    :link(1, 2),
+    :cut(2, 0),
+    :crash(2, 3),
+    :faults(Faults { loss: 100, duplicate: 5, delay: 2, crash: 1 }),
+    :faults(Faults {}),
+    :wait(4),
+    :heal,
+    :show([2, 0]),
+  ]
+}
+
+fn complaint(line: Str) -> Text {
+  _ = parse("rooms hall\ndesks north\nbook north sitting: {nine}\n{line}") catch e {
+    expect e.number == 4
+    return e.message
+  }
+
+  "accepted"
+}
+
+test "each mistake is reported with its line" {
+  expect complaint("dance") == "`dance` isn't a command"
+  expect complaint(": x") == "`:` isn't a command"
+  expect complaint("rooms") == "expected `rooms NAME...`"
+  expect complaint("wait 3: x") == "expected `wait TICKS`"
+  expect complaint("book north talk").starts_with("expected `book ")
+  expect complaint("faults loss").starts_with("expected `faults ")
+  expect complaint("desks office") == "the name `office` is already in use"
+  expect complaint("rooms a, b") == "a name can't have a comma or a control character"
+  expect complaint("book north sitting: {ten}") == "the name `sitting` is already in use"
+  expect complaint("book north talk after talk: {ten}") == "no earlier line books `talk`"
+  expect complaint("book north talk:").starts_with("a choice should look like")
+  expect complaint("book north talk: H{ten[1..]}") == "there's no room called `Hall`"
+  expect complaint("link north west") == "there's no desk called `west`"
+  expect complaint("link north north") == "a link needs two different nodes"
+  expect complaint("faults loss 101") == "`101` isn't a percentage from 0 to 100"
+  expect complaint("crash north 0") == "`0` isn't a number of ticks, from 1 up"
+  expect complaint("wait -1") == "`-1` isn't a number of ticks, from 0 up"
+}
+
+test "a damaged script is read or refused, and never panics" (position: u16, new_byte: u8?) {
+  var input = copy every_command.bytes
+  index = Int(position) % input.size
+  if new_byte is some(byte) { input[index] = byte } else { input.truncate(index) }
+  text = input.utf8_lossy()
+  _ = parse(text) catch e { expect 1 <= e.number <= text.lines().size }
+}

@@ -4,6 +4,18 @@ import ./requests { Request, RequestId, Slot, Wish }
 // A request and the slot that it got, which is none if it's unplaced.
 pub data Booking { request: Request, slot: Slot? }
 
+// How many choices come before this slot. Being unplaced comes after them all.
+fn rank_of(wish: Wish, slot: Slot?) -> Size {
+  held = slot else return wish.choices.size
+  wish.choices.find(held) else panic("a booking's slot is one of its choices")
+}
+
+pub fn Booking.rank(self) -> Size { rank_of(@request.wish, @slot) }
+
+pub fn Booking.is_worse_than(self, other: Slot?) -> Bool { @rank() > rank_of(@request.wish, other) }
+
+pub fn Booking.is_displaced(self) -> Bool { @is_worse_than(@request.first_offer) }
+
 pub type Schedule { pub readonly bookings: List<Booking> = [] }
   // Each request has its first choice that fits after the bookings before it, or none if none does.
   claim every at, booking in @bookings {

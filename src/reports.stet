@@ -1,0 +1,98 @@
+// Puts events and schedules into words.
+import ./networks { Event, Network, Refusal }
+import ./nodes { Node, Notice }
+import ./requests { Slot }
+import ./schedules { Booking }
+import ./slot_text
+
+pub fn event_line(event: Event) -> Text {
+  what = match event.what {
+    :notice(notice) => notice_text(notice)
+    :refused(title, refusal) => "{title} is refused: {refusal_text(refusal)}"
+    :crashed => "crashes"
+    :restarted => "restarts"
+  }
+
+  "tick {event.tick}  {event.node}: {what}\n"
+}
+
+table refusal_text(refusal: Refusal) -> Str {
+  :desk_is_down          => "the desk is down"
+  :crashed_before_saving => "the desk crashed before saving it"
+  :unknown_booking       => "the desk hasn't heard of the booking that it follows"
+}
+
+fn notice_text(notice: Notice) -> Text {
+  match notice {
+    :accepted(booking) => "{booking.request.wish.title} is accepted: {place(booking.slot)}"
+    :confirmed(booking) => "{booking.request.wish.title} is confirmed: {place(booking.slot)}"
+    :moved(booking, from) => {
+      verb = if booking.is_worse_than(from) { "is displaced" } else { "moves up" }
+      "{booking.request.wish.title} {verb}: {place(booking.slot)} (was {place(from)})"
+    }
+  }
+}
+
+fn place(slot: Slot?) -> Text {
+  if slot is some(held) { slot_text.format(held) } else { "unplaced" }
+}
+
+// Shows the schedules of these nodes. Those that are the same are shown once, under all their
+// names.
+pub fn schedules_at(network: Network, nodes: [Size]) -> Text {
+  var names_by_view = Map<Text, List<Text>>()
+  for at in nodes {
+    machine = network.machines[at]
+    view = if machine.node() is some(node) { schedule_text(node) } else { "  down\n" }
+    names_by_view.get_or_insert(view, []).push_unique(machine.name)
+  }
+
+  var text = "\n"
+  for view, names in names_by_view {
+    text += "At tick {network.now}, {names.join(", ")}:\n{view}\n"
+  }
+
+  text
+}
+
+// Has a row for each booking, in the order that they're run. Under it is each better choice, with
+// what's in its way.
+fn schedule_text(node: Node) -> Text {
+  bookings = node.schedule.bookings
+  width = bookings.map(booking => booking.request.wish.title.char_count()).max()
+    else return "  no bookings\n"
+
+  var text = ""
+  for at, booking in bookings {
+    wish = booking.request.wish
+    status = if at < node.log.confirmed.size { "confirmed" } else { "tentative" }
+    mark = if booking.is_displaced() { "  (displaced)" } else { "" }
+    text += "  {status}  {wish.title.pad_end(width)}  {place(booking.slot)}{mark}\n"
+    for choice in wish.choices[..booking.rank()] {
+      reason = reason_against(bookings[..at], booking, choice)
+      text += "{" ".repeat(width + 17)}not {place(choice)}: {reason}\n"
+    }
+  }
+
+  text
+}
+
+fn reason_against(earlier: [Booking], booking: Booking, choice: Slot) -> Text {
+  obstacle = schedules.obstacle(earlier, booking.request.wish, choice)
+  match obstacle else panic("a better choice would have been given") {
+    :taken(by) => "taken by {earlier[by].request.wish.title}"
+    :not_after(id) => {
+      other = earlier.last_where(each => each.request.id == id)
+        else panic("a request comes after the one that it depends on")
+      state = if other.slot is none { "is unplaced" } else { "isn't over" }
+      "{other.request.wish.title} {state}"
+    }
+  }
+}
+
+pub fn traffic_line(network: Network) -> Text {
+  traffic = network.traffic
+  sent = traffic.sent.with_noun("message", "messages")
+  "{network.now.with_noun("tick", "ticks")}, {sent}, {traffic.duplicated.with_commas()} duplicated, "
+    + "{traffic.lost.with_commas()} lost\n"
+}

@@ -67,3 +67,14 @@ test "a script with a mistake isn't played at all" with scenarios {
     expect run_command("dance").exit_code == 2
   })
 }
+
+test "invent takes its options, and play takes what it prints" with scenarios {
+  with_tool(() => {
+    script = run_command("invent --desks 2 --loss 1 --duplicate 2 --delay 3 --crash 4").stdout
+    expect script.contains("desks desk-1 desk-2\nfaults loss 1 duplicate 2 delay 3 crash 4\n")
+    expect run_command("play", input: script).stdout
+      .contains("office, desk-1, desk-2:\n  confirmed")
+    expect run_command("invent --desks 0").exit_code == 2
+    expect run_command("invent --loss 101").exit_code == 2
+  })
+}

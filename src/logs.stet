@@ -96,6 +96,11 @@ pub fn Log.news_for(self, other: Summary) -> News {
 pub fn Log.learn(edit self, news: News) {
   claim every request in news.tentative { @knows(request.id) }
 
+  // Confirmations are all taken in, unless they'd leave a gap.
+  claim if @role is :desk and news.from <= (old @confirmed).size {
+    @confirmed.size >= news.from + news.confirmed.size
+  }
+
   // A desk confirms only what the news says is confirmed, and at the position that it says.
   claim if @role is :desk {
     every at in (old @confirmed).size..@confirmed.size {

@@ -46,6 +46,10 @@ pub fn Node.draft(self, wish: Wish) -> Request {
 
 // Takes in news, and reruns the requests that weren't yet confirmed.
 pub fn Node.learn(edit self, news: News) -> List<Notice> {
+  // No request is dropped, whether it was already here or has just arrived.
+  claim every request in old @log.tentative { @log.knows(request.id) }
+  claim every request in news.tentative { @log.knows(request.id) }
+
   settled = @log.confirmed.size
   size_before = @schedule.bookings.size
   @log.learn(news)

@@ -1,0 +1,46 @@
+// Proofs that compare one node with another. Together with the claim that `Log.news_for` tells only
+// what its own log has confirmed, they're the steps of the argument that every desk's confirmed
+// bookings are the first few of the office's. Nothing here is run.
+import ./logs { Log, Summary }
+import ./nodes { Node }
+import ./schedules { Schedule }
+
+// A desk that has only confirmed what the office has stays that way, whatever it hears from a node
+// that's also in step with the office. `summary` may be stale, or meant for someone else.
+pub fn stays_in_step(
+  take desk: Log,
+  sender: Log,
+  summary: Summary,
+  office: Log,
+) -> ProofOnly<Bool> {
+  proved require desk.role is :desk
+  proved require desk.confirmed.is_prefix_of(office.confirmed)
+  proved require sender.confirmed.is_prefix_of(office.confirmed)
+  claim result
+
+  desk.learn(sender.news_for(summary))
+  proof_only(desk.confirmed.is_prefix_of(office.confirmed))
+}
+
+// A desk that's in step with the office shows each confirmed booking just where the office does.
+pub proof fn confirmed_bookings_agree(desk: Node, office: Node) {
+  require desk.log.confirmed.is_prefix_of(office.log.confirmed)
+  claim every at in 0..desk.log.confirmed.size {
+    desk.schedule.bookings[at] == office.schedule.bookings[at]
+  }
+
+  same_order_same_bookings(desk.schedule, office.schedule, desk.log.confirmed.size)
+}
+
+// Where a booking lands depends only on the requests up to it, and not on how they arrived.
+pub proof fn same_order_same_bookings(a: Schedule, b: Schedule, count: Int) {
+  require 0 <= count <= min(a.bookings.size, b.bookings.size)
+  require every at in 0..count { a.bookings[at].request == b.bookings[at].request }
+  claim every at in 0..count { a.bookings[at] == b.bookings[at] }
+  decreases count
+
+  if count > 0 {
+    same_order_same_bookings(a, b, count - 1)
+    prove a.bookings[..count - 1] == b.bookings[..count - 1]
+  }
+}

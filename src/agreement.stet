@@ -1,7 +1,8 @@
-// Proofs that compare one node with another. Together with the claim that `Log.news_for` tells only
-// what its own log has confirmed, they're the steps of the argument that every desk's confirmed
-// bookings are the first few of the office's. Nothing here is run.
+// Proofs that compare one node with another, or with itself after a crash. Together with the claim
+// that `Log.news_for` tells only what its own log has confirmed, they're the steps of the argument
+// that every desk's confirmed bookings are the first few of the office's. Nothing here is run.
 import ./logs { Log, Summary }
+import ./machines { Machine }
 import ./nodes { Node }
 import ./schedules { Schedule }
 
@@ -30,6 +31,23 @@ pub proof fn confirmed_bookings_agree(desk: Node, office: Node) {
   }
 
   same_order_same_bookings(desk.schedule, office.schedule, desk.log.confirmed.size)
+}
+
+// A crash and a restart take back no confirmed booking, and move none.
+pub fn survives_crash(take machine: Machine, ticks: Size) -> ProofOnly<Bool> {
+  claim result
+
+  before = copy machine.node() else return proof_only(true)
+  machine.crash(ticks)
+  _ = machine.restart()
+  after = machine.node() else return proof_only(false)
+  proof confirmed_bookings_agree(before, after)
+  proof_only(
+    before.log.confirmed.size <= after.log.confirmed.size
+      and every at in 0..before.log.confirmed.size {
+        before.schedule.bookings[at] == after.schedule.bookings[at]
+      },
+  )
 }
 
 // Where a booking lands depends only on the requests up to it, and not on how they arrived.

@@ -131,3 +131,24 @@ fn in_common_order(take waiting: List<Request>, confirmed_ids: Set<RequestId>) -
   waiting.dedup_by(request => request.id)
   waiting
 }
+
+// Only claims use this and what follows. The results are optional because, to a proof, code that
+// grows a list may not return.
+pub fn Log.having_learned(self, news: News) -> Log? {
+  var next = copy self
+  next.learn(news)
+  next
+}
+
+// Whether this log is what a node gets by learning everything in the journal, in order.
+pub spec fn Log.is_replay_of(self, journal: [News]) -> Bool {
+  replayed(@role, journal) is some(log) and identical(log, self)
+}
+
+fn empty_log(role: Role) -> Log? { Log.new(role) }
+
+pub spec fn replayed(role: Role, journal: [News]) -> Log? {
+  last = journal.last() else return empty_log(role)
+  before = replayed(role, journal[..journal.size - 1]) else return none
+  before.having_learned(last)
+}

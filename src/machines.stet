@@ -11,6 +11,11 @@ data Disk {
 }
 
 pub type Machine { pub readonly name: Text, role: Role, disk: Disk = Disk {}, power: Power }
+  claim @disk.announced <= @disk.journal.size
+  // What a running node knows is just what a restart would rebuild from the disk.
+  claim if @power is :on(node) {
+    node.log.role == @role and node.log.is_replay_of(@disk.journal[..@disk.announced])
+  }
 
 pub fn Machine.new(name: Str, role: Role) -> Machine {
   Machine { name, role, power: :on(Node.recover(name, role, [])) }
@@ -33,7 +38,12 @@ pub fn Machine.save(edit self, take news: News) {
 pub fn Machine.catch_up(edit self) -> List<Notice> {
   var notices = List<Notice>()
   if edit @power is :on(node) {
-    for news in @disk.journal[@disk.announced..] { notices.append(node.learn(news)) }
+    for at in @disk.announced..@disk.journal.size {
+      invariant node.log.role == @role and node.log.is_replay_of(@disk.journal[..at])
+
+      notices.append(node.learn(@disk.journal[at]))
+    }
+
     @disk.announced = @disk.journal.size
   }
 

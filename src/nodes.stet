@@ -26,8 +26,15 @@ pub data UnknownBooking {}
 
 // Starts a node from what it had saved. A new node's journal is empty.
 pub fn Node.recover(name: Str, role: Role, journal: [News]) -> Node {
+  claim result.log.role == role and result.log.is_replay_of(journal)
+
   var log = Log.new(role), schedule = Schedule.new()
-  for news in journal { log.learn(news) }
+  for at, news in journal {
+    invariant log.role == role and log.is_replay_of(journal[..at])
+
+    log.learn(news)
+  }
+
   _ = schedule.rerun(0, log.confirmed + log.tentative)
   Node { name, log, schedule }
 }
@@ -46,6 +53,9 @@ pub fn Node.draft(self, wish: Wish) -> Request {
 
 // Takes in news, and reruns the requests that weren't yet confirmed.
 pub fn Node.learn(edit self, news: News) -> List<Notice> {
+  claim (old @log).having_learned(news) is some(log) and identical(log, @log)
+  claim @log.role == old @log.role
+
   // No request is dropped, whether it was already here or has just arrived.
   claim every request in old @log.tentative { @log.knows(request.id) }
   claim every request in news.tentative { @log.knows(request.id) }

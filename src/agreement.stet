@@ -57,8 +57,5 @@ pub proof fn same_order_same_bookings(a: Schedule, b: Schedule, count: Int) {
   claim every at in 0..count { a.bookings[at] == b.bookings[at] }
   decreases count
 
-  if count > 0 {
-    same_order_same_bookings(a, b, count - 1)
-    prove a.bookings[..count - 1] == b.bookings[..count - 1]
-  }
+  if count > 0 { same_order_same_bookings(a, b, count - 1) }
 }

@@ -120,12 +120,17 @@ pub fn Log.learn(edit self, news: News) {
 }
 
 fn confirm(edit confirmed: List<Request>, edit ids: Set<RequestId>, more: [Request]) {
+  claim confirmed == old confirmed + more
+  claim every id: RequestId { ids.has(id) == ((old ids).has(id) or has_id(more, id)) }
+
   confirmed.extend(more)
   for request in more { ids.add(request.id) }
 }
 
 // Sorts the requests by id, leaving out repeats and those that are confirmed.
 fn in_common_order(take waiting: List<Request>, confirmed_ids: Set<RequestId>) -> List<Request> {
+  claim every request in old waiting { confirmed_ids.has(request.id) or has_id(result, request.id) }
+
   waiting.retain(request => not confirmed_ids.has(request.id))
   waiting.sort_by(request => request.id)
   waiting.dedup_by(request => request.id)

@@ -29,11 +29,7 @@ pub fn Node.recover(name: Str, role: Role, journal: [News]) -> Node {
   claim result.log.role == role and result.log.is_replay_of(journal)
 
   var log = Log.new(role), schedule = Schedule.new()
-  for at, news in journal {
-    invariant log.role == role and log.is_replay_of(journal[..at])
-
-    log.learn(news)
-  }
+  for news in journal { log.learn(news) }
 
   _ = schedule.rerun(0, log.confirmed + log.tentative)
   Node { name, log, schedule }

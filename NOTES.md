@@ -31,3 +31,9 @@ SPEC.md leaves these open. Each says what the program does today.
   after all that its desk had heard of, and the time of day when it was made doesn't count.
 - The office takes bookings too, and confirms them at once.
 - A request that's confirmed as unplaced stays unplaced. Nothing can be canceled or edited.
+- A desk refuses a request while it's down, or if it crashes before saving it. If it crashes just
+  after saving, the request stands, and the teacher hears when the desk restarts.
+- Only the desk where a request was made announces what becomes of it.
+- A script that has a mistake isn't played at all.
+- A message is lost if its link or its receiver is down when it's due.
+- Times are whole minutes on the center's wall clock, with no time zone or daylight saving.

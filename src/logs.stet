@@ -22,9 +22,7 @@ pub type Log {
   claim every id in @confirmed_ids { has_id(@confirmed, id) }
   claim every request in @confirmed { @confirmed_ids.has(request.id) }
   // Tentative requests are in the common order. None is there twice, or is also confirmed.
-  claim every later in 0..@tentative.size {
-    every earlier in 0..later { @tentative[earlier].id < @tentative[later].id }
-  }
+  claim is_in_common_order(@tentative)
   claim every request in @tentative { not has_id(@confirmed, request.id) }
   // The office leaves nothing tentative, and confirms nothing twice.
   claim if @role is :office { @tentative.is_empty() and has_no_repeats(@confirmed) }
@@ -46,8 +44,23 @@ pub spec fn has_no_repeats(list: [Request]) -> Bool {
   }
 }
 
+pub spec fn is_in_common_order(list: [Request]) -> Bool {
+  every later in 0..list.size {
+    every earlier in 0..later { list[earlier].id < list[later].id }
+  }
+}
+
 pub spec fn Log.knows(self, id: RequestId) -> Bool {
   has_id(@confirmed, id) or has_id(@tentative, id)
+}
+
+// Whether the log has this very request, with its title, its choices and all.
+pub spec fn Log.holds(self, request: Request) -> Bool {
+  @confirmed.has(request) or @tentative.has(request)
+}
+
+pub spec fn News.contradicts(self, request: Request) -> Bool {
+  any other in @confirmed + @tentative { other.id == request.id and other != request }
 }
 
 // Whether this news says only what the office's order says.
@@ -96,6 +109,18 @@ pub fn Log.news_for(self, other: Summary) -> News {
 pub fn Log.learn(edit self, news: News) {
   claim every request in news.tentative { @knows(request.id) }
 
+  // A tentative request stays just as it was, unless the news has a different one with its id.
+  claim every request in old @tentative { @holds(request) or news.contradicts(request) }
+
+  // No request comes from nowhere.
+  claim every request in @tentative { (old @tentative).has(request) or news.tentative.has(request) }
+
+  // The office confirms only requests that the news brings, and puts them in the common order.
+  claim if @role is :office {
+    is_in_common_order(@confirmed[(old @confirmed).size..])
+      and every at in (old @confirmed).size..@confirmed.size { news.tentative.has(@confirmed[at]) }
+  }
+
   // Confirmations are all taken in, unless they'd leave a gap.
   claim if @role is :desk and news.from <= (old @confirmed).size {
     @confirmed.size >= news.from + news.confirmed.size
@@ -130,6 +155,11 @@ fn confirm(edit confirmed: List<Request>, edit ids: Set<RequestId>, more: [Reque
 // Sorts the requests by id, leaving out repeats and those that are confirmed.
 fn in_common_order(take waiting: List<Request>, confirmed_ids: Set<RequestId>) -> List<Request> {
   claim every request in old waiting { confirmed_ids.has(request.id) or has_id(result, request.id) }
+  claim every request in result {
+    (old waiting).has(request) and not confirmed_ids.has(request.id)
+  }
+
+  claim is_in_common_order(result)
 
   waiting.retain(request => not confirmed_ids.has(request.id))
   waiting.sort_by(request => request.id)

@@ -17,6 +17,16 @@ test "desks sort by stamp and then by desk, and the office keeps the order of ar
     == [made(2, "north"), made(1, "south"), made(1, "north")]
 }
 
+test "the office confirms requests that arrive together in the common order, and each once" {
+  var office = log_of(:office, [made(3, "north")])
+  office.learn(News {
+    tentative: [made(2, "north"), made(1, "south"), made(3, "north"), made(1, "north")],
+  })
+
+  expect office.confirmed
+    == [made(3, "north"), made(1, "north"), made(1, "south"), made(2, "north")]
+}
+
 test "a confirmed request goes ahead of an older tentative one" {
   var desk = log_of(:desk, [made(1, "north"), made(2, "north")])
   desk.hear_from(log_of(:office, [made(2, "north")]))

@@ -23,6 +23,22 @@ pub fn stays_in_step(
   proof_only(desk.confirmed.is_prefix_of(office.confirmed))
 }
 
+// One answer brings a node up to date: it then knows of every request that the sender did. That's
+// so even if it has heard other news since it gave its summary.
+pub fn catches_up(take log: Log, sender: Log, summary: Summary, office: Log) -> ProofOnly<Bool> {
+  proved require log.covers(summary)
+  proved require log.confirmed.is_prefix_of(office.confirmed)
+  proved require sender.confirmed.is_prefix_of(office.confirmed)
+  proved require if log.role is :office { log.confirmed == office.confirmed }
+  claim result
+
+  log.learn(sender.news_for(summary))
+  proof_only(
+    sender.confirmed.is_prefix_of(log.confirmed)
+      and every request in sender.tentative { log.knows(request.id) },
+  )
+}
+
 // A desk that's in step with the office shows each confirmed booking just where the office does.
 pub proof fn confirmed_bookings_agree(desk: Node, office: Node) {
   require desk.log.confirmed.is_prefix_of(office.log.confirmed)

@@ -63,6 +63,11 @@ pub spec fn News.contradicts(self, request: Request) -> Bool {
   any other in @confirmed + @tentative { other.id == request.id and other != request }
 }
 
+// Whether the log has all that the summary says, as it does ever after it gave that summary.
+pub spec fn Log.covers(self, summary: Summary) -> Bool {
+  summary.confirmed <= @confirmed.size and every id in summary.tentative { @knows(id) }
+}
+
 // Whether this news says only what the office's order says.
 pub spec fn News.agrees_with(self, official: [Request]) -> Bool {
   every at, request in @confirmed {
@@ -89,13 +94,28 @@ pub fn Log.next_id(self, desk: Str) -> RequestId {
 }
 
 pub fn Log.summary(self) -> Summary {
+  claim result.confirmed == @confirmed.size
+  claim every id: RequestId { result.tentative.has(id) == has_id(@tentative, id) }
+
   Summary { confirmed: @confirmed.size, tentative: Set.of(@tentative.map(request => request.id)) }
 }
 
 // Everything known here that the node with this summary lacks. It goes in one message, so that a
 // request never arrives ahead of the one that it depends on.
 pub fn Log.news_for(self, other: Summary) -> News {
+  // It has each confirmation that the summary doesn't count, at its right position.
   claim result.agrees_with(@confirmed)
+  claim result.from == min(other.confirmed, @confirmed.size)
+  claim result.from + result.confirmed.size == @confirmed.size
+
+  // It has each tentative request that the summary doesn't list, and no other.
+  claim every request in @tentative {
+    other.tentative.has(request.id) or result.tentative.has(request)
+  }
+
+  claim every request in result.tentative {
+    @tentative.has(request) and not other.tentative.has(request.id)
+  }
 
   from = min(other.confirmed, @confirmed.size)
   News {

@@ -49,7 +49,8 @@ pub proof fn confirmed_bookings_agree(desk: Node, office: Node) {
   same_order_same_bookings(desk.schedule, office.schedule, desk.log.confirmed.size)
 }
 
-// A crash and a restart take back no confirmed booking, and move none.
+// A crash and a restart change nothing that a node shows. It has every booking that it had, whether
+// confirmed or tentative, in the same place and with the same standing.
 pub fn survives_crash(take machine: Machine, ticks: Size) -> ProofOnly<Bool> {
   claim result
 
@@ -57,13 +58,22 @@ pub fn survives_crash(take machine: Machine, ticks: Size) -> ProofOnly<Bool> {
   machine.crash(ticks)
   _ = machine.restart()
   after = machine.node() else return proof_only(false)
-  proof confirmed_bookings_agree(before, after)
+  proof same_log_same_schedule(before, after)
   proof_only(
-    before.log.confirmed.size <= after.log.confirmed.size
-      and every at in 0..before.log.confirmed.size {
-        before.schedule.bookings[at] == after.schedule.bookings[at]
-      },
+    identical(before.log, after.log) and before.schedule.bookings == after.schedule.bookings
   )
+}
+
+pub proof fn same_log_same_schedule(a: Node, b: Node) {
+  require a.log.confirmed == b.log.confirmed and a.log.tentative == b.log.tentative
+  claim a.schedule.bookings == b.schedule.bookings
+
+  prove every at in a.log.confirmed.size..a.schedule.bookings.size {
+    a.schedule.bookings[at].request == a.log.tentative[at - a.log.confirmed.size]
+      and b.schedule.bookings[at].request == a.log.tentative[at - a.log.confirmed.size]
+  }
+
+  same_order_same_bookings(a.schedule, b.schedule, a.schedule.bookings.size)
 }
 
 // Where a booking lands depends only on the requests up to it, and not on how they arrived.

@@ -195,6 +195,11 @@ pub fn Log.having_learned(self, news: News) -> Log? {
   next
 }
 
+// Whether this log is what `before` becomes when it learns the news.
+pub spec fn Log.follows(self, before: Log, news: News) -> Bool {
+  before.having_learned(news) is some(log) and identical(log, self)
+}
+
 // Whether this log is what a node gets by learning everything in the journal, in order.
 pub spec fn Log.is_replay_of(self, journal: [News]) -> Bool {
   replayed(@role, journal) is some(log) and identical(log, self)

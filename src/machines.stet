@@ -1,8 +1,8 @@
 // A simulated computer that runs one node. A crash loses the node, and leaves only the disk.
-import ./logs { News, Role }
+import ./logs { Log, News, Role }
 import ./nodes { Node, Notice }
 
-type Power = on(Node) | off(ticks_left: Size)
+type Power = on(Node, unannounced: List<Notice>) | off(ticks_left: Size)
 
 // A record is added to the journal whole, or not at all.
 data Disk {
@@ -10,44 +10,52 @@ data Disk {
   announced: Size = 0,  // Teachers have had the notices from this many records.
 }
 
-pub type Machine { pub readonly name: Text, role: Role, disk: Disk = Disk {}, power: Power }
+pub type Machine {
+  pub readonly name: Text,
+  pub readonly saved: ProofOnly<Log>,  // What the journal amounts to, even while the power is off.
+  role: Role,
+  disk: Disk = Disk {},
+  power: Power,
+}
   claim @disk.announced <= @disk.journal.size
   // What a running node knows is just what a restart would rebuild from the disk.
-  claim if @power is :on(node) {
-    node.log.role == @role and node.log.is_replay_of(@disk.journal[..@disk.announced])
-  }
+  claim @saved.role == @role and @saved.is_replay_of(@disk.journal)
+  claim if @power is :on(node, _) { node.name == @name and identical(node.log, @saved) }
+  claim every method { @name == old @name }
+  // Only a save changes what's saved. A crash doesn't, and nor does a restart.
+  claim every method except [save] { identical(@saved, old @saved) }
 
 pub fn Machine.new(name: Str, role: Role) -> Machine {
-  Machine { name, role, power: :on(Node.recover(name, role, [])) }
+  claim result.name == name and result.saved.role == role
+  claim result.saved.confirmed.is_empty() and result.saved.tentative.is_empty()
+
+  node = Node.recover(name, role, [])
+  Machine { name, saved: proof_only(node.log), role, power: :on(node, []) }
 }
 
 // Returns none while the machine is down.
 pub fn Machine.node(self) -> read Node? {
-  :on(node) = @power else return none
+  :on(node, _) = @power else return none
   node
 }
 
-// The node only acts on the news at the next `catch_up`, so a crash can come between the two.
+// Saves the news, and has the node learn it, as one step. Teachers only hear of it at the next
+// `take_notices`, so a crash can come between the two.
 pub fn Machine.save(edit self, take news: News) {
-  require @power is :on(_)
+  require @power is :on(_, _)
+  claim @saved.follows(old @saved, news)
 
+  :on(node, unannounced) = edit @power else never
+  unannounced.append(node.learn(news))
   @disk.journal.push(news)
+  @saved = proof_only(node.log)
 }
 
-// Has the node learn whatever is saved and not yet announced.
-pub fn Machine.catch_up(edit self) -> List<Notice> {
-  var notices = List<Notice>()
-  if edit @power is :on(node) {
-    for at in @disk.announced..@disk.journal.size {
-      invariant node.log.role == @role and node.log.is_replay_of(@disk.journal[..at])
-
-      notices.append(node.learn(@disk.journal[at]))
-    }
-
-    @disk.announced = @disk.journal.size
-  }
-
-  notices
+// Returns the notices that teachers haven't had yet. While the machine is down, they have to wait.
+pub fn Machine.take_notices(edit self) -> List<Notice> {
+  :on(_, unannounced) = edit @power else return []
+  @disk.announced = @disk.journal.size
+  replace(edit unannounced, [])
 }
 
 pub fn Machine.crash(edit self, ticks: Size) { @power = :off(ticks) }
@@ -62,6 +70,17 @@ pub fn Machine.count_down(edit self) -> Bool {
 
 // Returns the notices that the crash kept from going out.
 pub fn Machine.restart(edit self) -> List<Notice> {
-  @power = :on(Node.recover(@name, @role, @disk.journal[..@disk.announced]))
-  @catch_up()
+  claim @node() is not none
+
+  var node = Node.recover(@name, @role, @disk.journal[..@disk.announced])
+  var unannounced = List<Notice>()
+  for at in @disk.announced..@disk.journal.size {
+    invariant node.name == @name
+    invariant node.log.role == @role and node.log.is_replay_of(@disk.journal[..at])
+
+    unannounced.append(node.learn(@disk.journal[at]))
+  }
+
+  @power = :on(node, unannounced)
+  @take_notices()
 }

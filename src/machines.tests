@@ -7,7 +7,7 @@ fn wants_hall(desk: Str) -> News {
 test "a crash keeps the bookings, and the restart repeats no notice" {
   var machine = Machine.new("south", :desk)
   machine.save(wants_hall("south"))
-  expect machine.catch_up() is [:accepted(_)]
+  expect machine.take_notices() is [:accepted(_)]
 
   machine.crash(2)
   expect machine.node() is none
@@ -20,8 +20,20 @@ test "a crash keeps the bookings, and the restart repeats no notice" {
 test "a teacher who is displaced just before a crash is told after it" {
   var machine = Machine.new("south", :desk)
   machine.save(wants_hall("south"))
-  _ = machine.catch_up()
+  _ = machine.take_notices()
   machine.save(wants_hall("north"))
   machine.crash(1)
   expect machine.restart() is [:moved(_, _)]
+}
+
+test "a request that's saved just before a crash stands, and is announced once, after it" {
+  var machine = Machine.new("south", :desk)
+  machine.save(wants_hall("south"))
+  machine.crash(1)
+  expect machine.take_notices() == []
+  expect machine.restart() is [:accepted(_)]
+  expect machine.node()?.log.tentative == wants_hall("south").tentative
+
+  machine.crash(1)
+  expect machine.restart() == []
 }

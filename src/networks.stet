@@ -90,7 +90,7 @@ fn Network.take_in(edit self, at: Size, take news: News) -> Bool {
   if crashes {
     @crash(at, @rng.between(1, longest_outage))
   } else {
-    @announce(at, @machines[at].catch_up())
+    @announce(at, @machines[at].take_notices())
   }
 
   is_saved

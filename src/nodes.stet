@@ -1,5 +1,5 @@
 // The rules that each desk, and the office, follows. A node does no input or output. Whoever runs
-// it has to add each piece of news to the node's journal before calling `learn`, and never sends or
+// it has to add each piece of news that it learns to the node's journal, and never sends or
 // shows anything that isn't in the journal.
 import ./logs { Log, News, Role }
 import ./requests { Request, RequestId, Slot, Wish }
@@ -26,6 +26,7 @@ pub data UnknownBooking {}
 
 // Starts a node from what it had saved. A new node's journal is empty.
 pub fn Node.recover(name: Str, role: Role, journal: [News]) -> Node {
+  claim result.name == name
   claim result.log.role == role and result.log.is_replay_of(journal)
 
   var log = Log.new(role), schedule = Schedule.new()
@@ -49,8 +50,8 @@ pub fn Node.draft(self, wish: Wish) -> Request {
 
 // Takes in news, and reruns the requests that weren't yet confirmed.
 pub fn Node.learn(edit self, news: News) -> List<Notice> {
-  claim (old @log).having_learned(news) is some(log) and identical(log, @log)
-  claim @log.role == old @log.role
+  claim @log.follows(old @log, news)
+  claim @name == old @name and @log.role == old @log.role
 
   // No request is dropped, whether it was already here or has just arrived.
   claim every request in old @log.tentative { @log.knows(request.id) }

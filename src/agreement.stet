@@ -1,10 +1,50 @@
-// Proofs that compare one node with another, or with itself after a crash. Together with the claim
-// that `Log.news_for` tells only what its own log has confirmed, they're the steps of the argument
-// that every desk's confirmed bookings are the first few of the office's. Nothing here is run.
+// The rules in NOTES.md that compare one node with another, or with itself at another time. They
+// follow from the claims on `Network`, so they hold after any faults. Nothing here is run.
 import ./logs { Log, Summary }
 import ./machines { Machine }
+import ./networks { Network }
 import ./nodes { Node }
 import ./schedules { Schedule }
+import ./soundness { official }
+
+pub proof fn time_adds_up(first: Network, second: Network, third: Network) {
+  require second.comes_after(first), third.comes_after(second)
+  claim third.comes_after(first)
+}
+
+// Rule 4. A booking that a node has confirmed is still confirmed there, and in the same place.
+pub proof fn confirmed_stays(then: Network, now: Network, at: Size, was: Node, node: Node) {
+  require now.comes_after(then), then.runs(at, was), now.runs(at, node)
+  claim was.confirmed_bookings().is_prefix_of(node.confirmed_bookings())
+
+  confirmed_bookings_agree(was, node)
+}
+
+// Rule 4. If any two nodes ever confirm a request, they give it the same room and time.
+pub proof fn never_confirmed_elsewhere(
+  then: Network,
+  here: Size,
+  a: Node,
+  now: Network,
+  there: Size,
+  b: Node,
+) {
+  require now.comes_after(then), then.runs(here, a), now.runs(there, b)
+  claim every first in a.confirmed_bookings() {
+    every second in b.confirmed_bookings() {
+      if first.request.id == second.request.id { first == second }
+    }
+  }
+
+  prove a.log.confirmed.is_prefix_of(official(now.machines))
+  prove b.log.confirmed.is_prefix_of(official(now.machines))
+
+  if a.log.confirmed.size <= b.log.confirmed.size {
+    confirmed_bookings_agree(a, b)
+  } else {
+    confirmed_bookings_agree(b, a)
+  }
+}
 
 // A desk that has only confirmed what the office has stays that way, whatever it hears from a node
 // that's also in step with the office. `summary` may be stale, or meant for someone else.

@@ -63,6 +63,13 @@ pub spec fn News.contradicts(self, request: Request) -> Bool {
   any other in @confirmed + @tentative { other.id == request.id and other != request }
 }
 
+// Whether the log has kept all that `earlier` had, with the confirmed requests in their places.
+pub spec fn Log.extends(self, earlier: Log) -> Bool {
+  @role == earlier.role
+    and earlier.confirmed.is_prefix_of(@confirmed)
+    and every request in earlier.tentative { @knows(request.id) }
+}
+
 // Whether the log has all that the summary says, as it does ever after it gave that summary.
 pub spec fn Log.covers(self, summary: Summary) -> Bool {
   summary.confirmed <= @confirmed.size and every id in summary.tentative { @knows(id) }

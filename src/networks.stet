@@ -4,8 +4,9 @@
 import random
 import ./logs { News, Summary }
 import ./machines { Machine }
-import ./nodes { Notice }
+import ./nodes { Node, Notice }
 import ./requests { Choices, RequestId, Wish }
+import ./soundness { are_in_step, have_grown, official }
 
 // Nodes are numbered by their position in `Network.machines`.
 pub const office = 0
@@ -43,6 +44,30 @@ pub type Network {
   in_flight: List<Packet> = [],
   ids_by_title: Map<Text, RequestId> = Map(),  // How teachers name each other's bookings.
   events: List<Event> = [],
+}
+  // Every node has confirmed the first few requests of the office's order.
+  claim are_in_step(@machines)
+  claim every packet in @in_flight { packet.is_sound(@machines) }
+  // No node ever takes back a confirmation or forgets a request.
+  claim every method { have_grown(old @machines, @machines) }
+
+// However late a message arrives, it says nothing that isn't so.
+spec fn Packet.is_sound(self, machines: [Machine]) -> Bool {
+  match @message {
+    :ask(_) => true
+    :tell(news) => news.agrees_with(official(machines))
+  }
+}
+
+// Whether this is the node that's now running on that machine.
+pub spec fn Network.runs(self, at: Size, node: Node) -> Bool {
+  at < @machines.size and @machines[at].node() is some(running) and identical(running, node)
+}
+
+// Whether this is the same network as `earlier`, at a later time or the same one. Every method
+// claims that, and so it's true after any number of them (`time_adds_up`).
+pub spec fn Network.comes_after(self, earlier: Network) -> Bool {
+  have_grown(earlier.machines, @machines)
 }
 
 // Every link starts out down. The desks' names have to differ, from each other and the office's.
@@ -84,6 +109,8 @@ fn Network.try_booking(edit self, at: Size, title: Str, choices: Choices, after:
 
 // Returns true if the news was saved, even if the machine then crashed.
 fn Network.take_in(edit self, at: Size, take news: News) -> Bool {
+  proved require news.agrees_with(official(@machines))
+
   crashes = @happens(@faults.crash)
   is_saved = not crashes or @happens(50)
   if is_saved { @machines[at].save(news) }
@@ -136,6 +163,8 @@ fn Network.is_settled(self) -> Bool {
 }
 
 fn Network.send(edit self, from: Size, to: Size, message: Message) {
+  proved require Packet { from, to, message, ticks_left: 0 }.is_sound(@machines)
+
   copies = if @happens(@faults.duplicate) { 2 } else { 1 }
   @traffic.sent += 1
   @traffic.duplicated += copies - 1
@@ -145,6 +174,8 @@ fn Network.send(edit self, from: Size, to: Size, message: Message) {
 }
 
 fn Network.deliver(edit self, packet: Packet) {
+  proved require packet.is_sound(@machines)
+
   gets_through = @links.has((packet.from, packet.to)) and not @happens(@faults.loss)
   if gets_through and @machines[packet.to].node() is some(node) {
     match packet.message {

@@ -19,6 +19,9 @@ pub type Node { pub readonly name: Text, pub readonly log: Log, pub readonly sch
     }
   }
 
+// The rows of the schedule that are shown as confirmed.
+pub spec fn Node.confirmed_bookings(self) -> [Booking] { @schedule.bookings[..@log.confirmed.size] }
+
 // What a desk has to tell a teacher who booked there.
 pub type Notice = accepted(Booking) | moved(Booking, from: Slot?) | confirmed(Booking)
 

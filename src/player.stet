@@ -1,33 +1,39 @@
 // Plays a script on a simulated network.
 import ./networks { Network }
 import ./reports
-import ./scripts { Script }
+import ./scripts { Script, Step }
 
 // Passes the transcript to `print`, a piece at a time. The seed decides when the faults strike.
 pub fn play<E>(script: Script, seed: Int, print: fn(Str) fails E) {
   var network = Network.new(script.desks, seed)
   for step in script.steps {
-    match step {
-      :book(at, title, choices, after) => network.book(at, title, choices, after)
-      :link(a, b) => network.link(a, b)
-      :cut(a, b) => network.cut(a, b)
-      :crash(at, ticks) => network.crash(at, ticks)
-      :faults(faults) => network.faults = faults
-      :wait(ticks) => for _ in 0..ticks { network.tick() }
-      :heal => network.heal()
-      :show(named) => {
-        nodes = if named.is_empty() {
-          List.filled_by(network.machines.size, at => Size(at))
-        } else {
-          named
-        }
-
-        print(reports.schedules_at(network, nodes))
-      }
-    }
-
+    perform(edit network, step, print)
     for event in network.take_events() { print(reports.event_line(event)) }
   }
 
   print(reports.traffic_line(network))
+}
+
+fn perform<E>(edit network: Network, step: Step, print: fn(Str) fails E) {
+  // So what agreement.stet says of a network and its future is true of the one that's played.
+  claim network.comes_after(old network)
+
+  match step {
+    :book(at, title, choices, after) => network.book(at, title, choices, after)
+    :link(a, b) => network.link(a, b)
+    :cut(a, b) => network.cut(a, b)
+    :crash(at, ticks) => network.crash(at, ticks)
+    :faults(faults) => network.faults = faults
+    :wait(ticks) => for _ in 0..ticks { network.tick() }
+    :heal => network.heal()
+    :show(named) => {
+      nodes = if named.is_empty() {
+        List.filled_by(network.machines.size, at => Size(at))
+      } else {
+        named
+      }
+
+      print(reports.schedules_at(network, nodes))
+    }
+  }
 }

@@ -45,6 +45,7 @@ pub type Network {
   ids_by_title: Map<Text, RequestId> = Map(),  // How teachers name each other's bookings.
   events: List<Event> = [],
 }
+  claim @machines.all_distinct(machine => machine.name)
   // Every node has confirmed the first few requests of the office's order.
   claim are_in_step(@machines)
   claim every packet in @in_flight { packet.is_sound(@machines) }
@@ -70,8 +71,15 @@ pub spec fn Network.comes_after(self, earlier: Network) -> Bool {
   have_grown(earlier.machines, @machines)
 }
 
-// Every link starts out down. The desks' names have to differ, from each other and the office's.
+// A request's id has the name of the node that made it, so no two nodes may share a name.
+pub spec fn are_desk_names(names: [Text]) -> Bool {
+  not names.has(office_name) and names.all_distinct(name => name)
+}
+
+// Every link starts out down.
 pub fn Network.new(desks: [Text], seed: Int) -> Network {
+  proved require are_desk_names(desks)
+
   machines = [Machine.new(office_name, :office)] + desks.map(name => Machine.new(name, :desk))
   Network { machines, rng: random.new(seed) }
 }

@@ -15,7 +15,8 @@ pub type Step =
   | heal
   | show(nodes: List<Size>)  // With none, it shows them all.
 
-pub data Script { desks: List<Text>, steps: List<Step> }
+pub type Script { pub readonly desks: List<Text>, pub readonly steps: List<Step> }
+  claim networks.are_desk_names(@desks)
 
 pub data BadLine { number: Int, message: Text }
 
@@ -42,6 +43,7 @@ type Reader {
   titles: Set<Text> = Set(),
   steps: List<Step> = [],
 }
+  claim @nodes.first() == networks.office_name and @nodes.all_distinct(name => name)
 
 pub fn parse(text: Str) -> Script {
   var reader = Reader {}

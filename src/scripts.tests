@@ -53,6 +53,7 @@ test "each mistake is reported with its line" {
   expect complaint("book north talk").starts_with("expected `book ")
   expect complaint("faults loss").starts_with("expected `faults ")
   expect complaint("desks office") == "the name `office` is already in use"
+  expect complaint("desks south south") == "the name `south` is already in use"
   expect complaint("rooms a, b") == "a name can't have a comma or a control character"
   expect complaint("book north sitting: {ten}") == "the name `sitting` is already in use"
   expect complaint("book north talk after talk: {ten}") == "no earlier line books `talk`"

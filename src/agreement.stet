@@ -1,9 +1,10 @@
 // The rules in NOTES.md that compare one node with another, or with itself at another time. They
 // follow from the claims on `Network`, so they hold after any faults. Nothing here is run.
-import ./logs { Log, Summary }
+import ./logs { Log, Summary, has_no_repeats }
 import ./machines { Machine }
 import ./networks { Network }
 import ./nodes { Node }
+import ./requests { Request }
 import ./schedules { Schedule }
 import ./soundness { official }
 
@@ -43,6 +44,51 @@ pub proof fn never_confirmed_elsewhere(
     confirmed_bookings_agree(a, b)
   } else {
     confirmed_bookings_agree(b, a)
+  }
+}
+
+// Rule 5. The desk that accepted a request shows it whenever it's up, just as it was accepted.
+pub proof fn accepted_is_shown(network: Network, at: Size, node: Node, request: Request) {
+  require network.runs(at, node), network.accepted.has(request), request.id.desk == node.name
+  claim node.shows(request)
+
+  known_is_shown(network, at, node, request)
+}
+
+// Rule 5. So does any other node, once it has shown it.
+pub proof fn shown_stays(then: Network, now: Network, at: Size, was: Node, node: Node) {
+  require now.comes_after(then), then.runs(at, was), now.runs(at, node)
+  claim every booking in was.schedule.bookings { node.shows(booking.request) }
+
+  each_is_booked_once(then, at, was)
+  rows_are_the_log(was)
+  prove every booking in was.schedule.bookings { node.shows(booking.request) } by {
+    known_is_shown(now, at, node, booking.request)
+  }
+}
+
+// Rule 5. A node shows only requests that were accepted, and none of them twice.
+pub proof fn each_is_booked_once(network: Network, at: Size, node: Node) {
+  require network.runs(at, node)
+  claim every booking in node.schedule.bookings { network.accepted.has(booking.request) }
+  claim node.schedule.bookings.all_distinct(booking => booking.request.id)
+
+  rows_are_the_log(node)
+  prove has_no_repeats(node.log.confirmed)
+}
+
+proof fn known_is_shown(network: Network, at: Size, node: Node, request: Request) {
+  require network.runs(at, node), network.accepted.has(request), node.log.knows(request.id)
+  claim node.shows(request)
+
+  prove node.log.holds(request)
+}
+
+proof fn rows_are_the_log(node: Node) {
+  spec confirmed = node.log.confirmed.size
+  claim every at, booking in node.schedule.bookings {
+    booking.request
+      == if at < confirmed { node.log.confirmed[at] } else { node.log.tentative[at - confirmed] }
   }
 }
 

@@ -93,6 +93,7 @@ pub fn Log.next_id(self, desk: Str) -> RequestId {
   // It comes after every request that's known here, including any that it depends on.
   claim every request in @confirmed { request.id < result }
   claim every request in @tentative { request.id < result }
+  claim result.desk == desk
 
   var latest = 0
   for request in @confirmed { latest = max(latest, request.id.stamp) }

@@ -2,11 +2,13 @@
 // every node sends its summary to each neighbor, who answers with whatever that node lacks. Nothing
 // is acknowledged: if either message is lost, the next tick asks again.
 import random
-import ./logs { News, Summary }
+import ./logs { News, Summary, has_no_repeats }
 import ./machines { Machine }
 import ./nodes { Node, Notice }
-import ./requests { Choices, RequestId, Wish }
-import ./soundness { are_in_step, have_grown, official }
+import ./requests { Choices, Request, RequestId, Slot, Wish }
+import ./soundness {
+  are_among, are_in_step, have_grown, hold_only, is_new_at, keep_their_own, official,
+}
 
 // Nodes are numbered by their position in `Network.machines`.
 pub const office = 0
@@ -38,6 +40,8 @@ pub type Network {
   pub readonly machines: List<Machine>,
   pub readonly now: Int = 0,
   pub readonly traffic: Traffic = Traffic {},
+  // All that `book` has accepted.
+  pub readonly accepted: ProofOnly<List<Request>> = proof_only([]),
   pub faults: Faults = Faults {},
   rng: random.Rng,
   links: Set<(Size, Size)> = Set(),  // Each link is here in both directions.
@@ -48,15 +52,23 @@ pub type Network {
   claim @machines.all_distinct(machine => machine.name)
   // Every node has confirmed the first few requests of the office's order.
   claim are_in_step(@machines)
-  claim every packet in @in_flight { packet.is_sound(@machines) }
+  // No two requests share an id, no node has one that nobody made, and none is lost.
+  claim has_no_repeats(@accepted)
+  claim hold_only(@machines, @accepted)
+  claim keep_their_own(@machines, @accepted)
+  claim every title, id in @ids_by_title { is_title_of(title, id, @accepted) }
+  claim every packet in @in_flight { packet.is_sound(@machines, @accepted) }
   // No node ever takes back a confirmation or forgets a request.
   claim every method { have_grown(old @machines, @machines) }
+  // Requests only come from `book`, and stay accepted.
+  claim every method { (old @accepted).is_prefix_of(@accepted) }
+  claim every method except [book, try_booking, take_in] { @accepted == old @accepted }
 
 // However late a message arrives, it says nothing that isn't so.
-spec fn Packet.is_sound(self, machines: [Machine]) -> Bool {
+spec fn Packet.is_sound(self, machines: [Machine], accepted: [Request]) -> Bool {
   match @message {
     :ask(_) => true
-    :tell(news) => news.agrees_with(official(machines))
+    :tell(news) => news.agrees_with(official(machines)) and are_among(news.tentative, accepted)
   }
 }
 
@@ -68,7 +80,7 @@ pub spec fn Network.runs(self, at: Size, node: Node) -> Bool {
 // Whether this is the same network as `earlier`, at a later time or the same one. Every method
 // claims that, and so it's true after any number of them (`time_adds_up`).
 pub spec fn Network.comes_after(self, earlier: Network) -> Bool {
-  have_grown(earlier.machines, @machines)
+  have_grown(earlier.machines, @machines) and earlier.accepted.is_prefix_of(@accepted)
 }
 
 // A request's id has the name of the node that made it, so no two nodes may share a name.
@@ -79,6 +91,7 @@ pub spec fn are_desk_names(names: [Text]) -> Bool {
 // Every link starts out down.
 pub fn Network.new(desks: [Text], seed: Int) -> Network {
   proved require are_desk_names(desks)
+  claim result.accepted.is_empty()
 
   machines = [Machine.new(office_name, :office)] + desks.map(name => Machine.new(name, :desk))
   Network { machines, rng: random.new(seed) }
@@ -100,10 +113,28 @@ pub fn Network.crash(edit self, at: Size, ticks: Size) {
 
 // A teacher comes to a desk. `after` is the title of the booking that this one has to follow.
 pub fn Network.book(edit self, at: Size, title: Str, choices: Choices, after: Text?) {
+  // Either the teacher is refused, or this one request is accepted.
+  claim if @accepted == old @accepted {
+    @events.last()?.what is some(:refused(refused, _)) and refused == title
+  } else {
+    adds_request(old @accepted, @accepted, title, choices, after)
+  }
+
+  // A desk that's up, and doesn't crash, refuses only to follow a booking that it hasn't heard of.
+  claim if (old self).can_accept(at, after) { @accepted != old @accepted }
+
   @try_booking(at, title, choices, after) catch refusal { @record(at, :refused(title, refusal)) }
 }
 
 fn Network.try_booking(edit self, at: Size, title: Str, choices: Choices, after: Text?) {
+  claim if fails {
+    @accepted == old @accepted
+  } else {
+    adds_request(old @accepted, @accepted, title, choices, after)
+  }
+
+  claim if (old self).can_accept(at, after) { succeeds }
+
   node = @machines[at].node() else fail Refusal.desk_is_down
   var wish = Wish { title, choices }
   if after is some(other) {
@@ -111,17 +142,59 @@ fn Network.try_booking(edit self, at: Size, title: Str, choices: Choices, after:
   }
 
   request = node.draft(wish) catch _ { fail Refusal.unknown_booking }
-  if not @take_in(at, News { tentative: [request] }) { fail Refusal.crashed_before_saving }
+  if not @take_in(at, News { tentative: [request] }, proof_only([request])) {
+    fail Refusal.crashed_before_saving
+  }
+
   @ids_by_title[title] = request.id
 }
 
-// Returns true if the news was saved, even if the machine then crashed.
-fn Network.take_in(edit self, at: Size, take news: News) -> Bool {
+spec fn Network.can_accept(self, at: Size, after: Text?) -> Bool {
+  node = @machines.get(at)?.node() else return false
+  @faults.crash == 0
+    and if after is some(other) { @ids_by_title.get(other) is some(id) and node.log.knows(id) }
+}
+
+// Whether `now` has one request more than `before`, and that's the one that the teacher asked for.
+spec fn adds_request(
+  before: [Request],
+  now: [Request],
+  title: Str,
+  choices: [Slot],
+  after: Text?,
+) -> Bool {
+  if now.size != before.size + 1 { return false }
+  wish = now[before.size].wish
+  wish.title == title and wish.choices == choices and match after {
+    none => wish.after is none
+    some(other) => wish.after is some(id) and is_title_of(other, id, before)
+  }
+}
+
+spec fn is_title_of(title: Str, id: RequestId, requests: [Request]) -> Bool {
+  any request in requests { request.id == id and request.wish.title == title }
+}
+
+// Returns true if the news was saved, even if the machine then crashed. `made` has the request that
+// the news is about if that's a new one, which is accepted by being saved.
+fn Network.take_in(edit self, at: Size, take news: News, made: ProofOnly<List<Request>>) -> Bool {
+  proved require at < @machines.size and made.size <= 1
+  proved require every request in made {
+    is_new_at(@machines[at], request) and news.tentative.has(request)
+  }
+
   proved require news.agrees_with(official(@machines))
+  proved require are_among(news.tentative, @accepted + made)
+  claim @accepted == if result { old @accepted + made } else { old @accepted }
+  claim if old @faults.crash == 0 { result }
 
   crashes = @happens(@faults.crash)
   is_saved = not crashes or @happens(50)
-  if is_saved { @machines[at].save(news) }
+  if is_saved {
+    @machines[at].save(news)
+    @accepted = proof_only(@accepted + made)
+  }
+
   if crashes {
     @crash(at, @rng.between(1, longest_outage))
   } else {
@@ -171,7 +244,7 @@ fn Network.is_settled(self) -> Bool {
 }
 
 fn Network.send(edit self, from: Size, to: Size, message: Message) {
-  proved require Packet { from, to, message, ticks_left: 0 }.is_sound(@machines)
+  proved require Packet { from, to, message, ticks_left: 0 }.is_sound(@machines, @accepted)
 
   copies = if @happens(@faults.duplicate) { 2 } else { 1 }
   @traffic.sent += 1
@@ -182,7 +255,7 @@ fn Network.send(edit self, from: Size, to: Size, message: Message) {
 }
 
 fn Network.deliver(edit self, packet: Packet) {
-  proved require packet.is_sound(@machines)
+  proved require packet.is_sound(@machines, @accepted)
 
   gets_through = @links.has((packet.from, packet.to)) and not @happens(@faults.loss)
   if gets_through and @machines[packet.to].node() is some(node) {
@@ -191,7 +264,7 @@ fn Network.deliver(edit self, packet: Packet) {
         news = node.log.news_for(summary)
         if not news.is_empty() { @send(packet.to, packet.from, :tell(news)) }
       }
-      :tell(news) => _ = @take_in(packet.to, news)
+      :tell(news) => _ = @take_in(packet.to, news, proof_only([]))
     }
   } else {
     @traffic.lost += 1

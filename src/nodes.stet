@@ -19,6 +19,10 @@ pub type Node { pub readonly name: Text, pub readonly log: Log, pub readonly sch
     }
   }
 
+pub spec fn Node.shows(self, request: Request) -> Bool {
+  any booking in @schedule.bookings { booking.request == request }
+}
+
 // The rows of the schedule that are shown as confirmed.
 pub spec fn Node.confirmed_bookings(self) -> [Booking] { @schedule.bookings[..@log.confirmed.size] }
 
@@ -43,6 +47,7 @@ pub fn Node.recover(name: Str, role: Role, journal: [News]) -> Node {
 pub fn Node.draft(self, wish: Wish) -> Request {
   claim fails == (wish.after is some(id) and not @log.knows(id))
   claim if succeeds { result.wish == wish and not @log.knows(result.id) }
+  claim if succeeds { result.id.desk == @name }
 
   if wish.after is some(id) and not @schedule.bookings.any(booking => booking.request.id == id) {
     fail UnknownBooking {}

@@ -24,3 +24,28 @@ pub spec fn have_grown(before: [Machine], after: [Machine]) -> Bool {
     after[at].name == before[at].name and after[at].saved.extends(before[at].saved)
   }
 }
+
+// Whether each request here is an accepted one, just as it was accepted.
+pub spec fn are_among(requests: [Request], accepted: [Request]) -> Bool {
+  every request in requests { accepted.has(request) }
+}
+
+pub spec fn hold_only(machines: [Machine], accepted: [Request]) -> Bool {
+  every machine in machines {
+    are_among(machine.saved.confirmed, accepted) and are_among(machine.saved.tentative, accepted)
+  }
+}
+
+// Whether each accepted request is saved at the desk that accepted it.
+pub spec fn keep_their_own(machines: [Machine], accepted: [Request]) -> Bool {
+  every request in accepted {
+    any machine in machines {
+      machine.name == request.id.desk and machine.saved.knows(request.id)
+    }
+  }
+}
+
+// Whether this is a request that the machine has just drafted.
+pub spec fn is_new_at(machine: Machine, request: Request) -> Bool {
+  request.id.desk == machine.name and not machine.saved.knows(request.id)
+}

@@ -3,7 +3,7 @@
 import random
 import ./model
 import ./networks { Faults, Network }
-import ./requests { Request, Slot }
+import ./requests { Request, Slot, Wish }
 import ./samples { SmallSlot, SmallWish }
 
 type Place = Int where 0 <= it <= 3
@@ -20,7 +20,8 @@ type Step =
 
 type Witness {
   network: Network,
-  asked: Int = 0,
+  asked: Map<Text, Wish> = Map(),
+  refused: Set<Text> = Set(),
   accepted: List<Request> = [],
   told: Map<Text, Slot?> = Map(),  // What each teacher last heard.
   told_confirmed: Set<Text> = Set(),
@@ -36,8 +37,8 @@ fn Witness.new(seed: Int) -> Witness {
 fn Witness.perform(edit self, step: Step) {
   match step {
     :book(at, small) => {
-      @asked += 1
-      wish = small.wish("request {@asked}", @accepted)
+      wish = small.wish("request {@asked.size + 1}", @accepted)
+      @asked[wish.title] = wish
       after = @accepted.first_where(other => other.id == wish.after)?.wish.title
       @network.book(at, wish.title, wish.choices, after)
     }
@@ -59,6 +60,7 @@ fn Witness.perform(edit self, step: Step) {
 // Each notice has to follow from the last one about that booking.
 fn Witness.read_notices(edit self) {
   for event in @network.take_events() {
+    if event.what is :refused(title, _) { @refused.add(title) }
     :notice(notice) = event.what else continue
     match notice {
       :accepted(booking) => {
@@ -109,6 +111,10 @@ fn Witness.check(edit self) {
 
     @shown[node.name] = (count, titles)
 
+    // Rule 5: each row is just what a teacher asked for, and wasn't refused.
+    expect order.all(request => @asked.get(request.wish.title) == request.wish)
+    expect not titles.has_any(@refused)
+
     // Rule 6: tentative requests are in the common order.
     expect order[count..].map(request => (request.id.stamp, request.id.desk)).is_sorted()
 
@@ -124,6 +130,7 @@ fn Witness.check(edit self) {
 fn Witness.finish(edit self) {
   @network.heal()
   @check()
+  expect @accepted.size + @refused.size == @asked.size
   expect @confirmed.size == @accepted.size and @told_confirmed.size == @accepted.size
   for machine in @network.machines {
     node = machine.node() else panic("healing restarts every machine")

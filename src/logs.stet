@@ -44,6 +44,13 @@ pub spec fn has_no_repeats(list: [Request]) -> Bool {
   }
 }
 
+// Whether each request that follows another comes later in the list than that one.
+pub spec fn has_prerequisites_first(list: [Request]) -> Bool {
+  every at, request in list {
+    if request.wish.after is some(id) { has_id(list[..at], id) }
+  }
+}
+
 pub spec fn is_in_common_order(list: [Request]) -> Bool {
   every later in 0..list.size {
     every earlier in 0..later { list[earlier].id < list[later].id }
@@ -65,9 +72,9 @@ pub spec fn News.contradicts(self, request: Request) -> Bool {
 
 // Whether the log has kept all that `earlier` had, with the confirmed requests in their places.
 pub spec fn Log.extends(self, earlier: Log) -> Bool {
-  @role == earlier.role
-    and earlier.confirmed.is_prefix_of(@confirmed)
-    and every request in earlier.tentative { @knows(request.id) }
+  @role == earlier.role and earlier.confirmed.is_prefix_of(@confirmed) and every id: RequestId {
+    if earlier.knows(id) { @knows(id) }
+  }
 }
 
 // Whether the log has all that the summary says, as it does ever after it gave that summary.
@@ -80,6 +87,20 @@ pub spec fn News.agrees_with(self, official: [Request]) -> Bool {
   every at, request in @confirmed {
     @from + at < official.size and official[@from + at] == request
   }
+}
+
+// Whether this news has each of the sender's confirmations that the summary doesn't count, at its
+// right position, and each tentative request that the summary doesn't list, and nothing else.
+pub spec fn News.answers(self, summary: Summary, sender: Log) -> Bool {
+  @from == min(summary.confirmed, sender.confirmed.size)
+    and @from + @confirmed.size == sender.confirmed.size
+    and @agrees_with(sender.confirmed)
+    and (every request in sender.tentative {
+      summary.tentative.has(request.id) or @tentative.has(request)
+    })
+    and every request in @tentative {
+      sender.tentative.has(request) and not summary.tentative.has(request.id)
+    }
 }
 
 pub fn Log.new(role: Role) -> Log {
@@ -111,19 +132,7 @@ pub fn Log.summary(self) -> Summary {
 // Everything known here that the node with this summary lacks. It goes in one message, so that a
 // request never arrives ahead of the one that it depends on.
 pub fn Log.news_for(self, other: Summary) -> News {
-  // It has each confirmation that the summary doesn't count, at its right position.
-  claim result.agrees_with(@confirmed)
-  claim result.from == min(other.confirmed, @confirmed.size)
-  claim result.from + result.confirmed.size == @confirmed.size
-
-  // It has each tentative request that the summary doesn't list, and no other.
-  claim every request in @tentative {
-    other.tentative.has(request.id) or result.tentative.has(request)
-  }
-
-  claim every request in result.tentative {
-    @tentative.has(request) and not other.tentative.has(request.id)
-  }
+  claim result.answers(other, self)
 
   from = min(other.confirmed, @confirmed.size)
   News {

@@ -8,6 +8,7 @@ import ./nodes { Node, Notice }
 import ./requests { Choices, Request, RequestId, Slot, Wish }
 import ./soundness {
   are_among, are_in_step, have_grown, hold_only, is_new_at, keep_their_own, official,
+  have_prerequisites, leaves_no_gap, sorts_after_prerequisite,
 }
 
 // Nodes are numbered by their position in `Network.machines`.
@@ -57,6 +58,9 @@ pub type Network {
   claim hold_only(@machines, @accepted)
   claim keep_their_own(@machines, @accepted)
   claim every title, id in @ids_by_title { is_title_of(title, id, @accepted) }
+  // A request never reaches a node ahead of the one that it follows, or is run before that one.
+  claim have_prerequisites(@machines)
+  claim every request in @accepted { sorts_after_prerequisite(request) }
   claim every packet in @in_flight { packet.is_sound(@machines, @accepted) }
   // No node ever takes back a confirmation or forgets a request.
   claim every method { have_grown(old @machines, @machines) }
@@ -67,9 +71,24 @@ pub type Network {
 // However late a message arrives, it says nothing that isn't so.
 spec fn Packet.is_sound(self, machines: [Machine], accepted: [Request]) -> Bool {
   match @message {
-    :ask(_) => true
-    :tell(news) => news.agrees_with(official(machines)) and are_among(news.tentative, accepted)
+    :ask(summary) => @from < machines.size and machines[@from].saved.covers(summary)
+    :tell(news) => news.agrees_with(official(machines))
+      and are_among(news.tentative, accepted)
+      and @to < machines.size
+      and leaves_no_gap(news, machines[@to].saved)
   }
+}
+
+proof fn packets_stay_sound(
+  packets: [Packet],
+  before: [Machine],
+  accepted_before: [Request],
+  machines: [Machine],
+  accepted: [Request],
+) {
+  require have_grown(before, machines), accepted_before.is_prefix_of(accepted)
+  require every packet in packets { packet.is_sound(before, accepted_before) }
+  claim every packet in packets { packet.is_sound(machines, accepted) }
 }
 
 // Whether this is the node that's now running on that machine.
@@ -183,7 +202,7 @@ fn Network.take_in(edit self, at: Size, take news: News, made: ProofOnly<List<Re
     is_new_at(@machines[at], request) and news.tentative.has(request)
   }
 
-  proved require news.agrees_with(official(@machines))
+  proved require news.agrees_with(official(@machines)) and leaves_no_gap(news, @machines[at].saved)
   proved require are_among(news.tentative, @accepted + made)
   claim @accepted == if result { old @accepted + made } else { old @accepted }
   claim if old @faults.crash == 0 { result }
@@ -191,8 +210,12 @@ fn Network.take_in(edit self, at: Size, take news: News, made: ProofOnly<List<Re
   crashes = @happens(@faults.crash)
   is_saved = not crashes or @happens(50)
   if is_saved {
+    spec before = @machines
+    spec heard = news
     @machines[at].save(news)
+    proof soundness.saving_keeps_prerequisites(before, at, heard, @machines)
     @accepted = proof_only(@accepted + made)
+    proof packets_stay_sound(@in_flight, before, old @accepted, @machines, @accepted)
   }
 
   if crashes {
@@ -210,9 +233,14 @@ pub fn Network.tick(edit self) {
     if @machines[at].count_down() { @restart(at) }
   }
 
-  for packet in replace(edit @in_flight, []) {
+  packets = replace(edit @in_flight, [])
+  for packet in packets {
+    invariant every waiting in packets { waiting.is_sound(@machines, @accepted) }
+
     if packet.ticks_left == 0 {
+      spec before = @machines
       @deliver(packet)
+      proof packets_stay_sound(packets, before, @accepted, @machines, @accepted)
     } else {
       @in_flight.push(Packet { ..packet, ticks_left: packet.ticks_left - 1 })
     }
@@ -262,6 +290,13 @@ fn Network.deliver(edit self, packet: Packet) {
     match packet.message {
       :ask(summary) => {
         news = node.log.news_for(summary)
+        proof soundness.answer_leaves_no_gap(
+          news,
+          node.log,
+          @machines[packet.from].saved,
+          summary,
+          official(@machines),
+        )
         if not news.is_empty() { @send(packet.to, packet.from, :tell(news)) }
       }
       :tell(news) => _ = @take_in(packet.to, news, proof_only([]))

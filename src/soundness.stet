@@ -2,8 +2,9 @@
 // keeps it so. `Network` claims these, and agreement.stet draws the rules in NOTES.md from them.
 // They're about what each machine has saved, so they cover those that are down. Nothing here is
 // run.
+import ./logs { Log, News, Summary, has_id, has_prerequisites_first, is_in_common_order }
 import ./machines { Machine }
-import ./requests { Request }
+import ./requests { Request, RequestId }
 
 // The order that the office has made permanent so far.
 pub spec fn official(machines: [Machine]) -> [Request] {
@@ -47,5 +48,119 @@ pub spec fn keep_their_own(machines: [Machine], accepted: [Request]) -> Bool {
 
 // Whether this is a request that the machine has just drafted.
 pub spec fn is_new_at(machine: Machine, request: Request) -> Bool {
-  request.id.desk == machine.name and not machine.saved.knows(request.id)
+  request.id.desk == machine.name
+    and not machine.saved.knows(request.id)
+    and sorts_after_prerequisite(request)
+}
+
+pub spec fn sorts_after_prerequisite(request: Request) -> Bool {
+  if request.wish.after is some(id) { id < request.id }
+}
+
+// Whether no machine has a request without the one that it follows. The office's order covers the
+// confirmed ones.
+pub spec fn have_prerequisites(machines: [Machine]) -> Bool {
+  has_prerequisites_first(official(machines))
+    and every machine in machines { knows_prerequisites(machine.saved) }
+}
+
+pub spec fn knows_prerequisites(log: Log) -> Bool {
+  every request in log.tentative {
+    if request.wish.after is some(id) { log.knows(id) }
+  }
+}
+
+// Whether the news joins on to what the log has. It leaves no gap in the office's order, and any
+// request that it needs and doesn't bring is already there.
+pub spec fn leaves_no_gap(news: News, log: Log) -> Bool {
+  news.from <= log.confirmed.size and every request in news.tentative {
+    if request.wish.after is some(id) {
+      log.knows(id) or has_id(news.confirmed, id) or has_id(news.tentative, id)
+    }
+  }
+}
+
+// An answer has whatever its requests follow, unless the summary shows that the asker has that.
+pub proof fn answer_leaves_no_gap(
+  news: News,
+  sender: Log,
+  asker: Log,
+  summary: Summary,
+  order: [Request],
+) {
+  require sender.confirmed.is_prefix_of(order), asker.confirmed.is_prefix_of(order)
+  require knows_prerequisites(sender), asker.covers(summary)
+  require news.answers(summary, sender)
+  claim leaves_no_gap(news, asker)
+
+  prove every at, request in sender.confirmed {
+    if at < news.from {
+      asker.confirmed[at] == request
+    } else {
+      news.confirmed[at - news.from] == request
+    }
+  }
+
+  prove every id: RequestId {
+    if sender.knows(id) {
+      asker.knows(id) or has_id(news.confirmed, id) or has_id(news.tentative, id)
+    }
+  }
+}
+
+pub proof fn saving_keeps_prerequisites(before: [Machine], at: Int, news: News, after: [Machine]) {
+  require 0 <= at < before.size and after.size == before.size
+  require every other in 0..before.size { other == at or identical(after[other], before[other]) }
+  require after[at].name == before[at].name, after[at].saved.follows(before[at].saved, news)
+  require are_in_step(before), have_prerequisites(before)
+  require news.agrees_with(official(before)), leaves_no_gap(news, before[at].saved)
+  require every request in news.tentative { sorts_after_prerequisite(request) }
+  claim have_grown(before, after), have_prerequisites(after)
+
+  learning_extends(before[at].saved, news, after[at].saved)
+  learning_keeps_prerequisites(before[at].saved, news, after[at].saved, official(before))
+}
+
+proof fn learning_extends(before: Log, news: News, after: Log) {
+  require after.follows(before, news)
+  claim after.extends(before)
+}
+
+proof fn learning_keeps_prerequisites(before: Log, news: News, after: Log, order: [Request]) {
+  require after.follows(before, news), leaves_no_gap(news, before), knows_prerequisites(before)
+  require before.confirmed.is_prefix_of(order),
+    news.agrees_with(order),
+    has_prerequisites_first(order)
+  require if before.role is :office { before.confirmed == order }
+  require every request in news.tentative { sorts_after_prerequisite(request) }
+  claim knows_prerequisites(after)
+  claim if before.role is :office { has_prerequisites_first(after.confirmed) }
+
+  learning_extends(before, news, after)
+  prove every at, request in news.confirmed {
+    news.from + at < after.confirmed.size and after.confirmed[news.from + at] == request
+  }
+
+  prove every request in news.tentative {
+    if request.wish.after is some(id) { after.knows(id) }
+  }
+
+  if before.role is :office {
+    prove every at in before.confirmed.size..after.confirmed.size {
+      if after.confirmed[at].wish.after is some(id) { has_id(after.confirmed[..at], id) }
+    } by {
+      prerequisite_is_earlier(after.confirmed, before.confirmed.size, at)
+    }
+  }
+}
+
+// If a list ends in the common order, a request in that part comes after the one that it follows.
+pub proof fn prerequisite_is_earlier(list: [Request], from: Int, at: Int) {
+  require 0 <= from <= at < list.size, is_in_common_order(list[from..])
+  require sorts_after_prerequisite(list[at])
+  claim if list[at].wish.after is some(id) and has_id(list, id) { has_id(list[..at], id) }
+
+  prove every later in at + 1..list.size {
+    list[from..][at - from].id < list[from..][later - from].id
+  }
 }

@@ -1,6 +1,6 @@
 // The rules in NOTES.md that compare one node with another, or with itself at another time. They
 // follow from the claims on `Network`, so they hold after any faults. Nothing here is run.
-import ./logs { Log, Summary, has_no_repeats }
+import ./logs { Log, Summary, has_id, has_no_repeats, has_prerequisites_first }
 import ./machines { Machine }
 import ./networks { Network }
 import ./nodes { Node }
@@ -11,6 +11,26 @@ import ./soundness { official }
 pub proof fn time_adds_up(first: Network, second: Network, third: Network) {
   require second.comes_after(first), third.comes_after(second)
   claim third.comes_after(first)
+}
+
+// Rule 3. A talk is run after its sitting, so it's never unplaced just because news is missing.
+pub proof fn prerequisites_come_first(network: Network, at: Size, node: Node) {
+  require network.runs(at, node)
+  claim node.lists_prerequisites_first()
+
+  log = node.log
+  order = log.confirmed + log.tentative
+  rows_are_the_log(node)
+  prove has_prerequisites_first(log.confirmed)
+  prove order[log.confirmed.size..] == log.tentative
+  prove every row in log.confirmed.size..order.size {
+    if order[row].wish.after is some(id) { has_id(order[..row], id) }
+  } by {
+    soundness.prerequisite_is_earlier(order, log.confirmed.size, row)
+  }
+
+  prove has_prerequisites_first(order)
+  prove every row, request in order { node.schedule.bookings[row].request == request }
 }
 
 // Rule 4. A booking that a node has confirmed is still confirmed there, and in the same place.

@@ -23,6 +23,15 @@ pub spec fn Node.shows(self, request: Request) -> Bool {
   any booking in @schedule.bookings { booking.request == request }
 }
 
+// Whether each booking that follows another is run, and listed, after that one.
+pub spec fn Node.lists_prerequisites_first(self) -> Bool {
+  every at, booking in @schedule.bookings {
+    if booking.request.wish.after is some(id) {
+      any other in @schedule.bookings[..at] { other.request.id == id }
+    }
+  }
+}
+
 // The rows of the schedule that are shown as confirmed.
 pub spec fn Node.confirmed_bookings(self) -> [Booking] { @schedule.bookings[..@log.confirmed.size] }
 

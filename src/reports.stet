@@ -1,4 +1,5 @@
 // Puts events and schedules into words.
+import ./agreement
 import ./networks { Event, Network, Refusal }
 import ./nodes { Node, Notice }
 import ./requests { Slot }
@@ -43,6 +44,7 @@ pub fn schedules_at(network: Network, nodes: [Size]) -> Text {
   var names_by_view = Map<Text, List<Text>>()
   for at in nodes {
     machine = network.machines[at]
+    proof if machine.node() is some(node) { agreement.prerequisites_come_first(network, at, node) }
     view = if machine.node() is some(node) { schedule_text(node) } else { "  down\n" }
     names_by_view.get_or_insert(view, []).push_unique(machine.name)
   }
@@ -58,6 +60,9 @@ pub fn schedules_at(network: Network, nodes: [Size]) -> Text {
 // Has a row for each booking, in the order that they're run. Under it is each better choice, with
 // what's in its way.
 fn schedule_text(node: Node) -> Text {
+  proved require node.lists_prerequisites_first()
+  claim never panics
+
   bookings = node.schedule.bookings
   width = bookings.map(booking => booking.request.wish.title.char_count()).max()
     else return "  no bookings\n"
@@ -65,10 +70,13 @@ fn schedule_text(node: Node) -> Text {
   var text = ""
   for at, booking in bookings {
     wish = booking.request.wish
+    prove schedules.is_first_fit(bookings[..at], wish, booking.slot)
+    prove if booking.slot is some(slot) { wish.choices.has(slot) }
     status = if at < node.log.confirmed.size { "confirmed" } else { "tentative" }
     mark = if booking.is_displaced() { "  (displaced)" } else { "" }
     text += "  {status}  {wish.title.pad_end(width)}  {place(booking.slot)}{mark}\n"
     for choice in wish.choices[..booking.rank()] {
+      prove not schedules.fits(bookings[..at], wish, choice)
       reason = reason_against(bookings[..at], booking, choice)
       text += "{" ".repeat(width + 17)}not {place(choice)}: {reason}\n"
     }
@@ -78,6 +86,13 @@ fn schedule_text(node: Node) -> Text {
 }
 
 fn reason_against(earlier: [Booking], booking: Booking, choice: Slot) -> Text {
+  proved require not schedules.fits(earlier, booking.request.wish, choice)
+  proved require if booking.request.wish.after is some(id) {
+    any other in earlier { other.request.id == id }
+  }
+
+  claim never panics
+
   obstacle = schedules.obstacle(earlier, booking.request.wish, choice)
   match obstacle else panic("a better choice would have been given") {
     :taken(by) => "taken by {earlier[by].request.wish.title}"

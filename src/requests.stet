@@ -26,4 +26,4 @@ pub data Request {
   id: RequestId,
   wish: Wish,
   first_offer: Slot? = none,  // What the teacher was told when the desk accepted it.
-}
+} where if first_offer is some(slot) { wish.choices.has(slot) }

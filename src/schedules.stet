@@ -73,6 +73,14 @@ pub type Obstacle =
 pub fn obstacle(earlier: [Booking], wish: Wish, slot: Slot) -> Obstacle? {
   claim (result is none) == fits(earlier, wish, slot)
 
+  // The reason that it gives is true.
+  claim match result {
+    none => true
+    some(:taken(by)) => by < earlier.size and not leaves_free(earlier[by], slot)
+    some(:not_after(id)) => wish.after == id
+      and every other in earlier { not is_over_by(other, id, slot.start) }
+  }
+
   // Both searches go backward, since what they're looking for is usually recent.
   if wish.after is some(id) and earlier.find_last_where(other => other.precedes(id, slot)) is none {
     return :not_after(id)

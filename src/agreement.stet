@@ -112,6 +112,51 @@ proof fn rows_are_the_log(node: Node) {
   }
 }
 
+// Rule 6. Two desks that have heard of the same requests, and of the same confirmations, show the
+// same schedule. It doesn't matter who told them, in what order or how often.
+pub proof fn same_news_same_schedule(network: Network, here: Size, a: Node, there: Size, b: Node) {
+  require network.runs(here, a),
+    network.runs(there, b),
+    here != networks.office,
+    there != networks.office
+  require have_heard_the_same(network.machines[here], network.machines[there])
+  claim a.schedule.bookings == b.schedule.bookings and a.log.confirmed.size == b.log.confirmed.size
+
+  has_all_that_it_heard(network, here, a, there, b)
+  has_all_that_it_heard(network, there, b, here, a)
+  prove a.log.confirmed == b.log.confirmed
+  prove every request in a.log.tentative { b.log.tentative.has(request) }
+  prove every request in b.log.tentative { a.log.tentative.has(request) }
+  same_members_sorted(a.log.tentative, b.log.tentative, (x, y) => x.id < y.id)
+  same_log_same_schedule(a, b)
+}
+
+pub spec fn have_heard_the_same(a: Machine, b: Machine) -> Bool {
+  every request: Request {
+    a.has_heard_of(request) == b.has_heard_of(request)
+      and a.has_heard_confirmed(request) == b.has_heard_confirmed(request)
+  }
+}
+
+proof fn has_all_that_it_heard(network: Network, here: Size, a: Node, there: Size, b: Node) {
+  require network.runs(here, a),
+    network.runs(there, b),
+    here != networks.office,
+    there != networks.office
+  require have_heard_the_same(network.machines[here], network.machines[there])
+  claim a.log.confirmed.size <= b.log.confirmed.size
+  claim every request in a.log.tentative { b.log.holds(request) }
+
+  prove every request in a.log.confirmed { network.machines[here].has_heard_confirmed(request) }
+  prove every request in a.log.confirmed { b.log.confirmed.has(request) }
+  prove if a.log.confirmed.size > b.log.confirmed.size {
+    b.log.confirmed.has(a.log.confirmed[b.log.confirmed.size])
+  }
+
+  prove every request in a.log.tentative { network.machines[here].has_heard_of(request) }
+  prove every request in a.log.tentative { b.log.knows(request.id) }
+}
+
 // A desk that has only confirmed what the office has stays that way, whatever it hears from a node
 // that's also in step with the office. `summary` may be stale, or meant for someone else.
 pub fn stays_in_step(

@@ -89,6 +89,13 @@ pub spec fn News.agrees_with(self, official: [Request]) -> Bool {
   }
 }
 
+// Whether this news starts within that order or at its end, and matches it where they overlap.
+pub spec fn News.continues(self, order: [Request]) -> Bool {
+  @from <= order.size and every at, request in @confirmed {
+    if @from + at < order.size { order[@from + at] == request }
+  }
+}
+
 // Whether this news has each of the sender's confirmations that the summary doesn't count, at its
 // right position, and each tentative request that the summary doesn't list, and nothing else.
 pub spec fn News.answers(self, summary: Summary, sender: Log) -> Bool {

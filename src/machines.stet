@@ -1,6 +1,7 @@
 // A simulated computer that runs one node. A crash loses the node, and leaves only the disk.
 import ./logs { Log, News, Role }
 import ./nodes { Node, Notice }
+import ./requests { Request }
 
 type Power = on(Node, unannounced: List<Notice>) | off(ticks_left: Size)
 
@@ -21,9 +22,34 @@ pub type Machine {
   // What a running node knows is just what a restart would rebuild from the disk.
   claim @saved.role == @role and @saved.is_replay_of(@disk.journal)
   claim if @power is :on(node, _) { node.name == @name and identical(node.log, @saved) }
+  // Which requests a desk has, and which are confirmed, doesn't depend on how the news arrived.
+  claim if @role is :desk { is_made_of(@saved, @disk.journal) }
   claim every method { @name == old @name }
   // Only a save changes what's saved. A crash doesn't, and nor does a restart.
   claim every method except [save] { identical(@saved, old @saved) }
+
+spec fn is_made_of(log: Log, journal: [News]) -> Bool {
+  (every request in log.confirmed {
+    any news in journal { news.confirmed.has(request) }
+  })
+    and (every request in log.tentative {
+      any news in journal { news.tentative.has(request) }
+    })
+    and every news in journal { has_taken_in(log, news) }
+}
+
+spec fn has_taken_in(log: Log, news: News) -> Bool {
+  (every request in news.confirmed { log.confirmed.has(request) })
+    and every request in news.tentative { log.knows(request.id) }
+}
+
+pub spec fn Machine.has_heard_of(self, request: Request) -> Bool {
+  any news in @disk.journal { news.confirmed.has(request) or news.tentative.has(request) }
+}
+
+pub spec fn Machine.has_heard_confirmed(self, request: Request) -> Bool {
+  any news in @disk.journal { news.confirmed.has(request) }
+}
 
 pub fn Machine.new(name: Str, role: Role) -> Machine {
   claim result.name == name and result.saved.role == role
@@ -43,12 +69,33 @@ pub fn Machine.node(self) -> read Node? {
 // `take_notices`, so a crash can come between the two.
 pub fn Machine.save(edit self, take news: News) {
   require @power is :on(_, _)
+  proved require news.continues(@saved.confirmed)
   claim @saved.follows(old @saved, news)
 
   :on(node, unannounced) = edit @power else never
   unannounced.append(node.learn(news))
+  proof if @role is :desk { stays_made_of(@saved, @disk.journal, news, node.log) }
   @disk.journal.push(news)
   @saved = proof_only(node.log)
+}
+
+proof fn stays_made_of(before: Log, journal: [News], news: News, after: Log) {
+  require before.role is :desk, is_made_of(before, journal)
+  require news.continues(before.confirmed), after.follows(before, news)
+  claim is_made_of(after, journal + [news])
+
+  prove after.extends(before)
+  prove every at, request in news.confirmed {
+    news.from + at < after.confirmed.size and after.confirmed[news.from + at] == request
+  }
+
+  prove has_taken_in(after, news)
+  prove every earlier in journal { has_taken_in(after, earlier) }
+  prove every request in after.confirmed {
+    before.confirmed.has(request) or news.confirmed.has(request)
+  }
+
+  prove (journal + [news])[journal.size] == news
 }
 
 // Returns the notices that teachers haven't had yet. While the machine is down, they have to wait.

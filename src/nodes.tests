@@ -1,4 +1,5 @@
-import ./samples { id, slot }
+import random
+import ./samples { SmallWish, id, slot }
 
 fn wish(title: Str, choices: [Slot], after: RequestId? = none) -> Wish {
   Wish { title, choices: copy choices, after }
@@ -58,4 +59,33 @@ test "a node recovers its schedule from its journal, and doesn't reuse an id" {
   recovered = Node.recover("north", :desk, journal)
   expect recovered.schedule.bookings == north.schedule.bookings
   expect recovered.draft(hall_or_hut("talk")).id == id(4, "north")
+}
+
+type Source = desk | office | both
+
+test "desks that hear the same news in different orders show the same schedule" (
+  steps: List<(SmallWish, Source)>,
+  seed: u8,
+) {
+  // Each request is made apart from the others, and the office hears of some.
+  var office = Node.recover("office", :office, []), all_news = List<News>()
+  for number, (small, source) in steps {
+    news = News { tentative: [desk("desk {number}").draft(small.wish("request {number}", []))] }
+    if source is :desk | :both { all_news.push(news) }
+    if source is :office | :both {
+      _ = office.learn(news)
+      all_news.push(office.log.news_for(desk("new").log.summary()))
+    }
+  }
+
+  var north = desk("north"), south = desk("south"), rng = random.new(seed)
+  for news in all_news { _ = north.learn(news) }
+
+  var jumbled = all_news + all_news
+  rng.shuffle(edit jumbled)
+  for news in jumbled { _ = south.learn(news) }
+
+  expect north.schedule.bookings.size == steps.size
+  expect south.schedule.bookings == north.schedule.bookings
+  expect south.log.confirmed == office.log.confirmed
 }

@@ -254,6 +254,13 @@ pub fn Network.tick(edit self) {
 // Ends the faults, restarts every machine, links each desk to the office, and waits until every
 // node has confirmed every request.
 pub fn Network.heal(edit self) {
+  // That the wait ends is only tested.
+  claim every machine in @machines {
+    machine.node() is some(node)
+      and node.log.tentative.is_empty()
+      and are_among(@accepted, node.log.confirmed)
+  }
+
   @faults = Faults {}
   for at in 0..@machines.size {
     if @machines[at].node() is none { @restart(at) }
@@ -261,9 +268,13 @@ pub fn Network.heal(edit self) {
   }
 
   while not @is_settled() { @tick() }
+
+  proof soundness.settled_is_complete(@machines, @accepted)
 }
 
 fn Network.is_settled(self) -> Bool {
+  claim if result { soundness.are_settled(@machines) }
+
   home = @machines[office].node() else return false
   @machines.all(machine => {
     node = machine.node() else return false

@@ -2,7 +2,9 @@
 // keeps it so. `Network` claims these, and agreement.stet draws the rules in NOTES.md from them.
 // They're about what each machine has saved, so they cover those that are down. Nothing here is
 // run.
-import ./logs { Log, News, Summary, has_id, has_prerequisites_first, is_in_common_order }
+import ./logs {
+  Log, News, Summary, has_id, has_no_repeats, has_prerequisites_first, is_in_common_order,
+}
 import ./machines { Machine }
 import ./requests { Request, RequestId }
 
@@ -26,9 +28,9 @@ pub spec fn have_grown(before: [Machine], after: [Machine]) -> Bool {
   }
 }
 
-// Whether each request here is an accepted one, just as it was accepted.
-pub spec fn are_among(requests: [Request], accepted: [Request]) -> Bool {
-  every request in requests { accepted.has(request) }
+// Whether each of these very requests is among the others, and not just one with its id.
+pub spec fn are_among(requests: [Request], others: [Request]) -> Bool {
+  every request in requests { others.has(request) }
 }
 
 pub spec fn hold_only(machines: [Machine], accepted: [Request]) -> Bool {
@@ -78,6 +80,25 @@ pub spec fn leaves_no_gap(news: News, log: Log) -> Bool {
       log.knows(id) or has_id(news.confirmed, id) or has_id(news.tentative, id)
     }
   }
+}
+
+pub spec fn are_settled(machines: [Machine]) -> Bool {
+  every machine in machines {
+    machine.node() is not none
+      and machine.saved.tentative.is_empty()
+      and machine.saved.confirmed.size == official(machines).size
+  }
+}
+
+// Once no desk has anything left to pass on, the office has confirmed every accepted request.
+pub proof fn settled_is_complete(machines: [Machine], accepted: [Request]) {
+  require are_settled(machines), are_in_step(machines), has_no_repeats(accepted)
+  require hold_only(machines, accepted), keep_their_own(machines, accepted)
+  claim every machine in machines { are_among(accepted, machine.saved.confirmed) }
+
+  prove every machine in machines { machine.saved.confirmed == official(machines) }
+  prove every request in accepted { has_id(official(machines), request.id) }
+  prove are_among(accepted, official(machines))
 }
 
 // An answer has whatever its requests follow, unless the summary shows that the asker has that.

@@ -128,7 +128,10 @@ fn Witness.check(edit self) {
 
 // Rules 5 and 6: in the end, every node has confirmed just the requests that were accepted.
 fn Witness.finish(edit self) {
+  // It takes a tick to ask, and two each way for news to reach the office and come back.
+  healed_at = @network.now
   @network.heal()
+  expect @network.now - healed_at <= 5
   @check()
   expect @accepted.size + @refused.size == @asked.size
   expect @confirmed.size == @accepted.size and @told_confirmed.size == @accepted.size

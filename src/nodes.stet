@@ -38,6 +38,14 @@ pub spec fn Node.confirmed_bookings(self) -> [Booking] { @schedule.bookings[..@l
 // What a desk has to tell a teacher who booked there.
 pub type Notice = accepted(Booking) | moved(Booking, from: Slot?) | confirmed(Booking)
 
+// Whether the notice says what the node's schedule does.
+spec fn Notice.is_true_of(self, node: Node) -> Bool {
+  match self {
+    :accepted(booking) | :moved(booking, _) => node.schedule.bookings.has(booking)
+    :confirmed(booking) => node.confirmed_bookings().has(booking)
+  }
+}
+
 pub data UnknownBooking {}
 
 // Starts a node from what it had saved. A new node's journal is empty.
@@ -75,6 +83,8 @@ pub fn Node.learn(edit self, news: News) -> List<Notice> {
   claim every request in old @log.tentative { @log.knows(request.id) }
   claim every request in news.tentative { @log.knows(request.id) }
 
+  claim every notice in result { notice.is_true_of(self) }
+
   settled = @log.confirmed.size
   size_before = @schedule.bookings.size
   @log.learn(news)
@@ -85,6 +95,8 @@ pub fn Node.learn(edit self, news: News) -> List<Notice> {
 // Before the news, the first `settled` bookings were confirmed. It left the first `kept` alone, and
 // took back the rest, which are `undone`.
 fn Node.notices(self, settled: Size, kept: Size, undone: [Booking]) -> List<Notice> {
+  claim every notice in result { notice.is_true_of(self) }
+
   earlier_slots = Map.of(undone, booking => (booking.request.id, booking.slot))
   var notices = List<Notice>()
   for at in settled..@schedule.bookings.size {

@@ -2,7 +2,7 @@
 // only at what a teacher could see: each desk's schedule, and the notices.
 import random
 import ./model
-import ./networks { Faults, Network }
+import ./networks { Faults, Network, Refusal }
 import ./requests { Request, Slot, Wish }
 import ./samples { SmallSlot, SmallWish }
 
@@ -21,7 +21,7 @@ type Step =
 type Witness {
   network: Network,
   asked: Map<Text, Wish> = Map(),
-  refused: Set<Text> = Set(),
+  refused: Map<Text, Refusal> = Map(),
   accepted: List<Request> = [],
   told: Map<Text, Slot?> = Map(),  // What each teacher last heard.
   told_confirmed: Set<Text> = Set(),
@@ -40,7 +40,14 @@ fn Witness.perform(edit self, step: Step) {
       wish = small.wish("request {@asked.size + 1}", @accepted)
       @asked[wish.title] = wish
       after = @accepted.first_where(other => other.id == wish.after)?.wish.title
+      excuse = @excuse(at, wish)
       @network.book(at, wish.title, wish.choices, after)
+      @read_notices()
+      match @refused.get(wish.title) {
+        none => expect excuse is none
+        some(:crashed_before_saving) => expect excuse is none and @network.faults.crash > 0
+        some(refusal) => expect excuse == refusal
+      }
     }
     :link(a, b) => if a != b { @network.link(a, b) }
     :cut(a, b) => @network.cut(a, b)
@@ -57,10 +64,18 @@ fn Witness.perform(edit self, step: Step) {
   @check()
 }
 
+// Why this desk has to refuse the wish, if it has to.
+fn Witness.excuse(self, at: Place, wish: Wish) -> Refusal? {
+  node = @network.machines[at].node() else return :desk_is_down
+  id = try wish.after
+  if node.schedule.bookings.any(booking => booking.request.id == id) { return none }
+  :unknown_booking
+}
+
 // Each notice has to follow from the last one about that booking.
 fn Witness.read_notices(edit self) {
   for event in @network.take_events() {
-    if event.what is :refused(title, _) { @refused.add(title) }
+    if event.what is :refused(title, refusal) { @refused[title] = refusal }
     :notice(notice) = event.what else continue
     match notice {
       :accepted(booking) => {
@@ -113,7 +128,7 @@ fn Witness.check(edit self) {
 
     // Rule 5: each row is just what a teacher asked for, and wasn't refused.
     expect order.all(request => @asked.get(request.wish.title) == request.wish)
-    expect not titles.has_any(@refused)
+    expect not titles.any(title => @refused.has(title))
 
     // Rule 6: tentative requests are in the common order.
     expect order[count..].map(request => (request.id.stamp, request.id.desk)).is_sorted()

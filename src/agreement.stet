@@ -20,17 +20,12 @@ pub proof fn prerequisites_come_first(network: Network, at: Size, node: Node) {
 
   log = node.log
   order = log.confirmed + log.tentative
-  rows_are_the_log(node)
   prove has_prerequisites_first(log.confirmed)
-  prove order[log.confirmed.size..] == log.tentative
+
+  // A tentative request's prerequisite is known here, and is confirmed or has a smaller id.
   prove every row in log.confirmed.size..order.size {
     if order[row].wish.after is some(id) { has_id(order[..row], id) }
-  } by {
-    soundness.prerequisite_is_earlier(order, log.confirmed.size, row)
   }
-
-  prove has_prerequisites_first(order)
-  prove every row, request in order { node.schedule.bookings[row].request == request }
 }
 
 // Rule 4. A booking that a node has confirmed is still confirmed there, and in the same place.
@@ -124,9 +119,9 @@ pub proof fn same_news_same_schedule(network: Network, here: Size, a: Node, ther
 
   has_all_that_it_heard(network, here, a, there, b)
   has_all_that_it_heard(network, there, b, here, a)
+
+  // Both are the first few of the office's order, and there are as many of each.
   prove a.log.confirmed == b.log.confirmed
-  prove every request in a.log.tentative { b.log.tentative.has(request) }
-  prove every request in b.log.tentative { a.log.tentative.has(request) }
   same_members_sorted(a.log.tentative, b.log.tentative, (x, y) => x.id < y.id)
   same_log_same_schedule(a, b)
 }
@@ -218,11 +213,6 @@ pub fn survives_crash(take machine: Machine, ticks: Size) -> ProofOnly<Bool> {
 pub proof fn same_log_same_schedule(a: Node, b: Node) {
   require a.log.confirmed == b.log.confirmed and a.log.tentative == b.log.tentative
   claim a.schedule.bookings == b.schedule.bookings
-
-  prove every at in a.log.confirmed.size..a.schedule.bookings.size {
-    a.schedule.bookings[at].request == a.log.tentative[at - a.log.confirmed.size]
-      and b.schedule.bookings[at].request == a.log.tentative[at - a.log.confirmed.size]
-  }
 
   same_order_same_bookings(a.schedule, b.schedule, a.schedule.bookings.size)
 }

@@ -83,19 +83,6 @@ proof fn stays_made_of(before: Log, journal: [News], news: News, after: Log) {
   require before.role is :desk, is_made_of(before, journal)
   require news.continues(before.confirmed), after.follows(before, news)
   claim is_made_of(after, journal + [news])
-
-  prove after.extends(before)
-  prove every at, request in news.confirmed {
-    news.from + at < after.confirmed.size and after.confirmed[news.from + at] == request
-  }
-
-  prove has_taken_in(after, news)
-  prove every earlier in journal { has_taken_in(after, earlier) }
-  prove every request in after.confirmed {
-    before.confirmed.has(request) or news.confirmed.has(request)
-  }
-
-  prove (journal + [news])[journal.size] == news
 }
 
 // Returns the notices that teachers haven't had yet. While the machine is down, they have to wait.
@@ -122,7 +109,6 @@ pub fn Machine.restart(edit self) -> List<Notice> {
   var node = Node.recover(@name, @role, @disk.journal[..@disk.announced])
   var unannounced = List<Notice>()
   for at in @disk.announced..@disk.journal.size {
-    invariant node.name == @name
     invariant node.log.role == @role and node.log.is_replay_of(@disk.journal[..at])
 
     unannounced.append(node.learn(@disk.journal[at]))

@@ -71,12 +71,10 @@ fn schedule_text(node: Node) -> Text {
   for at, booking in bookings {
     wish = booking.request.wish
     prove schedules.is_first_fit(bookings[..at], wish, booking.slot)
-    prove if booking.slot is some(slot) { wish.choices.has(slot) }
     status = if at < node.log.confirmed.size { "confirmed" } else { "tentative" }
     mark = if booking.is_displaced() { "  (displaced)" } else { "" }
     text += "  {status}  {wish.title.pad_end(width)}  {place(booking.slot)}{mark}\n"
     for choice in wish.choices[..booking.rank()] {
-      prove not schedules.fits(bookings[..at], wish, choice)
       reason = reason_against(bookings[..at], booking, choice)
       text += "{" ".repeat(width + 17)}not {place(choice)}: {reason}\n"
     }

@@ -97,7 +97,6 @@ pub proof fn settled_is_complete(machines: [Machine], accepted: [Request]) {
   claim every machine in machines { are_among(accepted, machine.saved.confirmed) }
 
   prove every machine in machines { machine.saved.confirmed == official(machines) }
-  prove every request in accepted { has_id(official(machines), request.id) }
   prove are_among(accepted, official(machines))
 }
 
@@ -114,14 +113,7 @@ pub proof fn answer_leaves_no_gap(
   require news.answers(summary, sender)
   claim leaves_no_gap(news, asker)
 
-  prove every at, request in sender.confirmed {
-    if at < news.from {
-      asker.confirmed[at] == request
-    } else {
-      news.confirmed[at - news.from] == request
-    }
-  }
-
+  // All that the sender knows of is in the answer, or else the asker has it.
   prove every id: RequestId {
     if sender.knows(id) {
       asker.knows(id) or has_id(news.confirmed, id) or has_id(news.tentative, id)
@@ -129,6 +121,7 @@ pub proof fn answer_leaves_no_gap(
   }
 }
 
+// `after` is the machines once the one at `at` has saved the news.
 pub proof fn saving_keeps_prerequisites(before: [Machine], at: Int, news: News, after: [Machine]) {
   require 0 <= at < before.size and after.size == before.size
   require every other in 0..before.size { other == at or identical(after[other], before[other]) }
@@ -138,15 +131,11 @@ pub proof fn saving_keeps_prerequisites(before: [Machine], at: Int, news: News, 
   require every request in news.tentative { sorts_after_prerequisite(request) }
   claim have_grown(before, after), have_prerequisites(after)
 
-  learning_extends(before[at].saved, news, after[at].saved)
   learning_keeps_prerequisites(before[at].saved, news, after[at].saved, official(before))
 }
 
-proof fn learning_extends(before: Log, news: News, after: Log) {
-  require after.follows(before, news)
-  claim after.extends(before)
-}
-
+// The office confirms what arrives together in the order of its ids, which puts a sitting before
+// its talk. `order` is the office's, before the news.
 proof fn learning_keeps_prerequisites(before: Log, news: News, after: Log, order: [Request]) {
   require after.follows(before, news), leaves_no_gap(news, before), knows_prerequisites(before)
   require before.confirmed.is_prefix_of(order),
@@ -156,32 +145,4 @@ proof fn learning_keeps_prerequisites(before: Log, news: News, after: Log, order
   require every request in news.tentative { sorts_after_prerequisite(request) }
   claim knows_prerequisites(after)
   claim if before.role is :office { has_prerequisites_first(after.confirmed) }
-
-  learning_extends(before, news, after)
-  prove every at, request in news.confirmed {
-    news.from + at < after.confirmed.size and after.confirmed[news.from + at] == request
-  }
-
-  prove every request in news.tentative {
-    if request.wish.after is some(id) { after.knows(id) }
-  }
-
-  if before.role is :office {
-    prove every at in before.confirmed.size..after.confirmed.size {
-      if after.confirmed[at].wish.after is some(id) { has_id(after.confirmed[..at], id) }
-    } by {
-      prerequisite_is_earlier(after.confirmed, before.confirmed.size, at)
-    }
-  }
-}
-
-// If a list ends in the common order, a request in that part comes after the one that it follows.
-pub proof fn prerequisite_is_earlier(list: [Request], from: Int, at: Int) {
-  require 0 <= from <= at < list.size, is_in_common_order(list[from..])
-  require sorts_after_prerequisite(list[at])
-  claim if list[at].wish.after is some(id) and has_id(list, id) { has_id(list[..at], id) }
-
-  prove every later in at + 1..list.size {
-    list[from..][at - from].id < list[from..][later - from].id
-  }
 }

@@ -132,11 +132,12 @@ pub fn Network.crash(edit self, at: Size, ticks: Size) {
 
 // A teacher comes to a desk. `after` is the title of the booking that this one has to follow.
 pub fn Network.book(edit self, at: Size, title: Str, choices: Choices, after: Text?) {
-  // Either the teacher is refused, or this one request is accepted.
+  // Either the teacher is refused, or this one request is accepted, as this desk's own.
   claim if @accepted == old @accepted {
     @events.last()?.what is some(:refused(refused, _)) and refused == title
   } else {
     adds_request(old @accepted, @accepted, title, choices, after)
+      and @accepted.last()?.id.desk == @machines[at].name
   }
 
   // A desk that's up, and doesn't crash, refuses only to follow a booking that it hasn't heard of.
@@ -150,6 +151,7 @@ fn Network.try_booking(edit self, at: Size, title: Str, choices: Choices, after:
     @accepted == old @accepted
   } else {
     adds_request(old @accepted, @accepted, title, choices, after)
+      and @accepted.last()?.id.desk == @machines[at].name
   }
 
   claim if (old self).can_accept(at, after) { succeeds }

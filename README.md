@@ -39,24 +39,46 @@ and no two bookings share a title. There's always a node called `office`, and li
 | `show [NODE...]` | Prints those nodes' schedules, or all of them. |
 
 ## What's proved
-- No schedule ever has two bookings in one room at the same moment.
-- Each request has its first choice that fits after those before it in the node's order, and is
-  unplaced only if none fits. A booking that follows another has a place only if that one has, and
-  is over in time.
-- No news moves a confirmed booking or takes back its confirmation, and nor does a crash and restart.
-- Taking in news never drops a request that a node had, or a tentative one that the news brings. The
-  office confirms none twice, and a desk never lists a tentative one twice.
-- A desk whose confirmed requests are the first few of the office's stays that way when it hears
-  from another such node, and shows each of them just where the office does.
+These hold on the network that `play` runs, with any number of desks, whatever is lost, repeated,
+delayed or cut off, and whatever crashes. The numbers are those of the rules in NOTES.md.
 
-The proofs suppose that memory doesn't run out.
+1. No schedule ever has two bookings in one room at the same moment.
+2. Each request has its first choice that fits after those before it in the node's order, and is
+   unplaced only if none fits.
+3. A booking that follows another has a place only if that one has, and is over in time. It never
+   reaches a node ahead of that one, and is always run after it.
+4. Once a node has confirmed a booking, it stays confirmed there, in the same room and at the same
+   time. No other node ever confirms it elsewhere.
+5. An accepted request has the title, the choices and the prerequisite that the teacher gave, and an
+   id that no other has. Its desk lists it, unchanged, whenever that desk is up, and so does any node
+   that has listed it once. No node lists a request twice, or one that wasn't accepted. A crash and a
+   restart change nothing in a node's schedule, whether confirmed or tentative.
+6. Two desks that have heard of the same requests and the same confirmations have the same schedule.
+   The office confirms requests that arrive in one message in the common order. One answer from a
+   neighbor tells a node of every request and confirmation that the neighbor had. When `heal` ends,
+   every node is up, and has confirmed every accepted request.
+
+It's also proved that:
+- A desk that's up, with random crashes off, accepts any request that follows no other.
+- When a node makes a notice, it gives the place that's in its schedule, and says "confirmed" only of
+  a confirmed booking.
+- Putting a node's schedule into words never panics.
+
+The proofs are about calls that return, so they suppose that memory doesn't run out, and the last is
+the only one that rules out a panic. They start from the steps that were read from a script, and stop
+at the schedules that the nodes hold, before those are printed.
 
 ## What's only tested
-- That those steps add up across a whole network: nodes never disagree about a confirmed booking,
-  and once the links work, each accepted request is confirmed everywhere, once. src/whole_system.tests
-  checks this after every tick under random faults, and compares each schedule with a plain model.
-- That a request never reaches a node ahead of the one that it follows.
-- The notices to teachers, the *displaced* mark, reading scripts and printing schedules.
+- That news gets through in the end: `heal` ends within five ticks, and requests also cross bad links.
+- That teachers get each notice, once and in order, even across a crash. That a refusal gives the true
+  reason, and that a request that follows another is accepted if its desk has heard of that one.
+- The *displaced* mark, reading scripts, the words that are printed, and `invent`.
+
+src/whole_system.tests checks the rules and the notices after every tick under random faults, and
+compares each schedule with a plain model. test/large.sh checks the printed text of a large run.
+
+Two things are checked at run time: a slot ends after it starts, and a request's first offer is one
+of its choices.
 
 The simulation doesn't corrupt messages, tear a saved record or lose a disk, and no node lies.
 
@@ -65,5 +87,6 @@ So 8,000 invented requests play in about 2 seconds with no crashes, and 30 at th
 
 ## The code
 The nodes' rules are in src/requests.stet, schedules.stet (placing), logs.stet (order and gossip) and
-nodes.stet, with proofs about pairs of nodes in agreement.stet. machines.stet and networks.stet are
-the simulation, and the rest is the command. NOTES.md has the open questions and the rules.
+nodes.stet. machines.stet and networks.stet are the simulation. soundness.stet defines what always
+holds of a network, and agreement.stet proves rules 3 to 6 from that. The rest is the command.
+NOTES.md has the open questions and the rules.

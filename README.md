@@ -54,9 +54,9 @@ delayed or cut off, and whatever crashes. The numbers are those of the rules in 
    that has listed it once. No node lists a request twice, or one that wasn't accepted. A crash and a
    restart change nothing in a node's schedule, whether confirmed or tentative.
 6. Two desks that have heard of the same requests and the same confirmations have the same schedule.
-   The office confirms requests that arrive in one message in the common order. One answer from a
-   neighbor tells a node of every request and confirmation that the neighbor had. When `heal` ends,
-   every node is up, and has confirmed every accepted request.
+   The office confirms requests that arrive in one message in the common order. A node that takes in
+   a neighbor's answer then knows of every request and confirmation that the neighbor had. When `heal`
+   ends, every node is up, and has confirmed every accepted request.
 
 It's also proved that:
 - A desk that's up, with random crashes off, accepts any request that follows no other.
@@ -65,8 +65,8 @@ It's also proved that:
 - Putting a node's schedule into words never panics.
 
 The proofs are about calls that return, so they suppose that memory doesn't run out, and the last is
-the only one that rules out a panic. They start from the steps that were read from a script, and stop
-at the schedules that the nodes hold, before those are printed.
+the only one that rules out a panic. They start where a script's command is handed to the network, and
+stop at the schedules that the nodes hold, before those are printed.
 
 ## What's only tested
 - That news gets through in the end: `heal` ends within five ticks, and requests also cross bad links.

@@ -13,3 +13,40 @@ test "a desk isn't shown before it's declared" {
 test "a desk can't be declared after `heal`, which has to link every desk" {
   expect transcript("desks north\nheal\ndesks south\nwait 5") fails BadLine { number: 3, .. }
 }
+
+type Line = desks | book | link | cut | crash | faults | wait | heal | show
+
+// Each line is about the desk that was declared last.
+fn script_of(lines: [Line]) -> Text {
+  var script = "rooms hall\ndesks first\n", desk: Text = "first"
+  for number, line in lines {
+    if line is :desks { desk = "desk-{number}" }
+    script.add(match line {
+      :desks => "desks {desk}\n"
+      :book => "book {desk} sitting-{number}: hall 2027-03-01 09:00 to 10:00\n"
+      :link => "link {desk} office\n"
+      :cut => "cut {desk} office\n"
+      :crash => "crash {desk} 2\n"
+      :faults => "faults loss 30 duplicate 30 delay 2 crash 30\n"
+      :wait => "wait 3\n"
+      :heal => "heal\n"
+      :show => "show\n"
+    })
+  }
+
+  script
+}
+
+test "declaring a desk changes nothing that came before it" (lines: List<Line>) {
+  without = transcript(script_of(lines)) catch _ {
+    expect lines.has(:heal) and lines.has(:desks)
+    return
+  }
+
+  longer = transcript(script_of(lines + [Line.desks])) catch _ {
+    expect lines.has(:heal)
+    return
+  }
+
+  expect longer == without
+}

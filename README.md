@@ -28,7 +28,7 @@ and no two bookings share a title. There's always a node called `office`, and li
 
 | Command | What it does |
 |-|-|
-| `rooms NAME...`, `desks NAME...` | Declares them, before they're used. |
+| `rooms NAME...`, `desks NAME...` | Declares them, before they're used. `heal` uses every desk, so none can be declared after it. |
 | `book NODE TITLE: CHOICE, CHOICE...` | Makes a request, best choice first. A choice is `hall 2027-03-01 09:00 to 10:00`, or `hut 2027-03-01 18:00 to 2027-03-03 08:00`. |
 | `book NODE TITLE after TITLE: CHOICE...` | The same, but it can't start until that other booking is over. |
 | `link NODE NODE`, `cut NODE NODE` | Brings a link up or down. |
@@ -36,7 +36,7 @@ and no two bookings share a title. There's always a node called `office`, and li
 | `crash NODE TICKS` | Takes a node down for that long. Only what it had saved survives. |
 | `wait TICKS` | Lets time pass. News takes three ticks to cross a good link that has just come up. |
 | `heal` | Ends the faults, restarts every node, links each desk to the office, and waits until everything is confirmed everywhere. |
-| `show [NODE...]` | Prints those nodes' schedules, or all of them. |
+| `show [NODE...]` | Prints those nodes' schedules, or those of all that have been declared. |
 
 ## What's proved
 These hold on the network that `play` runs, with any number of desks, whatever is lost, repeated,

@@ -26,14 +26,6 @@ fn perform<E>(edit network: Network, step: Step, print: fn(Str) fails E) {
     :faults(faults) => network.faults = faults
     :wait(ticks) => for _ in 0..ticks { network.tick() }
     :heal => network.heal()
-    :show(named) => {
-      nodes = if named.is_empty() {
-        List.filled_by(network.machines.size, at => Size(at))
-      } else {
-        named
-      }
-
-      print(reports.schedules_at(network, nodes))
-    }
+    :show(nodes) => print(reports.schedules_at(network, nodes))
   }
 }

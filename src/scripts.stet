@@ -13,7 +13,7 @@ pub type Step =
   | faults(Faults)
   | wait(ticks: Size)
   | heal
-  | show(nodes: List<Size>)  // With none, it shows them all.
+  | show(nodes: List<Size>)
 
 pub type Script { pub readonly desks: List<Text>, pub readonly steps: List<Step> }
   claim networks.are_desk_names(@desks)
@@ -42,6 +42,7 @@ type Reader {
   rooms: Set<Text> = Set(),
   titles: Set<Text> = Set(),
   steps: List<Step> = [],
+  has_healed: Bool = false,
 }
   claim @nodes.first() == networks.office_name and @nodes.all_distinct(name => name)
 
@@ -70,6 +71,10 @@ fn Reader.read_line(edit self, line: Str) {
       check_new_name(name, @rooms.has(name))
       @rooms.add(name)
     }
+    // The network has all of its desks from the start, so `heal` would have linked this one too.
+    (:desks, _) if @has_healed => fail Mistake {
+      message: "desks have to be declared before `heal`",
+    }
     (:desks, [_, ..]) => for name in rest {
       check_new_name(name, @nodes.has(name))
       @nodes.push(name)
@@ -78,6 +83,7 @@ fn Reader.read_line(edit self, line: Str) {
   }
 
   if command is :book { @titles.add(rest[1]) }
+  if command is :heal { @has_healed = true }
 }
 
 // `choices` is what comes after the colon, which only `book` has.
@@ -92,6 +98,7 @@ fn Reader.step(self, command: Command, words: [Str], choices: Str) -> Step {
     (:faults, _) => :faults(faults(words))
     (:wait, [length]) => :wait(ticks(length))
     (:heal, []) => :heal
+    (:show, []) => :show(List.filled_by(@nodes.size, at => Size(at)))
     (:show, _) => :show(words.map(name => @node(name)))
     else => fail command.misuse()
   }

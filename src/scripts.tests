@@ -73,3 +73,8 @@ test "a damaged script is read or refused, and never panics" (position: u16, new
   text = input.utf8_lossy()
   _ = parse(text) catch e { expect 1 <= e.number <= text.lines().size }
 }
+
+test "lines that end with a bare CR aren't taken for one long line" {
+  expect parse("rooms hall\rdesks north\rshow\r") fails BadLine { number: 1, .. }
+  expect parse("# Monday\rshow\r") fails BadLine { number: 1, .. }
+}

@@ -78,3 +78,15 @@ test "lines that end with a bare CR aren't taken for one long line" {
   expect parse("rooms hall\rdesks north\rshow\r") fails BadLine { number: 1, .. }
   expect parse("# Monday\rshow\r") fails BadLine { number: 1, .. }
 }
+
+test "whatever ends a line in an editor, the next line is read or the script is refused" {
+  // These are Unicode's line breaks, but for the two that only turn or scroll a page.
+  ending = each("\n", "\r\n", "\r", "\r\r\n", "\n\r", "\u{85}", "\u{2028}", "\u{2029}")
+  first = each("# Monday", "rooms hall", "desks north", "wait 1  # a while")
+  script = parse("{first}{ending}heal") catch _ {
+    expect not ending.has('\n')
+    return
+  }
+
+  expect script.steps.last() == :heal
+}

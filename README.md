@@ -23,8 +23,9 @@ and `invent --help` lists its options. The exit code is 1 for a mistake in the s
 option or an unreadable file, and 3 if the output can't be written.
 
 ## Scripts
-A script has one command on each line, and `#` starts a comment. Names and titles are single words,
-and no two bookings share a title. There's always a node called `office`, and links start out down.
+A script has one command on each line, which ends with LF or CR LF, and `#` starts a comment. Names
+and titles are single words, and no two bookings share a title. There's always a node called `office`,
+and links start out down.
 
 | Command | What it does |
 |-|-|

@@ -49,12 +49,22 @@ type Reader {
 pub fn parse(text: Str) -> Script {
   var reader = Reader {}
   for index, line in text.lines() {
-    reader.read_line(line.cut('#').0) catch e {
+    reader.read_line(command_on(line)) catch e {
       fail BadLine { number: index + 1, message: e.message }
     }
   }
 
   Script { desks: copy reader.nodes[1..], steps: take reader.steps }
+}
+
+// The line without its comment.
+fn command_on(line: Str) -> Str {
+  // An editor shows what follows one of these as another line.
+  if line.trim().chars.any(c => c is '\r' | '\u{85}' | '\u{2028}' | '\u{2029}') {
+    fail Mistake { message: "a line has to end with LF or CR LF" }
+  }
+
+  line.cut('#').0
 }
 
 fn Reader.read_line(edit self, line: Str) {

@@ -90,3 +90,7 @@ test "whatever ends a line in an editor, the next line is read or the script is 
 
   expect script.steps.last() == :heal
 }
+
+test "an accent that's typed another way doesn't make a second room" {
+  expect complaint("rooms caf\u{e9} cafe\u{301}") == "the name `caf\u{e9}` is already in use"
+}

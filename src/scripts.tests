@@ -94,3 +94,32 @@ test "whatever ends a line in an editor, the next line is read or the script is 
 test "an accent that's typed another way doesn't make a second room" {
   expect complaint("rooms caf\u{e9} cafe\u{301}") == "the name `caf\u{e9}` is already in use"
 }
+
+const every_name = """
+  rooms café
+  desks gîte
+  book gîte thé: café 2027-03-01 09:00 to 10:00
+  book office dîner after thé: café 2027-03-01 09:00 to 11:00
+  link gîte office
+  show gîte
+  """
+
+test "a script that looks the same is read the same" {
+  (plain, disguised) = each(
+    ("é", "e\u{301}"),
+    ("î", "i\u{302}"),
+    ("é", "e\u{200b}\u{301}"),
+    ("é", "é\u{200b}"),
+    ("t", "\u{ad}t"),
+    ("c", "\u{feff}c"),
+    ("î", "î\u{fe0f}"),
+    (" ", "\u{a0}"),
+    (" ", " \u{202f}"),
+  )
+
+  var lines = every_name.lines().map(line => Text(line))
+  at = each(0..lines.size)
+  lines[at] = lines[at].replace(plain, disguised)
+  (script, expected) = (parse(lines.join("\n")), parse(every_name))
+  expect script.desks == expected.desks and script.steps == expected.steps
+}

@@ -34,6 +34,8 @@ SPEC.md leaves these open. Each says what the program does today.
 - A desk refuses a request while it's down, or if it crashes before saving it. If it crashes just
   after saving, the request stands, and the teacher hears when the desk restarts.
 - Only the desk where a request was made announces what becomes of it.
+- Names are the same if they differ only in how an accent was typed, or in invisible characters, which
+  are dropped. Any kind of space ends a word. Capitals count, so `Hall` isn't `hall`.
 - A script that has a mistake isn't played at all.
 - A message is lost if its link or its receiver is down when it's due.
 - Times are whole minutes on the center's wall clock, with no time zone or daylight saving.

@@ -1,5 +1,6 @@
 // Reads a script, which says what teachers ask for and what happens to the network. README.md has
 // the format. The whole script is checked before any of it is played.
+import unicode
 import ./networks { Faults, Percent }
 import ./requests { Choices, Slot }
 import ./slot_text
@@ -49,7 +50,7 @@ type Reader {
 pub fn parse(text: Str) -> Script {
   var reader = Reader {}
   for index, line in text.lines() {
-    reader.read_line(command_on(line)) catch e {
+    reader.read_line(as_it_looks(command_on(line))) catch e {
       fail BadLine { number: index + 1, message: e.message }
     }
   }
@@ -65,6 +66,23 @@ fn command_on(line: Str) -> Str {
   }
 
   line.cut('#').0
+}
+
+// Gives one spelling to text that only a computer could tell apart, or else one room could go by
+// two names. What's unsafe to print is left in, to be refused.
+fn as_it_looks(text: Str) -> Text {
+  var visible = ""
+  for c in text.chars {
+    if c.is_unsafe_to_print() {
+      visible.push_char(c)
+    } else if c.is_space() {
+      visible.push(' ')
+    } else if not unicode.is_default_ignorable(c) {
+      visible.push_char(c)
+    }
+  }
+
+  unicode.nfc(visible)
 }
 
 fn Reader.read_line(edit self, line: Str) {

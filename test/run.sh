@@ -17,3 +17,8 @@ code=0
 printf '\377' | "$PROGRAM" play 2> err || code=$?
 [ "$code" = 1 ]
 grep -qF "isn't UTF-8" err
+
+code=0
+"$PROGRAM" invent --desks 9223372036854775807 > out 2> err || code=$?
+[ "$code" = 2 ]
+grep -qF -- '--desks' err

@@ -18,9 +18,9 @@ simulated network with faulty links and crashes.
                             not hall 2027-03-01 09:00 to 10:00: taken by yoga
 
 Rows are in the order that they're run. One is *displaced* if it's now worse off than when its desk
-accepted it. The same script and seed always give the same output. `invent` prints a random script,
-and `invent --help` lists its options. The exit code is 1 for a mistake in the script, 2 for a wrong
-option or an unreadable file, and 3 if the output can't be written.
+accepted it. The same script and seed always give the same output. `invent` prints a random script
+with up to 100,000 desks, and `invent --help` lists its options. The exit code is 1 for a mistake in
+the script, 2 for a wrong option or an unreadable file, and 3 if the output can't be written.
 
 ## Scripts
 A script has one command on each line, which ends with LF or CR LF, and `#` starts a comment. Names

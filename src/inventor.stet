@@ -14,18 +14,31 @@ const requests_per_day = 16
 
 // With more than this, the dates would pass the year 9999.
 pub type RequestCount = Int where 0 <= it <= 40_000_000
-pub type DeskCount = Int where it >= 1
 
-type Inventor { rng: random.Rng, desks: List<Text>, text: Text = "" }
+// Playing even a short script takes gigabytes with this many, since each desk has its own schedule.
+pub type DeskCount = Int where 1 <= it <= 100_000
 
-pub fn invent(desks: DeskCount, count: RequestCount, faults: Faults, seed: Int) -> Text {
+type Inventor {
+  rng: random.Rng,
+  nodes: List<Text>,  // The office, and then the desks.
+  unprinted: Text = "",
+}
+
+// Passes the script to `print`, a piece at a time.
+pub fn invent<E>(
+  desks: DeskCount,
+  count: RequestCount,
+  faults: Faults,
+  seed: Int,
+  print: fn(Str) fails E,
+) {
   var inventor = Inventor {
     rng: random.new(seed),
-    desks: List.filled_by(desks, at => "desk-{at + 1}"),
+    nodes: [networks.office_name] + List.filled_by(desks, at => "desk-{at + 1}"),
   }
 
   inventor.say("rooms {(halls + interview_rooms).join(" ")}")
-  inventor.say("desks {inventor.desks.join(" ")}")
+  inventor.say("desks {inventor.nodes[1..].join(" ")}")
   inventor.say(
     "faults loss {faults.loss} duplicate {faults.duplicate} delay {faults.delay} crash {faults.crash}"
   )
@@ -34,18 +47,19 @@ pub fn invent(desks: DeskCount, count: RequestCount, faults: Faults, seed: Int) 
   while made < count {
     made += inventor.visit(made + 1, count - made)
     if inventor.rng.chance(0.5) { inventor.meeting() }
+    print(replace(edit inventor.unprinted, ""))
   }
 
   inventor.say("show\nheal\nshow")
-  inventor.text
+  print(inventor.unprinted)
 }
 
-fn Inventor.say(edit self, line: Str) { @text += "{line}\n" }
+fn Inventor.say(edit self, line: Str) { @unprinted += "{line}\n" }
 
 // A teacher books an interview, a sitting, or a sitting and a talk. Returns how many requests that
 // made, which is at most `room_for`.
 fn Inventor.visit(edit self, number: Int, room_for: Int) -> Int {
-  desk = @desks[@rng.below(@desks.size)]
+  desk = @nodes[1 + @rng.below(@nodes.size - 1)]
   day = first_day.start_of_day() + 24h * ((number - 1) / requests_per_day)
 
   // Everyone wants the morning, and will settle for any time of day.
@@ -75,6 +89,6 @@ fn Inventor.book(edit self, head: Str, rooms: [Text], starts: [Moment], length: 
 
 // Two nodes are in touch for a little while.
 fn Inventor.meeting(edit self) {
-  pair = @rng.sample([networks.office_name] + @desks, 2).join(" ")
+  pair = @rng.sample(@nodes, 2).join(" ")
   @say("link {pair}\nwait {@rng.between(3, 10)}\ncut {pair}")
 }

@@ -10,7 +10,9 @@ test "an invented script has what was asked for, and plays to an agreed end" (
   faults: Faults,
   seed: Int,
 ) {
-  script = scripts.parse(invent(desks, count, faults, seed))
+  var text = ""
+  invent(desks, count, faults, seed, piece => text.add(piece))
+  script = scripts.parse(text)
   expect script.desks.size == desks and script.steps[0] == :faults(faults)
   expect script.steps.count(step => step is :book(_, _, _, _)) == count
 

@@ -50,8 +50,12 @@ fn play(options: Play) -> u8 {
 
 fn invent(options: Invent) -> u8 {
   Invent { seed, desks, requests, loss, duplicate, delay, crash } = options
-  script = inventor.invent(desks, requests, Faults { loss, duplicate, delay, crash }, seed)
-  io.with_stdout(add => add(script)) catch e { return complain(3, "the output is incomplete: {e}") }
+  faults = Faults { loss, duplicate, delay, crash }
+  io.with_stdout(
+    add => inventor.invent(desks, requests, faults, seed, piece => add(piece))
+  ) catch e {
+    return complain(3, "the output is incomplete: {e}")
+  }
 
   0
 }

@@ -1,10 +1,14 @@
 // Runs whole networks through faults, and checks the rules in NOTES.md after every step. It looks
-// only at what a teacher could see: each desk's schedule, and the notices.
+// only at what a teacher could see: each desk's schedule, the notices, and the words for both.
 import random
 import ./model
 import ./networks { Faults, Network, Refusal }
+import ./nodes { Node }
+import ./reports
 import ./requests { Request, Slot, Wish }
 import ./samples { SmallSlot, SmallWish }
+import ./schedules { Booking }
+import ./slot_text
 
 type Place = Int where 0 <= it <= 3
 type Ticks = Int where 1 <= it <= 6
@@ -62,6 +66,9 @@ fn Witness.perform(edit self, step: Step) {
   }
 
   @check()
+  for at, machine in @network.machines {
+    if machine.node() is some(node) { check_words(node, reports.schedules_at(@network, [at])) }
+  }
 }
 
 // Why this desk has to refuse the wish, if it has to.
@@ -77,22 +84,27 @@ fn Witness.read_notices(edit self) {
   for event in @network.take_events() {
     if event.what is :refused(title, refusal) { @refused[title] = refusal }
     :notice(notice) = event.what else continue
+    line = reports.event_line(event)
     match notice {
       :accepted(booking) => {
         expect not @told.has(booking.request.wish.title)
         expect booking.slot == booking.request.first_offer
+        expect line.ends_with(" {booking.request.wish.title} is accepted: {place(booking.slot)}\n")
         @accepted.push(booking.request)
         @told[booking.request.wish.title] = booking.slot
       }
       :moved(booking, from) => {
         title = booking.request.wish.title
         expect @told[title] == from and from != booking.slot and not @told_confirmed.has(title)
+        verb = if likes_better(booking, from) { "is displaced" } else { "moves up" }
+        expect line.ends_with(" {title} {verb}: {place(booking.slot)} (was {place(from)})\n")
         @told[title] = booking.slot
         @moves += 1
       }
       :confirmed(booking) => {
         title = booking.request.wish.title
         expect @told[title] == booking.slot and not @told_confirmed.has(title)
+        expect line.ends_with(" {title} is confirmed: {place(booking.slot)}\n")
         @told_confirmed.add(title)
       }
     }
@@ -139,6 +151,69 @@ fn Witness.check(edit self) {
       expect @told[title] == slot and @told_confirmed.has(title) == (at < count)
     }
   }
+}
+
+fn place(slot: Slot?) -> Text { slot.map(held => slot_text.format(held)) else "unplaced" }
+
+// The choices that the teacher would rather have had.
+fn missed(booking: Booking) -> List<Slot> {
+  var better = List<Slot>()
+  for choice in booking.request.wish.choices {
+    if booking.slot == choice { break }
+    better.push(choice)
+  }
+
+  better
+}
+
+fn likes_better(booking: Booking, other: Slot?) -> Bool {
+  other is some(slot) and missed(booking).has(slot)
+}
+
+// What could truly be said against a choice.
+fn true_reasons(earlier: [Booking], wish: Wish, choice: Slot) -> List<Text> {
+  var reasons = List<Text>()
+  for other in earlier {
+    title = other.request.wish.title
+    is_followed = wish.after == other.request.id
+    if other.slot is some(held) {
+      if is_followed and choice.start < held.end { reasons.push("{title} isn't over") }
+      if held.room == choice.room and max(held.start, choice.start) < min(held.end, choice.end) {
+        reasons.push("taken by {title}")
+      }
+    } else if is_followed {
+      reasons.push("{title} is unplaced")
+    }
+  }
+
+  reasons
+}
+
+// Each row has the booking's standing and place, and then a true reason for each better choice.
+fn check_words(node: Node, printed: Str) {
+  bookings = node.schedule.bookings
+  lines = printed.trim().lines()[1..].map(line => line.words().list().join(" "))
+  if bookings.is_empty() {
+    expect lines == ["no bookings"]
+    return
+  }
+
+  var next = 0
+  for at, booking in bookings {
+    Request { id, wish, first_offer } = booking.request
+    is_confirmed = node.log.confirmed.any(request => request.id == id)
+    status = if is_confirmed { "confirmed" } else { "tentative" }
+    mark = if likes_better(booking, first_offer) { " (displaced)" } else { "" }
+    expect lines[next] == "{status} {wish.title} {place(booking.slot)}{mark}"
+    next += 1
+    for choice in missed(booking) {
+      reasons = true_reasons(bookings[..at], wish, choice)
+      expect reasons.any(reason => lines[next] == "not {place(choice)}: {reason}")
+      next += 1
+    }
+  }
+
+  expect next == lines.size
 }
 
 // Rules 5 and 6: in the end, every node has confirmed just the requests that were accepted.

@@ -63,6 +63,8 @@ It's also proved that:
 - A desk that's up, with random crashes off, accepts any request that follows no other.
 - When a node makes a notice, it gives the place that's in its schedule, and says "confirmed" only of
   a confirmed booking.
+- A request's first offer is its first choice that fit when its desk drafted it. A booking counts as
+  displaced just when the teacher ranked that offer ahead of what it has now.
 - Putting a node's schedule into words never panics.
 
 The proofs are about calls that return, so they suppose that memory doesn't run out, and the last is
@@ -73,10 +75,11 @@ stop at the schedules that the nodes hold, before those are printed.
 - That news gets through in the end: `heal` ends within five ticks, and requests also cross bad links.
 - That teachers get each notice, once and in order, even across a crash. That a refusal gives the true
   reason, and that a request that follows another is accepted if its desk has heard of that one.
-- The *displaced* mark, reading scripts, the words that are printed, and `invent`.
+- Reading scripts, the words that are printed, and `invent`.
 
 src/whole_system.tests checks the rules and the notices after every tick under random faults, and
-compares each schedule with a plain model. test/large.sh checks the printed text of a large run.
+compares each schedule with a plain model, and with the words that are printed for it.
+test/large.sh checks the printed text of a large run.
 
 Two things are checked at run time: a slot ends after it starts, and a request's first offer is one
 of its choices.

@@ -65,6 +65,10 @@ pub fn Node.draft(self, wish: Wish) -> Request {
   claim fails == (wish.after is some(id) and not @log.knows(id))
   claim if succeeds { result.wish == wish and not @log.knows(result.id) }
   claim if succeeds { result.id.desk == @name }
+  claim if succeeds {
+    schedules.is_first_fit(@schedule.bookings, wish, result.first_offer)
+  }
+
   claim if succeeds and wish.after is some(id) { id < result.id }
 
   if wish.after is some(id) and not @schedule.bookings.any(booking => booking.request.id == id) {

@@ -12,9 +12,24 @@ fn rank_of(wish: Wish, slot: Slot?) -> Size {
 
 pub fn Booking.rank(self) -> Size { rank_of(@request.wish, @slot) }
 
-pub fn Booking.is_worse_than(self, other: Slot?) -> Bool { @rank() > rank_of(@request.wish, other) }
+// Whether the teacher listed `a` ahead of `b`. Any choice is ahead of being unplaced.
+spec fn prefers(wish: Wish, a: Slot?, b: Slot?) -> Bool {
+  any rank, choice in wish.choices {
+    a == choice and every earlier in 0..=rank { b != wish.choices[earlier] }
+  }
+}
 
-pub fn Booking.is_displaced(self) -> Bool { @is_worse_than(@request.first_offer) }
+pub fn Booking.is_worse_than(self, other: Slot?) -> Bool {
+  claim result == prefers(@request.wish, other, @slot)
+
+  @rank() > rank_of(@request.wish, other)
+}
+
+pub fn Booking.is_displaced(self) -> Bool {
+  claim result == prefers(@request.wish, @request.first_offer, @slot)
+
+  @is_worse_than(@request.first_offer)
+}
 
 pub type Schedule { pub readonly bookings: List<Booking> = [] }
   // Each request has its first choice that fits after the bookings before it, or none if none does.

@@ -63,6 +63,8 @@ It's also proved that:
 - A desk that's up, with random crashes off, accepts any request that follows no other.
 - When a node makes a notice, it gives the place that's in its schedule, and says "confirmed" only of
   a confirmed booking.
+- When a message is delivered to a node that's up, over a link that's up, with loss and random crashes
+  off, the node answers it with all that the asker lacks, or takes in the whole of it.
 - A request's first offer is its first choice that fit when its desk drafted it. A booking counts as
   displaced just when the teacher ranked that offer ahead of what it has now.
 - Putting a node's schedule into words never panics.
@@ -72,7 +74,8 @@ the only one that rules out a panic. They start where a script's command is hand
 stop at the schedules that the nodes hold, before those are printed.
 
 ## What's only tested
-- That news gets through in the end: `heal` ends within five ticks, and requests also cross bad links.
+- That messages are sent and come due, so that news gets through: it crosses a good link in three
+  ticks, `heal` ends within five, and requests also cross bad links.
 - That teachers get each notice, once and in order, even across a crash. That a refusal gives the true
   reason, and that a request that follows another is accepted if its desk has heard of that one.
 - Reading scripts, the words that are printed, and `invent`.

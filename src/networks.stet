@@ -208,6 +208,9 @@ fn Network.take_in(edit self, at: Size, take news: News, made: ProofOnly<List<Re
   proved require are_among(news.tentative, @accepted + made)
   claim @accepted == if result { old @accepted + made } else { old @accepted }
   claim if old @faults.crash == 0 { result }
+  claim if result {
+    @machines[at].saved.follows((old @machines)[at].saved, old news)
+  }
 
   crashes = @happens(@faults.crash)
   is_saved = not crashes or @happens(50)
@@ -286,6 +289,10 @@ fn Network.is_settled(self) -> Bool {
 
 fn Network.send(edit self, from: Size, to: Size, message: Message) {
   proved require Packet { from, to, message, ticks_left: 0 }.is_sound(@machines, @accepted)
+  claim @in_flight.last() is some(sent)
+    and sent.from == from
+    and sent.to == to
+    and identical(sent.message, message)
 
   copies = if @happens(@faults.duplicate) { 2 } else { 1 }
   @traffic.sent += 1
@@ -297,6 +304,14 @@ fn Network.send(edit self, from: Size, to: Size, message: Message) {
 
 fn Network.deliver(edit self, packet: Packet) {
   proved require packet.is_sound(@machines, @accepted)
+
+  // Unless there's a fault, a node answers in full, and takes in the whole of an answer.
+  claim if (old self).must_deliver(packet) {
+    match packet.message {
+      :ask(summary) => @has_answered(packet, summary)
+      :tell(news) => @machines[packet.to].saved.follows((old @machines)[packet.to].saved, news)
+    }
+  }
 
   gets_through = @links.has((packet.from, packet.to)) and not @happens(@faults.loss)
   if gets_through and @machines[packet.to].node() is some(node) {
@@ -317,6 +332,26 @@ fn Network.deliver(edit self, packet: Packet) {
   } else {
     @traffic.lost += 1
   }
+}
+
+spec fn Network.must_deliver(self, packet: Packet) -> Bool {
+  @links.has((packet.from, packet.to))
+    and @faults.loss == 0
+    and @faults.crash == 0
+    and @machines.get(packet.to)?.node() is not none
+}
+
+// Whether the asker already had all that its neighbor has, or else the rest has just been sent.
+spec fn Network.has_answered(self, question: Packet, summary: Summary) -> Bool {
+  log = @machines[question.to].saved
+  lacks_nothing = log.confirmed.size <= summary.confirmed
+    and every request in log.tentative { summary.tentative.has(request.id) }
+  lacks_nothing
+    or (@in_flight.last() is some(answer)
+      and answer.from == question.to
+      and answer.to == question.from
+      and answer.message is :tell(news)
+      and news.answers(summary, log))
 }
 
 fn Network.restart(edit self, at: Size) {

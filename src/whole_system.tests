@@ -216,8 +216,32 @@ fn check_words(node: Node, printed: Str) {
   expect next == lines.size
 }
 
+// Rule 6: if any two nodes met now on a good link, three ticks would give each all that the other
+// has.
+fn Witness.try_meetings(self) {
+  for a in 0..@network.machines.size {
+    for b in 0..a {
+      var network = copy @network
+      network.faults = Faults {}
+      network.link(a, b)
+      for _ in 0..3 { network.tick() }
+
+      for (from, to) in [(a, b), (b, a)] {
+        teller = @network.machines[from].node() else continue
+        if @network.machines[to].node() is none { continue }
+        hearer = network.machines[to].node() else panic("nothing crashes without faults")
+        expect hearer.log.confirmed.size >= teller.log.confirmed.size
+        heard = hearer.log.confirmed + hearer.log.tentative
+        expect teller.schedule.bookings.all(booking => heard.has(booking.request))
+      }
+    }
+  }
+}
+
 // Rules 5 and 6: in the end, every node has confirmed just the requests that were accepted.
 fn Witness.finish(edit self) {
+  @try_meetings()
+
   // It takes a tick to ask, and two each way for news to reach the office and come back.
   healed_at = @network.now
   @network.heal()

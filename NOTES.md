@@ -12,7 +12,16 @@ SPEC.md leaves these open. Each says what the program does today.
   desks' common order among those that arrive together. It doesn't wait for a silent building, so a
   request that was made first can lose its room to one that reached the office first.
 - **What counts as displaced?** A booking whose place is now further down its list than the one
-  that its desk first offered, or that was offered a place and now has none.
+  that its desk first offered, or that was offered a place and now has none. A notice
+  compares with the last place instead, so it can say "is displaced" of a booking that's still no
+  worse off than its first offer.
+- **What if a node is crashed while it's already down?** The new outage replaces the old, so
+  `crash lodge 10` and then `crash lodge 1` bring it back after one tick. The alternative is to keep
+  whichever ends later.
+- **How large does a simulation have to be?** `invent` stops at 100,000 desks. With random crashes,
+  `play` slows sharply past a few thousand requests (README.md has the times). An index of each
+  room's bookings would save about 60% at 8,000. To do much better, a node would have to save its
+  schedule as well as its journal.
 
 ## Rules that must always hold
 1. No desk ever shows two bookings in one room at the same time.
@@ -36,6 +45,7 @@ SPEC.md leaves these open. Each says what the program does today.
 - Only the desk where a request was made announces what becomes of it.
 - Names are the same if they differ only in how an accent was typed, or in invisible characters, which
   are dropped. Any kind of space ends a word. Capitals count, so `Hall` isn't `hall`.
+- If a `faults` line gives the same fault twice, the last one counts.
 - A script that has a mistake isn't played at all.
 - A message is lost if its link or its receiver is down when it's due.
 - Times are whole minutes on the center's wall clock, with no time zone or daylight saving.

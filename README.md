@@ -20,7 +20,8 @@ simulated network with faulty links and crashes.
 Rows are in the order that they're run. One is *displaced* if it's now worse off than when its desk
 accepted it. The same script and seed always give the same output. `invent` prints a random script
 with up to 100,000 desks, and `invent --help` lists its options. The exit code is 1 for a mistake in
-the script, 2 for a wrong option or an unreadable file, and 3 if the output can't be written.
+the script, 2 for a wrong option or an unreadable file, and 3 if the output can't be written. A
+closed pipe ends it quietly, with 141.
 
 ## Scripts
 A script has one command on each line, which ends with LF or CR LF, and `#` starts a comment. Names
@@ -36,7 +37,7 @@ and links start out down.
 | `faults loss 20 duplicate 10 delay 3 crash 5` | Sets the percentage of messages that are lost or sent twice, the most extra ticks that one takes, and the percentage of saves at which a node crashes. Any that's left out is 0. |
 | `crash NODE TICKS` | Takes a node down for that long. Only what it had saved survives. |
 | `wait TICKS` | Lets time pass. News takes three ticks to cross a good link that has just come up. |
-| `heal` | Ends the faults, restarts every node, links each desk to the office, and waits until everything is confirmed everywhere. |
+| `heal` | Ends the faults, restarts any node that's down, links each desk to the office, and waits until everything is confirmed everywhere. |
 | `show [NODE...]` | Prints those nodes' schedules, or those of all that have been declared. |
 
 ## What's proved
@@ -90,7 +91,8 @@ of its choices.
 The simulation doesn't corrupt messages, tear a saved record or lose a disk, and no node lies.
 
 A node searches its whole schedule to place a request, and places them all again when it restarts.
-So 8,000 invented requests play in about 2 seconds with no crashes, and 30 at the default rate.
+So 8,000 invented requests play in about a second with no crashes. At the default rate, 2,000 take half
+a second and 8,000 take 15, and each doubling takes about six times as long.
 
 ## The code
 The nodes' rules are in src/requests.stet, schedules.stet (placing), logs.stet (order and gossip) and

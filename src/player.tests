@@ -50,3 +50,10 @@ test "declaring a desk changes nothing that came before it" (lines: List<Line>) 
 
   expect longer == without
 }
+
+test "crashing a node that's already down replaces its outage" {
+  expect transcript("crash office 10\ncrash office 1\nwait 10")
+    .contains("tick 1  office: restarts\n")
+  expect transcript("crash office 1\ncrash office 10\nwait 10")
+    .contains("tick 10  office: restarts\n")
+}

@@ -20,7 +20,7 @@ SPEC.md leaves these open. Each says what the program does today.
   whichever ends later.
 - **How large does a simulation have to be?** `invent` stops at 100,000 desks. With random crashes,
   `play` slows sharply past a few thousand requests (README.md has the times). An index of each
-  room's bookings would save about 60% at 8,000. To do much better, a node would have to save its
+  room's bookings would save at most 60% at 8,000. To do much better, a node would have to save its
   schedule as well as its journal.
 
 ## Rules that must always hold

@@ -66,8 +66,9 @@ It's also proved that:
   a confirmed booking.
 - When a message is delivered to a node that's up, over a link that's up, with loss and random crashes
   off, the node answers it with all that the asker lacks, or takes in the whole of it.
-- A request's first offer is its first choice that fit when its desk drafted it. A booking counts as
-  displaced just when the teacher ranked that offer ahead of what it has now.
+- A desk drafts a request with the first choice that fits there as its first offer. A booking counts as
+  displaced just when the teacher ranked its first offer ahead of what it has now. That the saved
+  offer is the place that the teacher was told is only tested.
 - Putting a node's schedule into words never panics.
 
 The proofs are about calls that return, so they suppose that memory doesn't run out, and the last is

@@ -1,48 +1,56 @@
 # Notes
 
 ## Open questions
-SPEC.md leaves these open. Each says what the program does today.
-
-- **What does it mean to depend on a booking?** An alternative fits only if the other booking has
-  a place, and ends by the time that the alternative starts. Any room and any gap will do. If the
-  other booking is unplaced, so is this one.
-- **May a request depend on one that its desk hasn't heard of?** No, the desk refuses it. Otherwise
-  the office could confirm the talk as unplaced, for good, just before it heard of the sitting.
-- **Which order does the office make permanent?** The order in which requests reach it, and the
-  desks' common order among those that arrive together. It doesn't wait for a silent building, so a
-  request that was made first can lose its room to one that reached the office first.
-- **What counts as displaced?** A booking whose place is now further down its list than the one
-  that its desk first offered, or that was offered a place and now has none. A notice
-  compares with the last place instead, so it can say "is displaced" of a booking that's still no
-  worse off than its first offer.
-- **What if a node is crashed while it's already down?** The new outage replaces the old, so
-  `crash lodge 10` and then `crash lodge 1` bring it back after one tick. The alternative is to keep
-  whichever ends later.
-- **How large does a simulation have to be?** `invent` stops at 100,000 desks. With random crashes,
-  `play` slows sharply past a few thousand requests (README.md has the times). An index of each
-  room's bookings would save at most 60% at 8,000. To do much better, a node would have to save its
-  schedule as well as its journal.
+There are none.
 
 ## Rules that must always hold
 1. No desk ever shows two bookings in one room at the same time.
 2. I get the first of my alternatives that fits at my place in the order. If none fits, I'm told
-   that my request is unplaced.
-3. My talk is never scheduled without its sitting, or before that sitting ends.
-4. Once any desk shows my booking as confirmed, it never moves, and no desk confirms it elsewhere,
-   whatever arrives late and whatever crashes.
-5. A request that a desk has accepted is never lost, and never booked twice.
+   that my request is unplaced. I'm never left unplaced while one of them fits, and a room that's
+   freed goes to those who are waiting for it in their order, ahead of any later request.
+3. My talk never has a place without its sitting, or before that sitting ends.
+4. Once any desk shows my place as confirmed, it never moves, no desk confirms me elsewhere, and I
+   lose it only if that very booking is canceled. A booking that's confirmed as canceled never comes
+   back. That's so whatever arrives late and whatever crashes.
+5. A request or a cancellation that a desk has accepted is never lost, and never counted twice.
 6. Desks that have heard the same news show the same schedule, and once the links work, every
-   request is confirmed everywhere.
+   request and cancellation is confirmed everywhere.
 
 ## Other rules
 - A booking may start at the very minute that another ends.
-- Tentative requests are ordered by a logical clock, and ties by the desk's name. So a request comes
-  after all that its desk had heard of, and the time of day when it was made doesn't count.
-- The office takes bookings too, and confirms them at once.
-- A request that's confirmed as unplaced stays unplaced. Nothing can be canceled or edited.
-- A desk refuses a request while it's down, or if it crashes before saving it. If it crashes just
-  after saving, the request stands, and the teacher hears when the desk restarts.
-- Only the desk where a request was made announces what becomes of it.
+- An alternative of a booking that follows another fits only if that one has a place, and ends by the
+  time that the alternative starts. Any room and any gap will do.
+- A desk refuses to follow or to cancel a booking that it hasn't heard of, and no desk ever hears of
+  one that was refused.
+- Tentative requests and cancellations are ordered by a logical clock, and ties by the desk's name. So
+  each comes after all that its desk had heard of, and the time of day when it was made doesn't count.
+- The office makes permanent the order in which they reach it, and the desks' common order among those
+  that arrive together. It doesn't wait for a silent building, so a request that was made first can
+  lose its room to one that reached the office first.
+- The office takes bookings and cancellations too, and confirms them at once.
+- A cancellation acts once, at its place in the order. It's blocked, and changes nothing, if a booking
+  that follows its booking has a place then, and it names the first such row. Otherwise it's done,
+  whether its booking was placed, unplaced or already canceled.
+- Straight after a booking is canceled, every earlier request that's unplaced is tried again, in
+  order, even if it was confirmed as unplaced. A booking that has a place keeps it, even if a better
+  choice has come free. Canceling a booking again tries nobody.
+- Late news can change a tentative cancellation's outcome, and all that came of it.
+- A row is confirmed once its request is, and so is any cancellation that canceled it or gave it its
+  place. So a tentative cancellation can turn a confirmed row tentative.
+- A row's `not` lines give the reasons at its last try, and `taken by` names the holder that was
+  placed last. A canceled row has no such lines, and no mark.
+- A booking is displaced if its place is now further down its list than the one that its desk first
+  offered, or if it was offered a place and is now unplaced. A notice compares with the last place
+  instead, so it can say "is displaced" of a booking that's still no worse off than its first offer.
+- Nothing can be edited, and a canceled booking's title can't be used again.
+- A desk refuses a request or a cancellation while it's down, or if it crashes before saving it. If it
+  crashes just after saving, that stands, and the teacher hears when the desk restarts.
+- Only the desk where a request or a cancellation was made announces what becomes of it. For one piece
+  of news, the cancellations' notices come first, in order, and then the bookings'.
+- "is confirmed" is announced whenever a row turns confirmed, or changes its place and is still
+  confirmed.
+- Crashing a node that's already down replaces its outage, so `crash lodge 10` and then
+  `crash lodge 1` bring it back after one tick.
 - Names are the same if they differ only in how an accent was typed, or in invisible characters, which
   are dropped. Any kind of space ends a word. Capitals count, so `Hall` isn't `hall`.
 - If a `faults` line gives the same fault twice, the last one counts.

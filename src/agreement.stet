@@ -31,9 +31,9 @@ pub proof fn prerequisites_come_first(network: Network, at: Size, node: Node) {
 // Rule 4. A booking that a node has confirmed is still confirmed there, and in the same place.
 pub proof fn confirmed_stays(then: Network, now: Network, at: Size, was: Node, node: Node) {
   require now.comes_after(then), then.runs(at, was), now.runs(at, node)
-  claim was.confirmed_bookings().is_prefix_of(node.confirmed_bookings())
+  claim was.confirmed_entries().is_prefix_of(node.confirmed_entries())
 
-  confirmed_bookings_agree(was, node)
+  confirmed_entries_agree(was, node)
 }
 
 // Rule 4. If any two nodes ever confirm a request, they give it the same room and time.
@@ -46,8 +46,8 @@ pub proof fn never_confirmed_elsewhere(
   b: Node,
 ) {
   require now.comes_after(then), then.runs(here, a), now.runs(there, b)
-  claim every first in a.confirmed_bookings() {
-    every second in b.confirmed_bookings() {
+  claim every first in a.confirmed_entries() {
+    every second in b.confirmed_entries() {
       if first.request.id == second.request.id { first == second }
     }
   }
@@ -56,9 +56,9 @@ pub proof fn never_confirmed_elsewhere(
   prove b.log.confirmed.is_prefix_of(official(now.machines))
 
   if a.log.confirmed.size <= b.log.confirmed.size {
-    confirmed_bookings_agree(a, b)
+    confirmed_entries_agree(a, b)
   } else {
-    confirmed_bookings_agree(b, a)
+    confirmed_entries_agree(b, a)
   }
 }
 
@@ -73,20 +73,20 @@ pub proof fn accepted_is_shown(network: Network, at: Size, node: Node, request: 
 // Rule 5. So does any other node, once it has shown it.
 pub proof fn shown_stays(then: Network, now: Network, at: Size, was: Node, node: Node) {
   require now.comes_after(then), then.runs(at, was), now.runs(at, node)
-  claim every booking in was.schedule.bookings { node.shows(booking.request) }
+  claim every entry in was.schedule.entries { node.shows(entry.request) }
 
   each_is_booked_once(then, at, was)
   rows_are_the_log(was)
-  prove every booking in was.schedule.bookings { node.shows(booking.request) } by {
-    known_is_shown(now, at, node, booking.request)
+  prove every entry in was.schedule.entries { node.shows(entry.request) } by {
+    known_is_shown(now, at, node, entry.request)
   }
 }
 
 // Rule 5. A node shows only requests that were accepted, and none of them twice.
 pub proof fn each_is_booked_once(network: Network, at: Size, node: Node) {
   require network.runs(at, node)
-  claim every booking in node.schedule.bookings { network.accepted.has(booking.request) }
-  claim node.schedule.bookings.all_distinct(booking => booking.request.id)
+  claim every entry in node.schedule.entries { network.accepted.has(entry.request) }
+  claim node.schedule.entries.all_distinct(entry => entry.request.id)
 
   rows_are_the_log(node)
   prove has_no_repeats(node.log.confirmed)
@@ -101,8 +101,8 @@ proof fn known_is_shown(network: Network, at: Size, node: Node, request: Request
 
 proof fn rows_are_the_log(node: Node) {
   spec confirmed = node.log.confirmed.size
-  claim every at, booking in node.schedule.bookings {
-    booking.request
+  claim every at, entry in node.schedule.entries {
+    entry.request
       == if at < confirmed { node.log.confirmed[at] } else { node.log.tentative[at - confirmed] }
   }
 }
@@ -115,7 +115,7 @@ pub proof fn same_news_same_schedule(network: Network, here: Size, a: Node, ther
     here != networks.office,
     there != networks.office
   require have_heard_the_same(network.machines[here], network.machines[there])
-  claim a.schedule.bookings == b.schedule.bookings and a.log.confirmed.size == b.log.confirmed.size
+  claim a.schedule.entries == b.schedule.entries and a.log.confirmed.size == b.log.confirmed.size
 
   has_all_that_it_heard(network, here, a, there, b)
   has_all_that_it_heard(network, there, b, here, a)
@@ -186,13 +186,13 @@ pub fn catches_up(take log: Log, sender: Log, summary: Summary, office: Log) -> 
 }
 
 // A desk that's in step with the office shows each confirmed booking just where the office does.
-pub proof fn confirmed_bookings_agree(desk: Node, office: Node) {
+pub proof fn confirmed_entries_agree(desk: Node, office: Node) {
   require desk.log.confirmed.is_prefix_of(office.log.confirmed)
   claim every at in 0..desk.log.confirmed.size {
-    desk.schedule.bookings[at] == office.schedule.bookings[at]
+    desk.schedule.entries[at] == office.schedule.entries[at]
   }
 
-  same_order_same_bookings(desk.schedule, office.schedule, desk.log.confirmed.size)
+  same_order_same_entries(desk.schedule, office.schedule, desk.log.confirmed.size)
 }
 
 // A crash and a restart change nothing that a node shows. It has every booking that it had, whether
@@ -205,24 +205,22 @@ pub fn survives_crash(take machine: Machine, ticks: Size) -> ProofOnly<Bool> {
   _ = machine.restart()
   after = machine.node() else return proof_only(false)
   proof same_log_same_schedule(before, after)
-  proof_only(
-    identical(before.log, after.log) and before.schedule.bookings == after.schedule.bookings
-  )
+  proof_only(identical(before.log, after.log) and before.schedule.entries == after.schedule.entries)
 }
 
 pub proof fn same_log_same_schedule(a: Node, b: Node) {
   require a.log.confirmed == b.log.confirmed and a.log.tentative == b.log.tentative
-  claim a.schedule.bookings == b.schedule.bookings
+  claim a.schedule.entries == b.schedule.entries
 
-  same_order_same_bookings(a.schedule, b.schedule, a.schedule.bookings.size)
+  same_order_same_entries(a.schedule, b.schedule, a.schedule.entries.size)
 }
 
 // Where a booking lands depends only on the requests up to it, and not on how they arrived.
-pub proof fn same_order_same_bookings(a: Schedule, b: Schedule, count: Int) {
-  require 0 <= count <= min(a.bookings.size, b.bookings.size)
-  require every at in 0..count { a.bookings[at].request == b.bookings[at].request }
-  claim every at in 0..count { a.bookings[at] == b.bookings[at] }
+pub proof fn same_order_same_entries(a: Schedule, b: Schedule, count: Int) {
+  require 0 <= count <= min(a.entries.size, b.entries.size)
+  require every at in 0..count { a.entries[at].request == b.entries[at].request }
+  claim every at in 0..count { a.entries[at] == b.entries[at] }
   decreases count
 
-  if count > 0 { same_order_same_bookings(a, b, count - 1) }
+  if count > 0 { same_order_same_entries(a, b, count - 1) }
 }

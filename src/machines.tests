@@ -14,7 +14,7 @@ test "a crash keeps the bookings, and the restart repeats no notice" {
   expect not machine.count_down()
   expect machine.count_down()
   expect machine.restart() == []
-  expect machine.node()?.schedule.bookings.size == 1
+  expect machine.node()?.schedule.entries.size == 1
 }
 
 test "a teacher who is displaced just before a crash is told after it" {

@@ -3,46 +3,46 @@
 // shows anything that isn't in the journal.
 import ./logs { Log, News, Role }
 import ./requests { Request, RequestId, Slot, Wish }
-import ./schedules { Booking, Schedule }
+import ./schedules { Entry, Schedule }
 
 pub type Node { pub readonly name: Text, pub readonly log: Log, pub readonly schedule: Schedule }
   // The schedule is never stale: it has each request of the log, in the log's order.
-  claim @schedule.bookings.size == @log.confirmed.size + @log.tentative.size
-  claim every at, request in @log.confirmed { @schedule.bookings[at].request == request }
+  claim @schedule.entries.size == @log.confirmed.size + @log.tentative.size
+  claim every at, request in @log.confirmed { @schedule.entries[at].request == request }
   claim every at, request in @log.tentative {
-    @schedule.bookings[@log.confirmed.size + at].request == request
+    @schedule.entries[@log.confirmed.size + at].request == request
   }
   // A confirmed booking stays confirmed, and never moves.
   claim every method {
     old @log.confirmed.size <= @log.confirmed.size and every at in 0..old @log.confirmed.size {
-      @schedule.bookings[at] == (old @schedule.bookings)[at]
+      @schedule.entries[at] == (old @schedule.entries)[at]
     }
   }
 
 pub spec fn Node.shows(self, request: Request) -> Bool {
-  any booking in @schedule.bookings { booking.request == request }
+  any entry in @schedule.entries { entry.request == request }
 }
 
 // Whether each booking that follows another is run, and listed, after that one.
 pub spec fn Node.lists_prerequisites_first(self) -> Bool {
-  every at, booking in @schedule.bookings {
-    if booking.request.wish.after is some(id) {
-      any other in @schedule.bookings[..at] { other.request.id == id }
+  every at, entry in @schedule.entries {
+    if entry.request.wish.after is some(id) {
+      any other in @schedule.entries[..at] { other.request.id == id }
     }
   }
 }
 
 // The rows of the schedule that are shown as confirmed.
-pub spec fn Node.confirmed_bookings(self) -> [Booking] { @schedule.bookings[..@log.confirmed.size] }
+pub spec fn Node.confirmed_entries(self) -> [Entry] { @schedule.entries[..@log.confirmed.size] }
 
 // What a desk has to tell a teacher who booked there.
-pub type Notice = accepted(Booking) | moved(Booking, from: Slot?) | confirmed(Booking)
+pub type Notice = accepted(Entry) | moved(Entry, from: Slot?) | confirmed(Entry)
 
 // Whether the notice says what the node's schedule does.
 spec fn Notice.is_true_of(self, node: Node) -> Bool {
   match self {
-    :accepted(booking) | :moved(booking, _) => node.schedule.bookings.has(booking)
-    :confirmed(booking) => node.confirmed_bookings().has(booking)
+    :accepted(entry) | :moved(entry, _) => node.schedule.entries.has(entry)
+    :confirmed(entry) => node.confirmed_entries().has(entry)
   }
 }
 
@@ -66,12 +66,12 @@ pub fn Node.draft(self, wish: Wish) -> Request {
   claim if succeeds { result.wish == wish and not @log.knows(result.id) }
   claim if succeeds { result.id.desk == @name }
   claim if succeeds {
-    schedules.is_first_fit(@schedule.bookings, wish, result.first_offer)
+    schedules.is_first_fit(@schedule.entries, wish, result.first_offer)
   }
 
   claim if succeeds and wish.after is some(id) { id < result.id }
 
-  if wish.after is some(id) and not @schedule.bookings.any(booking => booking.request.id == id) {
+  if wish.after is some(id) and not @schedule.entries.any(entry => entry.request.id == id) {
     fail UnknownBooking {}
   }
 
@@ -90,7 +90,7 @@ pub fn Node.learn(edit self, news: News) -> List<Notice> {
   claim every notice in result { notice.is_true_of(self) }
 
   settled = @log.confirmed.size
-  size_before = @schedule.bookings.size
+  size_before = @schedule.entries.size
   @log.learn(news)
   undone = @schedule.rerun(settled, @log.confirmed[settled..] + @log.tentative)
   @notices(settled, size_before - undone.size, undone)
@@ -98,20 +98,20 @@ pub fn Node.learn(edit self, news: News) -> List<Notice> {
 
 // Before the news, the first `settled` bookings were confirmed. It left the first `kept` alone, and
 // took back the rest, which are `undone`.
-fn Node.notices(self, settled: Size, kept: Size, undone: [Booking]) -> List<Notice> {
+fn Node.notices(self, settled: Size, kept: Size, undone: [Entry]) -> List<Notice> {
   claim every notice in result { notice.is_true_of(self) }
 
-  earlier_slots = Map.of(undone, booking => (booking.request.id, booking.slot))
+  earlier_slots = Map.of(undone, entry => (entry.request.id, entry.slot))
   var notices = List<Notice>()
-  for at in settled..@schedule.bookings.size {
-    booking = @schedule.bookings[at]
-    if booking.request.id.desk != @name { continue }
-    match earlier_slots.get(booking.request.id) {
-      some(from) => if from != booking.slot { notices.push(:moved(booking, from)) }
-      none => if at >= kept { notices.push(:accepted(booking)) }
+  for at in settled..@schedule.entries.size {
+    entry = @schedule.entries[at]
+    if entry.request.id.desk != @name { continue }
+    match earlier_slots.get(entry.request.id) {
+      some(from) => if from != entry.slot { notices.push(:moved(entry, from)) }
+      none => if at >= kept { notices.push(:accepted(entry)) }
     }
 
-    if at < @log.confirmed.size { notices.push(:confirmed(booking)) }
+    if at < @log.confirmed.size { notices.push(:confirmed(entry)) }
   }
 
   notices

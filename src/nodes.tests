@@ -25,7 +25,7 @@ test "news displaces a tentative booking, and the office's order can bring it ba
   expect displaced.slot == slot("hut", 9, 10) and from == slot("hall", 9, 10)
   expect displaced.request.first_offer == from
 
-  restored = Booking { ..displaced, slot: from }
+  restored = Entry { ..displaced, slot: from }
   expect south.hear_from(office) == [:moved(restored, displaced.slot), :confirmed(restored)]
   expect south.hear_from(office) == []
 }
@@ -35,7 +35,7 @@ test "a confirmed booking doesn't yield to an older request that arrives late" {
   _ = north.book(hall_or_hut("sitting"))
   expect office.book(hall_or_hut("yoga")) is [:accepted(_), :confirmed(_)]
   _ = office.hear_from(north)
-  expect office.schedule.bookings.map(booking => (booking.request.wish.title, booking.slot))
+  expect office.schedule.entries.map(entry => (entry.request.wish.title, entry.slot))
     == [("yoga", slot("hall", 9, 10)), ("sitting", slot("hut", 9, 10))]
 }
 
@@ -57,7 +57,7 @@ test "a node recovers its schedule from its journal, and doesn't reuse an id" {
   }
 
   recovered = Node.recover("north", :desk, journal)
-  expect recovered.schedule.bookings == north.schedule.bookings
+  expect recovered.schedule.entries == north.schedule.entries
   expect recovered.draft(hall_or_hut("talk")).id == id(4, "north")
 }
 
@@ -85,7 +85,7 @@ test "desks that hear the same news in different orders show the same schedule" 
   rng.shuffle(edit jumbled)
   for news in jumbled { _ = south.learn(news) }
 
-  expect north.schedule.bookings.size == steps.size
-  expect south.schedule.bookings == north.schedule.bookings
+  expect north.schedule.entries.size == steps.size
+  expect south.schedule.entries == north.schedule.entries
   expect south.log.confirmed == office.log.confirmed
 }

@@ -3,7 +3,7 @@ import ./agreement
 import ./networks { Event, Network, Refusal }
 import ./nodes { Node, Notice }
 import ./requests { Slot }
-import ./schedules { Booking }
+import ./schedules { Entry }
 import ./slot_text
 
 pub fn event_line(event: Event) -> Text {
@@ -25,11 +25,11 @@ table refusal_text(refusal: Refusal) -> Str {
 
 fn notice_text(notice: Notice) -> Text {
   match notice {
-    :accepted(booking) => "{booking.request.wish.title} is accepted: {place(booking.slot)}"
-    :confirmed(booking) => "{booking.request.wish.title} is confirmed: {place(booking.slot)}"
-    :moved(booking, from) => {
-      verb = if booking.is_worse_than(from) { "is displaced" } else { "moves up" }
-      "{booking.request.wish.title} {verb}: {place(booking.slot)} (was {place(from)})"
+    :accepted(entry) => "{entry.request.wish.title} is accepted: {place(entry.slot)}"
+    :confirmed(entry) => "{entry.request.wish.title} is confirmed: {place(entry.slot)}"
+    :moved(entry, from) => {
+      verb = if entry.is_worse_than(from) { "is displaced" } else { "moves up" }
+      "{entry.request.wish.title} {verb}: {place(entry.slot)} (was {place(from)})"
     }
   }
 }
@@ -63,19 +63,19 @@ fn schedule_text(node: Node) -> Text {
   proved require node.lists_prerequisites_first()
   claim never panics
 
-  bookings = node.schedule.bookings
-  width = bookings.map(booking => booking.request.wish.title.char_count()).max()
-    else return "  no bookings\n"
+  entries = node.schedule.entries
+  width =
+    entries.map(entry => entry.request.wish.title.char_count()).max() else return "  no bookings\n"
 
   var text = ""
-  for at, booking in bookings {
-    wish = booking.request.wish
-    prove schedules.is_first_fit(bookings[..at], wish, booking.slot)
+  for at, entry in entries {
+    wish = entry.request.wish
+    prove schedules.is_first_fit(entries[..at], wish, entry.slot)
     status = if at < node.log.confirmed.size { "confirmed" } else { "tentative" }
-    mark = if booking.is_displaced() { "  (displaced)" } else { "" }
-    text += "  {status}  {wish.title.pad_end(width)}  {place(booking.slot)}{mark}\n"
-    for choice in wish.choices[..booking.rank()] {
-      reason = reason_against(bookings[..at], booking, choice)
+    mark = if entry.is_displaced() { "  (displaced)" } else { "" }
+    text += "  {status}  {wish.title.pad_end(width)}  {place(entry.slot)}{mark}\n"
+    for choice in wish.choices[..entry.rank()] {
+      reason = reason_against(entries[..at], entry, choice)
       text += "{" ".repeat(width + 17)}not {place(choice)}: {reason}\n"
     }
   }
@@ -83,15 +83,15 @@ fn schedule_text(node: Node) -> Text {
   text
 }
 
-fn reason_against(earlier: [Booking], booking: Booking, choice: Slot) -> Text {
-  proved require not schedules.fits(earlier, booking.request.wish, choice)
-  proved require if booking.request.wish.after is some(id) {
+fn reason_against(earlier: [Entry], entry: Entry, choice: Slot) -> Text {
+  proved require not schedules.fits(earlier, entry.request.wish, choice)
+  proved require if entry.request.wish.after is some(id) {
     any other in earlier { other.request.id == id }
   }
 
   claim never panics
 
-  obstacle = schedules.obstacle(earlier, booking.request.wish, choice)
+  obstacle = schedules.obstacle(earlier, entry.request.wish, choice)
   match obstacle else panic("a better choice would have been given") {
     :taken(by) => "taken by {earlier[by].request.wish.title}"
     :not_after(id) => {

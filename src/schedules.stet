@@ -2,7 +2,7 @@
 import ./requests { Request, RequestId, Slot, Wish }
 
 // A request and the slot that it got, which is none if it's unplaced.
-pub data Booking { request: Request, slot: Slot? }
+pub data Entry { request: Request, slot: Slot? }
 
 // How many choices come before this slot. Being unplaced comes after them all.
 fn rank_of(wish: Wish, slot: Slot?) -> Size {
@@ -10,7 +10,7 @@ fn rank_of(wish: Wish, slot: Slot?) -> Size {
   wish.choices.find(held) else panic("a booking's slot is one of its choices")
 }
 
-pub fn Booking.rank(self) -> Size { rank_of(@request.wish, @slot) }
+pub fn Entry.rank(self) -> Size { rank_of(@request.wish, @slot) }
 
 // Whether the teacher listed `a` ahead of `b`. Any choice is ahead of being unplaced.
 spec fn prefers(wish: Wish, a: Slot?, b: Slot?) -> Bool {
@@ -19,37 +19,35 @@ spec fn prefers(wish: Wish, a: Slot?, b: Slot?) -> Bool {
   }
 }
 
-pub fn Booking.is_worse_than(self, other: Slot?) -> Bool {
+pub fn Entry.is_worse_than(self, other: Slot?) -> Bool {
   claim result == prefers(@request.wish, other, @slot)
 
   @rank() > rank_of(@request.wish, other)
 }
 
-pub fn Booking.is_displaced(self) -> Bool {
+pub fn Entry.is_displaced(self) -> Bool {
   claim result == prefers(@request.wish, @request.first_offer, @slot)
 
   @is_worse_than(@request.first_offer)
 }
 
-pub type Schedule { pub readonly bookings: List<Booking> = [] }
+pub type Schedule { pub readonly entries: List<Entry> = [] }
   // Each request has its first choice that fits after the bookings before it, or none if none does.
-  claim every at, booking in @bookings {
-    is_first_fit(@bookings[..at], booking.request.wish, booking.slot)
-  }
+  claim every at, entry in @entries { is_first_fit(@entries[..at], entry.request.wish, entry.slot) }
   // No room is ever held by two bookings at once.
-  claim every later in 0..@bookings.size {
+  claim every later in 0..@entries.size {
     every earlier in 0..later {
-      every now: Moment { not share_a_room(@bookings[earlier], @bookings[later], now) }
+      every now: Moment { not share_a_room(@entries[earlier], @entries[later], now) }
     }
   }
   // A booking that depends on another has a place only if that one does, and is over by then.
-  claim every booking in @bookings {
-    if booking.slot is some(slot) and booking.request.wish.after is some(id) {
-      any other in @bookings { is_over_by(other, id, slot.start) }
+  claim every entry in @entries {
+    if entry.slot is some(slot) and entry.request.wish.after is some(id) {
+      any other in @entries { is_over_by(other, id, slot.start) }
     }
   }
 
-pub spec fn share_a_room(a: Booking, b: Booking, now: Moment) -> Bool {
+pub spec fn share_a_room(a: Entry, b: Entry, now: Moment) -> Bool {
   a.slot is some(x)
     and b.slot is some(y)
     and x.room == y.room
@@ -57,23 +55,23 @@ pub spec fn share_a_room(a: Booking, b: Booking, now: Moment) -> Bool {
     and y.start <= now < y.end
 }
 
-pub spec fn is_over_by(booking: Booking, id: RequestId, start: Moment) -> Bool {
-  booking.request.id == id and booking.slot is some(slot) and slot.end <= start
+pub spec fn is_over_by(entry: Entry, id: RequestId, start: Moment) -> Bool {
+  entry.request.id == id and entry.slot is some(slot) and slot.end <= start
 }
 
-pub spec fn leaves_free(booking: Booking, slot: Slot) -> Bool {
-  held = booking.slot else return true
+pub spec fn leaves_free(entry: Entry, slot: Slot) -> Bool {
+  held = entry.slot else return true
   held.room != slot.room or held.end <= slot.start or slot.end <= held.start
 }
 
-pub spec fn fits(earlier: [Booking], wish: Wish, slot: Slot) -> Bool {
-  (every booking in earlier { leaves_free(booking, slot) })
+pub spec fn fits(earlier: [Entry], wish: Wish, slot: Slot) -> Bool {
+  (every entry in earlier { leaves_free(entry, slot) })
     and if wish.after is some(id) {
-      any booking in earlier { is_over_by(booking, id, slot.start) }
+      any entry in earlier { is_over_by(entry, id, slot.start) }
     }
 }
 
-pub spec fn is_first_fit(earlier: [Booking], wish: Wish, given: Slot?) -> Bool {
+pub spec fn is_first_fit(earlier: [Entry], wish: Wish, given: Slot?) -> Bool {
   slot = given else return every choice in wish.choices { not fits(earlier, wish, choice) }
   fits(earlier, wish, slot) and any rank, choice in wish.choices {
     choice == slot and every better in 0..rank { not fits(earlier, wish, wish.choices[better]) }
@@ -85,7 +83,7 @@ pub type Obstacle =
   | taken(by: Size)       // The booking at this position has the room.
   | not_after(RequestId)  // That booking is unplaced, or isn't over in time.
 
-pub fn obstacle(earlier: [Booking], wish: Wish, slot: Slot) -> Obstacle? {
+pub fn obstacle(earlier: [Entry], wish: Wish, slot: Slot) -> Obstacle? {
   claim (result is none) == fits(earlier, wish, slot)
 
   // The reason that it gives is true.
@@ -104,7 +102,7 @@ pub fn obstacle(earlier: [Booking], wish: Wish, slot: Slot) -> Obstacle? {
   :taken(try earlier.find_last_where(other => other.slot is some(held) and held.overlaps(slot)))
 }
 
-fn Booking.precedes(self, id: RequestId, slot: Slot) -> Bool {
+fn Entry.precedes(self, id: RequestId, slot: Slot) -> Bool {
   @request.id == id and @slot is some(held) and held.end <= slot.start
 }
 
@@ -112,43 +110,43 @@ pub fn Schedule.new() -> Schedule { Schedule {} }
 
 // Returns the slot that this wish would get if it came next.
 pub fn Schedule.first_fit(self, wish: Wish) -> Slot? {
-  claim is_first_fit(@bookings, wish, result)
+  claim is_first_fit(@entries, wish, result)
 
   for choice in wish.choices {
-    if obstacle(@bookings, wish, choice) is none { return choice }
+    if obstacle(@entries, wish, choice) is none { return choice }
   }
 
   none
 }
 
 fn Schedule.add(edit self, take request: Request) {
-  claim @bookings.size == (old @bookings).size + 1
-  claim (old @bookings).is_prefix_of(@bookings)
-  claim @bookings[@bookings.size - 1].request == old request
+  claim @entries.size == (old @entries).size + 1
+  claim (old @entries).is_prefix_of(@entries)
+  claim @entries[@entries.size - 1].request == old request
 
   slot = @first_fit(request.wish)
-  @bookings.push(Booking { request, slot })
+  @entries.push(Entry { request, slot })
 }
 
 // Takes back every booking but the first `count`, and returns those that it took back.
-fn Schedule.roll_back(edit self, count: Size) -> List<Booking> {
-  require count <= @bookings.size
-  claim @bookings == (old @bookings)[..count]
-  claim result == (old @bookings)[count..]
+fn Schedule.roll_back(edit self, count: Size) -> List<Entry> {
+  require count <= @entries.size
+  claim @entries == (old @entries)[..count]
+  claim result == (old @entries)[count..]
 
-  @bookings.split_off(count)
+  @entries.split_off(count)
 }
 
 // Makes `order` the requests from position `from` on. It only reruns them from the first one that
 // differs, and returns the bookings that it took back to do that.
-pub fn Schedule.rerun(edit self, from: Size, order: [Request]) -> List<Booking> {
-  require from <= @bookings.size
-  claim @bookings.size == from + order.size
-  claim every at in 0..from { @bookings[at] == (old @bookings)[at] }
-  claim every at in from..@bookings.size { @bookings[at].request == order[at - from] }
+pub fn Schedule.rerun(edit self, from: Size, order: [Request]) -> List<Entry> {
+  require from <= @entries.size
+  claim @entries.size == from + order.size
+  claim every at in 0..from { @entries[at] == (old @entries)[at] }
+  claim every at in from..@entries.size { @entries[at].request == order[at - from] }
 
   var kept = 0
-  while kept < order.size and @bookings.get(from + kept)?.request == order[kept] { kept += 1 }
+  while kept < order.size and @entries.get(from + kept)?.request == order[kept] { kept += 1 }
 
   undone = @roll_back(from + kept)
   for request in order[kept..] { @add(request) }

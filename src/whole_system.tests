@@ -7,7 +7,7 @@ import ./nodes { Node }
 import ./reports
 import ./requests { Request, Slot, Wish }
 import ./samples { SmallSlot, SmallWish }
-import ./schedules { Booking }
+import ./schedules { Entry }
 import ./slot_text
 
 type Place = Int where 0 <= it <= 3
@@ -75,7 +75,7 @@ fn Witness.perform(edit self, step: Step) {
 fn Witness.excuse(self, at: Place, wish: Wish) -> Refusal? {
   node = @network.machines[at].node() else return :desk_is_down
   id = try wish.after
-  if node.schedule.bookings.any(booking => booking.request.id == id) { return none }
+  if node.schedule.entries.any(entry => entry.request.id == id) { return none }
   :unknown_booking
 }
 
@@ -86,25 +86,25 @@ fn Witness.read_notices(edit self) {
     :notice(notice) = event.what else continue
     line = reports.event_line(event)
     match notice {
-      :accepted(booking) => {
-        expect not @told.has(booking.request.wish.title)
-        expect booking.slot == booking.request.first_offer
-        expect line.ends_with(" {booking.request.wish.title} is accepted: {place(booking.slot)}\n")
-        @accepted.push(booking.request)
-        @told[booking.request.wish.title] = booking.slot
+      :accepted(entry) => {
+        expect not @told.has(entry.request.wish.title)
+        expect entry.slot == entry.request.first_offer
+        expect line.ends_with(" {entry.request.wish.title} is accepted: {place(entry.slot)}\n")
+        @accepted.push(entry.request)
+        @told[entry.request.wish.title] = entry.slot
       }
-      :moved(booking, from) => {
-        title = booking.request.wish.title
-        expect @told[title] == from and from != booking.slot and not @told_confirmed.has(title)
-        verb = if likes_better(booking, from) { "is displaced" } else { "moves up" }
-        expect line.ends_with(" {title} {verb}: {place(booking.slot)} (was {place(from)})\n")
-        @told[title] = booking.slot
+      :moved(entry, from) => {
+        title = entry.request.wish.title
+        expect @told[title] == from and from != entry.slot and not @told_confirmed.has(title)
+        verb = if likes_better(entry, from) { "is displaced" } else { "moves up" }
+        expect line.ends_with(" {title} {verb}: {place(entry.slot)} (was {place(from)})\n")
+        @told[title] = entry.slot
         @moves += 1
       }
-      :confirmed(booking) => {
-        title = booking.request.wish.title
-        expect @told[title] == booking.slot and not @told_confirmed.has(title)
-        expect line.ends_with(" {title} is confirmed: {place(booking.slot)}\n")
+      :confirmed(entry) => {
+        title = entry.request.wish.title
+        expect @told[title] == entry.slot and not @told_confirmed.has(title)
+        expect line.ends_with(" {title} is confirmed: {place(entry.slot)}\n")
         @told_confirmed.add(title)
       }
     }
@@ -115,8 +115,8 @@ fn Witness.check(edit self) {
   @read_notices()
   for machine in @network.machines {
     node = machine.node() else continue
-    order = node.schedule.bookings.map(booking => booking.request)
-    rows = node.schedule.bookings.map(booking => (booking.request.wish.title, booking.slot))
+    order = node.schedule.entries.map(entry => entry.request)
+    rows = node.schedule.entries.map(entry => (entry.request.wish.title, entry.slot))
 
     // Rules 1 to 3: the places are the model's, and a request comes after the one it depends on.
     expect rows.map(row => row.1) == model.slots_for(order)
@@ -156,22 +156,22 @@ fn Witness.check(edit self) {
 fn place(slot: Slot?) -> Text { slot.map(held => slot_text.format(held)) else "unplaced" }
 
 // The choices that the teacher would rather have had.
-fn missed(booking: Booking) -> List<Slot> {
+fn missed(entry: Entry) -> List<Slot> {
   var better = List<Slot>()
-  for choice in booking.request.wish.choices {
-    if booking.slot == choice { break }
+  for choice in entry.request.wish.choices {
+    if entry.slot == choice { break }
     better.push(choice)
   }
 
   better
 }
 
-fn likes_better(booking: Booking, other: Slot?) -> Bool {
-  other is some(slot) and missed(booking).has(slot)
+fn likes_better(entry: Entry, other: Slot?) -> Bool {
+  other is some(slot) and missed(entry).has(slot)
 }
 
 // What could truly be said against a choice.
-fn true_reasons(earlier: [Booking], wish: Wish, choice: Slot) -> List<Text> {
+fn true_reasons(earlier: [Entry], wish: Wish, choice: Slot) -> List<Text> {
   var reasons = List<Text>()
   for other in earlier {
     title = other.request.wish.title
@@ -191,23 +191,23 @@ fn true_reasons(earlier: [Booking], wish: Wish, choice: Slot) -> List<Text> {
 
 // Each row has the booking's standing and place, and then a true reason for each better choice.
 fn check_words(node: Node, printed: Str) {
-  bookings = node.schedule.bookings
+  entries = node.schedule.entries
   lines = printed.trim().lines()[1..].map(line => line.words().list().join(" "))
-  if bookings.is_empty() {
+  if entries.is_empty() {
     expect lines == ["no bookings"]
     return
   }
 
   var next = 0
-  for at, booking in bookings {
-    Request { id, wish, first_offer } = booking.request
+  for at, entry in entries {
+    Request { id, wish, first_offer } = entry.request
     is_confirmed = node.log.confirmed.any(request => request.id == id)
     status = if is_confirmed { "confirmed" } else { "tentative" }
-    mark = if likes_better(booking, first_offer) { " (displaced)" } else { "" }
-    expect lines[next] == "{status} {wish.title} {place(booking.slot)}{mark}"
+    mark = if likes_better(entry, first_offer) { " (displaced)" } else { "" }
+    expect lines[next] == "{status} {wish.title} {place(entry.slot)}{mark}"
     next += 1
-    for choice in missed(booking) {
-      reasons = true_reasons(bookings[..at], wish, choice)
+    for choice in missed(entry) {
+      reasons = true_reasons(entries[..at], wish, choice)
       expect reasons.any(reason => lines[next] == "not {place(choice)}: {reason}")
       next += 1
     }
@@ -232,7 +232,7 @@ fn Witness.try_meetings(self) {
         hearer = network.machines[to].node() else panic("nothing crashes without faults")
         expect hearer.log.confirmed.size >= teller.log.confirmed.size
         heard = hearer.log.confirmed + hearer.log.tentative
-        expect teller.schedule.bookings.all(booking => heard.has(booking.request))
+        expect teller.schedule.entries.all(entry => heard.has(entry.request))
       }
     }
   }

@@ -24,7 +24,7 @@ pub proof fn prerequisites_come_first(network: Network, at: Size, node: Node) {
 
   // A tentative request's prerequisite is known here, and is confirmed or has a smaller id.
   prove every row in log.confirmed.size..order.size {
-    if order[row].wish.after is some(id) { has_id(order[..row], id) }
+    if order[row].prerequisite() is some(id) { has_id(order[..row], id) }
   }
 }
 

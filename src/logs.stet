@@ -44,10 +44,10 @@ pub spec fn has_no_repeats(list: [Request]) -> Bool {
   }
 }
 
-// Whether each request that follows another comes later in the list than that one.
+// Whether each request that follows or cancels another comes later in the list than that one.
 pub spec fn has_prerequisites_first(list: [Request]) -> Bool {
   every at, request in list {
-    if request.wish.after is some(id) { has_id(list[..at], id) }
+    if request.prerequisite() is some(id) { has_id(list[..at], id) }
   }
 }
 

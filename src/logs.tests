@@ -1,4 +1,4 @@
-import ./samples { id, request, slot }
+import ./samples { cancellation, id, request, slot }
 
 fn made(stamp: Int, desk: Str) -> Request { request(id(stamp, desk), [slot("hall", 9, 10)]) }
 
@@ -32,6 +32,18 @@ test "a confirmed request goes ahead of an older tentative one" {
   desk.hear_from(log_of(:office, [made(2, "north")]))
   expect desk.confirmed == [made(2, "north")] and desk.tentative == [made(1, "north")]
   expect desk.next_id("east") == id(3, "east")
+}
+
+test "a cancellation is ordered, passed on and confirmed like any other request" {
+  sitting = made(1, "south")
+  var desk = log_of(:desk, [made(2, "south"), sitting]), office = Log.new(:office)
+  dropped = cancellation(desk.next_id("north"), sitting)
+  desk.learn(News { tentative: [dropped] })
+  expect desk.next_id("east") == id(4, "east")
+
+  office.hear_from(desk)
+  desk.hear_from(office)
+  expect desk.confirmed == [sitting, made(2, "south"), dropped] and desk.tentative == []
 }
 
 test "only what the other node lacks is sent" {

@@ -1,6 +1,7 @@
 // A slow model of placing, written from SPEC.md: a wall chart with a box for each room and hour.
 // It's only right for slots of whole hours.
 import ./requests { Request, RequestId, Slot }
+import ./samples
 
 fn boxes(slot: Slot) -> List<(Text, Int)> {
   var found = List<(Text, Int)>()
@@ -14,8 +15,9 @@ fn boxes(slot: Slot) -> List<(Text, Int)> {
 pub fn slots_for(order: [Request]) -> List<Slot?> {
   var chart = Set<(Text, Int)>(), ends = Map<RequestId, Moment>(), slots = List<Slot?>()
   for request in order {
-    usable = request.wish.choices.filter(choice => {
-      if request.wish.after is some(id) {
+    wish = samples.wish_of(request)
+    usable = wish.choices.filter(choice => {
+      if wish.after is some(id) {
         end = ends.get(id) else return false
         if choice.start < end { return false }
       }

@@ -58,7 +58,8 @@ pub type Network {
   claim hold_only(@machines, @accepted)
   claim keep_their_own(@machines, @accepted)
   claim every title, id in @ids_by_title { is_title_of(title, id, @accepted) }
-  // A request never reaches a node ahead of the one that it follows, or is run before that one.
+  // A request never reaches a node ahead of the one that it follows or cancels, or is run before
+  // it.
   claim have_prerequisites(@machines)
   claim every request in @accepted { sorts_after_prerequisite(request) }
   claim every packet in @in_flight { packet.is_sound(@machines, @accepted) }
@@ -185,7 +186,7 @@ spec fn adds_request(
   after: Text?,
 ) -> Bool {
   if now.size != before.size + 1 { return false }
-  wish = now[before.size].wish
+  :book(wish, _) = now[before.size].action else return false
   wish.title == title and wish.choices == choices and match after {
     none => wish.after is none
     some(other) => wish.after is some(id) and is_title_of(other, id, before)
@@ -193,7 +194,9 @@ spec fn adds_request(
 }
 
 spec fn is_title_of(title: Str, id: RequestId, requests: [Request]) -> Bool {
-  any request in requests { request.id == id and request.wish.title == title }
+  any request in requests {
+    request.id == id and request.action is :book(wish, _) and wish.title == title
+  }
 }
 
 // Returns true if the news was saved, even if the machine then crashed. `made` has the request that

@@ -23,10 +23,10 @@ pub spec fn Node.shows(self, request: Request) -> Bool {
   any entry in @schedule.entries { entry.request == request }
 }
 
-// Whether each booking that follows another is run, and listed, after that one.
+// Whether each request that follows or cancels another is run, and listed, after that one.
 pub spec fn Node.lists_prerequisites_first(self) -> Bool {
   every at, entry in @schedule.entries {
-    if entry.request.wish.after is some(id) {
+    if entry.request.prerequisite() is some(id) {
       any other in @schedule.entries[..at] { other.request.id == id }
     }
   }
@@ -63,10 +63,11 @@ pub fn Node.recover(name: Str, role: Role, journal: [News]) -> Node {
 // Turns a wish into a request, which is accepted once it's been saved and learned like other news.
 pub fn Node.draft(self, wish: Wish) -> Request {
   claim fails == (wish.after is some(id) and not @log.knows(id))
-  claim if succeeds { result.wish == wish and not @log.knows(result.id) }
-  claim if succeeds { result.id.desk == @name }
+  claim if succeeds { result.id.desk == @name and not @log.knows(result.id) }
   claim if succeeds {
-    schedules.is_first_fit(@schedule.entries, wish, result.first_offer)
+    result.action is :book(asked, first_offer)
+      and asked == wish
+      and schedules.is_first_fit(@schedule.entries, wish, first_offer)
   }
 
   claim if succeeds and wish.after is some(id) { id < result.id }
@@ -75,7 +76,7 @@ pub fn Node.draft(self, wish: Wish) -> Request {
     fail UnknownBooking {}
   }
 
-  Request { id: @log.next_id(@name), wish, first_offer: @schedule.first_fit(wish) }
+  Request { id: @log.next_id(@name), action: :book(wish, @schedule.first_fit(wish)) }
 }
 
 // Takes in news, and reruns the requests that weren't yet confirmed.

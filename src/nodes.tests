@@ -1,5 +1,5 @@
 import random
-import ./samples { SmallWish, id, slot }
+import ./samples { SmallWish, first_offer, id, slot }
 
 fn wish(title: Str, choices: [Slot], after: RequestId? = none) -> Wish {
   Wish { title, choices: copy choices, after }
@@ -23,7 +23,7 @@ test "news displaces a tentative booking, and the office's order can bring it ba
 
   [:moved(displaced, from)] = south.hear_from(north) else panic("yoga should have moved")
   expect displaced.slot == slot("hut", 9, 10) and from == slot("hall", 9, 10)
-  expect displaced.request.first_offer == from
+  expect first_offer(displaced.request) == from
 
   restored = Entry { ..displaced, slot: from }
   expect south.hear_from(office) == [:moved(restored, displaced.slot), :confirmed(restored)]
@@ -35,7 +35,7 @@ test "a confirmed booking doesn't yield to an older request that arrives late" {
   _ = north.book(hall_or_hut("sitting"))
   expect office.book(hall_or_hut("yoga")) is [:accepted(_), :confirmed(_)]
   _ = office.hear_from(north)
-  expect office.schedule.entries.map(entry => (entry.request.wish.title, entry.slot))
+  expect office.schedule.entries.map(entry => (Text(entry.request.title()), entry.slot))
     == [("yoga", slot("hall", 9, 10)), ("sitting", slot("hut", 9, 10))]
 }
 
@@ -45,7 +45,7 @@ test "a desk refuses to follow a booking until it has heard of it" {
   talk = wish("talk", [slot("hall", 10, 11)], after: id(1, "south"))
   expect north.draft(talk) fails UnknownBooking {}
   _ = north.hear_from(south)
-  expect north.draft(talk).first_offer == slot("hall", 10, 11)
+  expect first_offer(north.draft(talk)) == slot("hall", 10, 11)
 }
 
 test "a node recovers its schedule from its journal, and doesn't reuse an id" {

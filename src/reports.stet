@@ -2,7 +2,7 @@
 import ./agreement
 import ./networks { Event, Network, Refusal }
 import ./nodes { Node, Notice }
-import ./requests { Slot }
+import ./requests { Slot, Wish }
 import ./schedules { Entry }
 import ./slot_text
 
@@ -25,11 +25,11 @@ table refusal_text(refusal: Refusal) -> Str {
 
 fn notice_text(notice: Notice) -> Text {
   match notice {
-    :accepted(entry) => "{entry.request.wish.title} is accepted: {place(entry.slot)}"
-    :confirmed(entry) => "{entry.request.wish.title} is confirmed: {place(entry.slot)}"
+    :accepted(entry) => "{entry.request.title()} is accepted: {place(entry.slot)}"
+    :confirmed(entry) => "{entry.request.title()} is confirmed: {place(entry.slot)}"
     :moved(entry, from) => {
       verb = if entry.is_worse_than(from) { "is displaced" } else { "moves up" }
-      "{entry.request.wish.title} {verb}: {place(entry.slot)} (was {place(from)})"
+      "{entry.request.title()} {verb}: {place(entry.slot)} (was {place(from)})"
     }
   }
 }
@@ -65,17 +65,17 @@ fn schedule_text(node: Node) -> Text {
 
   entries = node.schedule.entries
   width =
-    entries.map(entry => entry.request.wish.title.char_count()).max() else return "  no bookings\n"
+    entries.map(entry => entry.request.title().char_count()).max() else return "  no bookings\n"
 
   var text = ""
   for at, entry in entries {
-    wish = entry.request.wish
+    :book(wish, _) = entry.request.action else continue
     prove schedules.is_first_fit(entries[..at], wish, entry.slot)
     status = if at < node.log.confirmed.size { "confirmed" } else { "tentative" }
     mark = if entry.is_displaced() { "  (displaced)" } else { "" }
     text += "  {status}  {wish.title.pad_end(width)}  {place(entry.slot)}{mark}\n"
-    for choice in wish.choices[..entry.rank()] {
-      reason = reason_against(entries[..at], entry, choice)
+    for choice in wish.choices[..schedules.rank_of(wish, entry.slot)] {
+      reason = reason_against(entries[..at], wish, choice)
       text += "{" ".repeat(width + 17)}not {place(choice)}: {reason}\n"
     }
   }
@@ -83,22 +83,22 @@ fn schedule_text(node: Node) -> Text {
   text
 }
 
-fn reason_against(earlier: [Entry], entry: Entry, choice: Slot) -> Text {
-  proved require not schedules.fits(earlier, entry.request.wish, choice)
-  proved require if entry.request.wish.after is some(id) {
+fn reason_against(earlier: [Entry], wish: Wish, choice: Slot) -> Text {
+  proved require not schedules.fits(earlier, wish, choice)
+  proved require if wish.after is some(id) {
     any other in earlier { other.request.id == id }
   }
 
   claim never panics
 
-  obstacle = schedules.obstacle(earlier, entry.request.wish, choice)
+  obstacle = schedules.obstacle(earlier, wish, choice)
   match obstacle else panic("a better choice would have been given") {
-    :taken(by) => "taken by {earlier[by].request.wish.title}"
+    :taken(by) => "taken by {earlier[by].request.title()}"
     :not_after(id) => {
       other = earlier.last_where(each => each.request.id == id)
         else panic("a request comes after the one that it depends on")
       state = if other.slot is none { "is unplaced" } else { "isn't over" }
-      "{other.request.wish.title} {state}"
+      "{other.request.title()} {state}"
     }
   }
 }

@@ -22,8 +22,28 @@ pub data Wish {
   after: RequestId? = none,  // The booking that has to be over before this one starts.
 }
 
-pub data Request {
-  id: RequestId,
-  wish: Wish,
-  first_offer: Slot? = none,  // What the teacher was told when the desk accepted it.
-} where if first_offer is some(slot) { wish.choices.has(slot) }
+pub type Action =
+  | book(Wish, first_offer: Slot?)  // The offer is what the teacher was told when it was accepted.
+  | cancel(booking: RequestId, title: Text)
+
+// A cancellation is a request too, so it's saved, passed on, ordered and confirmed like any other.
+pub data Request { id: RequestId, action: Action }
+  where if action is :book(wish, some(offer)) { wish.choices.has(offer) }
+
+pub fn Request.is_cancellation(self) -> Bool { @action is :cancel(_, _) }
+
+// The title of the booking that it makes or cancels.
+pub fn Request.title(self) -> Str {
+  match @action {
+    :book(wish, _) => wish.title
+    :cancel(_, title) => title
+  }
+}
+
+// The booking that this request follows or cancels, which has to be run before it.
+pub spec fn Request.prerequisite(self) -> RequestId? {
+  match @action {
+    :book(wish, _) => wish.after
+    :cancel(booking, _) => booking
+  }
+}

@@ -28,5 +28,20 @@ pub fn SmallWish.wish(self, title: Str, known: [Request]) -> Wish {
 pub fn id(stamp: Int, desk: Str = "north") -> RequestId { RequestId { stamp, desk } }
 
 pub fn request(id_: RequestId, choices: [Slot], after: RequestId? = none) -> Request {
-  Request { id: id_, wish: Wish { title: "{id_.desk}{id_.stamp}", choices: copy choices, after } }
+  wish = Wish { title: "{id_.desk}{id_.stamp}", choices: copy choices, after }
+  Request { id: id_, action: :book(wish, none) }
+}
+
+pub fn cancellation(id_: RequestId, of: Request) -> Request {
+  Request { id: id_, action: :cancel(of.id, of.title()) }
+}
+
+pub fn wish_of(booking: Request) -> Wish {
+  :book(wish, _) = booking.action else panic("a cancellation has no wish")
+  wish
+}
+
+pub fn first_offer(booking: Request) -> Slot? {
+  :book(_, offer) = booking.action else panic("a cancellation has no offer")
+  offer
 }

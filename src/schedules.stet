@@ -1,16 +1,14 @@
 // Runs requests in a given order, giving each the first of its choices that fits.
 import ./requests { Request, RequestId, Slot, Wish }
 
-// A request and the slot that it got, which is none if it's unplaced.
+// A request and the slot that it got, which is none if it's unplaced or is a cancellation.
 pub data Entry { request: Request, slot: Slot? }
 
 // How many choices come before this slot. Being unplaced comes after them all.
-fn rank_of(wish: Wish, slot: Slot?) -> Size {
+pub fn rank_of(wish: Wish, slot: Slot?) -> Size {
   held = slot else return wish.choices.size
   wish.choices.find(held) else panic("a booking's slot is one of its choices")
 }
-
-pub fn Entry.rank(self) -> Size { rank_of(@request.wish, @slot) }
 
 // Whether the teacher listed `a` ahead of `b`. Any choice is ahead of being unplaced.
 spec fn prefers(wish: Wish, a: Slot?, b: Slot?) -> Bool {
@@ -20,20 +18,25 @@ spec fn prefers(wish: Wish, a: Slot?, b: Slot?) -> Bool {
 }
 
 pub fn Entry.is_worse_than(self, other: Slot?) -> Bool {
-  claim result == prefers(@request.wish, other, @slot)
+  claim result == (@request.action is :book(wish, _) and prefers(wish, other, @slot))
 
-  @rank() > rank_of(@request.wish, other)
+  @request.action is :book(wish, _) and rank_of(wish, @slot) > rank_of(wish, other)
 }
 
 pub fn Entry.is_displaced(self) -> Bool {
-  claim result == prefers(@request.wish, @request.first_offer, @slot)
+  claim result == (@request.action is :book(wish, offer) and prefers(wish, offer, @slot))
 
-  @is_worse_than(@request.first_offer)
+  @request.action is :book(_, first_offer) and @is_worse_than(first_offer)
 }
 
 pub type Schedule { pub readonly entries: List<Entry> = [] }
   // Each request has its first choice that fits after the bookings before it, or none if none does.
-  claim every at, entry in @entries { is_first_fit(@entries[..at], entry.request.wish, entry.slot) }
+  claim every at, entry in @entries {
+    match entry.request.action {
+      :book(wish, _) => is_first_fit(@entries[..at], wish, entry.slot)
+      :cancel(_, _) => entry.slot is none
+    }
+  }
   // No room is ever held by two bookings at once.
   claim every later in 0..@entries.size {
     every earlier in 0..later {
@@ -42,7 +45,7 @@ pub type Schedule { pub readonly entries: List<Entry> = [] }
   }
   // A booking that depends on another has a place only if that one does, and is over by then.
   claim every entry in @entries {
-    if entry.slot is some(slot) and entry.request.wish.after is some(id) {
+    if entry.slot is some(slot) and entry.request.prerequisite() is some(id) {
       any other in @entries { is_over_by(other, id, slot.start) }
     }
   }
@@ -124,7 +127,7 @@ fn Schedule.add(edit self, take request: Request) {
   claim (old @entries).is_prefix_of(@entries)
   claim @entries[@entries.size - 1].request == old request
 
-  slot = @first_fit(request.wish)
+  slot = if request.action is :book(wish, _) { @first_fit(wish) } else { none }
   @entries.push(Entry { request, slot })
 }
 

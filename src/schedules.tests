@@ -37,7 +37,7 @@ test "matches the model, with roll-backs" (steps: List<(SmallWish, u8?)>) {
       order.truncate(count)
     }
 
-    next = Request { id: id(stamp), wish: small.wish("any", order) }
+    next = Request { id: id(stamp), action: :book(small.wish("any", order), none) }
     schedule.add(next)
     order.push(next)
     expect schedule.entries.map(entry => entry.slot) == model.slots_for(order)

@@ -56,11 +56,11 @@ pub spec fn is_new_at(machine: Machine, request: Request) -> Bool {
 }
 
 pub spec fn sorts_after_prerequisite(request: Request) -> Bool {
-  if request.wish.after is some(id) { id < request.id }
+  if request.prerequisite() is some(id) { id < request.id }
 }
 
-// Whether no machine has a request without the one that it follows. The office's order covers the
-// confirmed ones.
+// Whether no machine has a request without the one that it follows or cancels. The office's order
+// covers the confirmed ones.
 pub spec fn have_prerequisites(machines: [Machine]) -> Bool {
   has_prerequisites_first(official(machines))
     and every machine in machines { knows_prerequisites(machine.saved) }
@@ -68,7 +68,7 @@ pub spec fn have_prerequisites(machines: [Machine]) -> Bool {
 
 pub spec fn knows_prerequisites(log: Log) -> Bool {
   every request in log.tentative {
-    if request.wish.after is some(id) { log.knows(id) }
+    if request.prerequisite() is some(id) { log.knows(id) }
   }
 }
 
@@ -76,7 +76,7 @@ pub spec fn knows_prerequisites(log: Log) -> Bool {
 // request that it needs and doesn't bring is already there.
 pub spec fn leaves_no_gap(news: News, log: Log) -> Bool {
   news.from <= log.confirmed.size and every request in news.tentative {
-    if request.wish.after is some(id) {
+    if request.prerequisite() is some(id) {
       log.knows(id) or has_id(news.confirmed, id) or has_id(news.tentative, id)
     }
   }
@@ -100,7 +100,8 @@ pub proof fn settled_is_complete(machines: [Machine], accepted: [Request]) {
   prove are_among(accepted, official(machines))
 }
 
-// An answer has whatever its requests follow, unless the summary shows that the asker has that.
+// An answer has whatever its requests follow or cancel, unless the summary shows that the asker has
+// that.
 pub proof fn answer_leaves_no_gap(
   news: News,
   sender: Log,

@@ -6,7 +6,7 @@ import ./networks { Faults, Network, Refusal }
 import ./nodes { Node }
 import ./reports
 import ./requests { Request, Slot, Wish }
-import ./samples { SmallSlot, SmallWish }
+import ./samples { SmallSlot, SmallWish, first_offer, wish_of }
 import ./schedules { Entry }
 import ./slot_text
 
@@ -43,7 +43,8 @@ fn Witness.perform(edit self, step: Step) {
     :book(at, small) => {
       wish = small.wish("request {@asked.size + 1}", @accepted)
       @asked[wish.title] = wish
-      after = @accepted.first_where(other => other.id == wish.after)?.wish.title
+      after =
+        @accepted.first_where(other => other.id == wish.after).map(other => Text(other.title()))
       excuse = @excuse(at, wish)
       @network.book(at, wish.title, wish.choices, after)
       @read_notices()
@@ -87,14 +88,14 @@ fn Witness.read_notices(edit self) {
     line = reports.event_line(event)
     match notice {
       :accepted(entry) => {
-        expect not @told.has(entry.request.wish.title)
-        expect entry.slot == entry.request.first_offer
-        expect line.ends_with(" {entry.request.wish.title} is accepted: {place(entry.slot)}\n")
+        expect not @told.has(entry.request.title())
+        expect entry.slot == first_offer(entry.request)
+        expect line.ends_with(" {entry.request.title()} is accepted: {place(entry.slot)}\n")
         @accepted.push(entry.request)
-        @told[entry.request.wish.title] = entry.slot
+        @told[entry.request.title()] = entry.slot
       }
       :moved(entry, from) => {
-        title = entry.request.wish.title
+        title = entry.request.title()
         expect @told[title] == from and from != entry.slot and not @told_confirmed.has(title)
         verb = if likes_better(entry, from) { "is displaced" } else { "moves up" }
         expect line.ends_with(" {title} {verb}: {place(entry.slot)} (was {place(from)})\n")
@@ -102,7 +103,7 @@ fn Witness.read_notices(edit self) {
         @moves += 1
       }
       :confirmed(entry) => {
-        title = entry.request.wish.title
+        title = entry.request.title()
         expect @told[title] == entry.slot and not @told_confirmed.has(title)
         expect line.ends_with(" {title} is confirmed: {place(entry.slot)}\n")
         @told_confirmed.add(title)
@@ -116,12 +117,12 @@ fn Witness.check(edit self) {
   for machine in @network.machines {
     node = machine.node() else continue
     order = node.schedule.entries.map(entry => entry.request)
-    rows = node.schedule.entries.map(entry => (entry.request.wish.title, entry.slot))
+    rows = node.schedule.entries.map(entry => (Text(entry.request.title()), entry.slot))
 
     // Rules 1 to 3: the places are the model's, and a request comes after the one it depends on.
     expect rows.map(row => row.1) == model.slots_for(order)
     for at, request in order {
-      if request.wish.after is some(id) { expect order[..at].any(other => other.id == id) }
+      if wish_of(request).after is some(id) { expect order[..at].any(other => other.id == id) }
     }
 
     // Rule 4: every node confirms the same things, for all time.
@@ -139,7 +140,7 @@ fn Witness.check(edit self) {
     @shown[node.name] = (count, titles)
 
     // Rule 5: each row is just what a teacher asked for, and wasn't refused.
-    expect order.all(request => @asked.get(request.wish.title) == request.wish)
+    expect order.all(request => @asked.get(request.title()) == wish_of(request))
     expect not titles.any(title => @refused.has(title))
 
     // Rule 6: tentative requests are in the common order.
@@ -158,7 +159,7 @@ fn place(slot: Slot?) -> Text { slot.map(held => slot_text.format(held)) else "u
 // The choices that the teacher would rather have had.
 fn missed(entry: Entry) -> List<Slot> {
   var better = List<Slot>()
-  for choice in entry.request.wish.choices {
+  for choice in wish_of(entry.request).choices {
     if entry.slot == choice { break }
     better.push(choice)
   }
@@ -174,7 +175,7 @@ fn likes_better(entry: Entry, other: Slot?) -> Bool {
 fn true_reasons(earlier: [Entry], wish: Wish, choice: Slot) -> List<Text> {
   var reasons = List<Text>()
   for other in earlier {
-    title = other.request.wish.title
+    title = other.request.title()
     is_followed = wish.after == other.request.id
     if other.slot is some(held) {
       if is_followed and choice.start < held.end { reasons.push("{title} isn't over") }
@@ -200,10 +201,10 @@ fn check_words(node: Node, printed: Str) {
 
   var next = 0
   for at, entry in entries {
-    Request { id, wish, first_offer } = entry.request
+    (id, wish) = (entry.request.id, wish_of(entry.request))
     is_confirmed = node.log.confirmed.any(request => request.id == id)
     status = if is_confirmed { "confirmed" } else { "tentative" }
-    mark = if likes_better(entry, first_offer) { " (displaced)" } else { "" }
+    mark = if likes_better(entry, first_offer(entry.request)) { " (displaced)" } else { "" }
     expect lines[next] == "{status} {wish.title} {place(entry.slot)}{mark}"
     next += 1
     for choice in missed(entry) {

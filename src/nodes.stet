@@ -1,9 +1,11 @@
 // The rules that each desk, and the office, follows. A node does no input or output. Whoever runs
 // it has to add each piece of news that it learns to the node's journal, and never sends or
 // shows anything that isn't in the journal.
+import ./entries { Entry }
 import ./logs { Log, News, Role }
+import ./placing
 import ./requests { Request, RequestId, Slot, Wish }
-import ./schedules { Entry, Schedule }
+import ./schedules { Schedule }
 
 pub type Node { pub readonly name: Text, pub readonly log: Log, pub readonly schedule: Schedule }
   // The schedule is never stale: it has each request of the log, in the log's order.
@@ -67,7 +69,7 @@ pub fn Node.draft(self, wish: Wish) -> Request {
   claim if succeeds {
     result.action is :book(asked, first_offer)
       and asked == wish
-      and schedules.is_first_fit(@schedule.entries, wish, first_offer)
+      and placing.is_first_fit(@schedule.entries, @schedule.next_turn(), wish, first_offer)
   }
 
   claim if succeeds and wish.after is some(id) { id < result.id }
@@ -102,13 +104,13 @@ pub fn Node.learn(edit self, news: News) -> List<Notice> {
 fn Node.notices(self, settled: Size, kept: Size, undone: [Entry]) -> List<Notice> {
   claim every notice in result { notice.is_true_of(self) }
 
-  earlier_slots = Map.of(undone, entry => (entry.request.id, entry.slot))
+  earlier_slots = Map.of(undone, entry => (entry.request.id, entry.slot()))
   var notices = List<Notice>()
   for at in settled..@schedule.entries.size {
     entry = @schedule.entries[at]
     if entry.request.id.desk != @name { continue }
     match earlier_slots.get(entry.request.id) {
-      some(from) => if from != entry.slot { notices.push(:moved(entry, from)) }
+      some(from) => if from != entry.slot() { notices.push(:moved(entry, from)) }
       none => if at >= kept { notices.push(:accepted(entry)) }
     }
 

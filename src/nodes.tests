@@ -1,4 +1,5 @@
 import random
+import ./entries { Grant }
 import ./samples { SmallWish, first_offer, id, slot }
 
 fn wish(title: Str, choices: [Slot], after: RequestId? = none) -> Wish {
@@ -22,11 +23,11 @@ test "news displaces a tentative booking, and the office's order can bring it ba
   expect office.hear_from(south) == []
 
   [:moved(displaced, from)] = south.hear_from(north) else panic("yoga should have moved")
-  expect displaced.slot == slot("hut", 9, 10) and from == slot("hall", 9, 10)
+  expect displaced.slot() == slot("hut", 9, 10) and from == slot("hall", 9, 10)
   expect first_offer(displaced.request) == from
 
-  restored = Entry { ..displaced, slot: from }
-  expect south.hear_from(office) == [:moved(restored, displaced.slot), :confirmed(restored)]
+  restored = Entry { ..displaced, grant: Grant { slot: slot("hall", 9, 10), step: 0 }, position: 0 }
+  expect south.hear_from(office) == [:moved(restored, displaced.slot()), :confirmed(restored)]
   expect south.hear_from(office) == []
 }
 
@@ -35,7 +36,7 @@ test "a confirmed booking doesn't yield to an older request that arrives late" {
   _ = north.book(hall_or_hut("sitting"))
   expect office.book(hall_or_hut("yoga")) is [:accepted(_), :confirmed(_)]
   _ = office.hear_from(north)
-  expect office.schedule.entries.map(entry => (Text(entry.request.title()), entry.slot))
+  expect office.schedule.entries.map(entry => (Text(entry.request.title()), entry.slot()))
     == [("yoga", slot("hall", 9, 10)), ("sitting", slot("hut", 9, 10))]
 }
 

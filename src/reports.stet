@@ -1,9 +1,10 @@
 // Puts events and schedules into words.
 import ./agreement
+import ./entries { Entry, Turn, rank_of }
 import ./networks { Event, Network, Refusal }
 import ./nodes { Node, Notice }
+import ./placing
 import ./requests { Slot, Wish }
-import ./schedules { Entry }
 import ./slot_text
 
 pub fn event_line(event: Event) -> Text {
@@ -25,11 +26,11 @@ table refusal_text(refusal: Refusal) -> Str {
 
 fn notice_text(notice: Notice) -> Text {
   match notice {
-    :accepted(entry) => "{entry.request.title()} is accepted: {place(entry.slot)}"
-    :confirmed(entry) => "{entry.request.title()} is confirmed: {place(entry.slot)}"
+    :accepted(entry) => "{entry.request.title()} is accepted: {place(entry.slot())}"
+    :confirmed(entry) => "{entry.request.title()} is confirmed: {place(entry.slot())}"
     :moved(entry, from) => {
       verb = if entry.is_worse_than(from) { "is displaced" } else { "moves up" }
-      "{entry.request.title()} {verb}: {place(entry.slot)} (was {place(from)})"
+      "{entry.request.title()} {verb}: {place(entry.slot())} (was {place(from)})"
     }
   }
 }
@@ -70,12 +71,13 @@ fn schedule_text(node: Node) -> Text {
   var text = ""
   for at, entry in entries {
     :book(wish, _) = entry.request.action else continue
-    prove schedules.is_first_fit(entries[..at], wish, entry.slot)
+    turn = Turn { step: at, row: at }
+    prove placing.is_first_fit(entries[..at], turn, wish, entry.slot())
     status = if at < node.log.confirmed.size { "confirmed" } else { "tentative" }
     mark = if entry.is_displaced() { "  (displaced)" } else { "" }
-    text += "  {status}  {wish.title.pad_end(width)}  {place(entry.slot)}{mark}\n"
-    for choice in wish.choices[..schedules.rank_of(wish, entry.slot)] {
-      reason = reason_against(entries[..at], wish, choice)
+    text += "  {status}  {wish.title.pad_end(width)}  {place(entry.slot())}{mark}\n"
+    for choice in wish.choices[..rank_of(wish, entry.slot())] {
+      reason = reason_against(entries[..at], turn, wish, choice)
       text += "{" ".repeat(width + 17)}not {place(choice)}: {reason}\n"
     }
   }
@@ -83,21 +85,21 @@ fn schedule_text(node: Node) -> Text {
   text
 }
 
-fn reason_against(earlier: [Entry], wish: Wish, choice: Slot) -> Text {
-  proved require not schedules.fits(earlier, wish, choice)
+fn reason_against(earlier: [Entry], turn: Turn, wish: Wish, choice: Slot) -> Text {
+  proved require not placing.fits(earlier, turn, wish, choice)
   proved require if wish.after is some(id) {
     any other in earlier { other.request.id == id }
   }
 
   claim never panics
 
-  obstacle = schedules.obstacle(earlier, wish, choice)
+  obstacle = placing.obstacle(earlier, turn, wish, choice)
   match obstacle else panic("a better choice would have been given") {
     :taken(by) => "taken by {earlier[by].request.title()}"
     :not_after(id) => {
       other = earlier.last_where(each => each.request.id == id)
         else panic("a request comes after the one that it depends on")
-      state = if other.slot is none { "is unplaced" } else { "isn't over" }
+      state = if other.slot() is none { "is unplaced" } else { "isn't over" }
       "{other.request.title()} {state}"
     }
   }

@@ -4,7 +4,7 @@ import ./samples { SmallWish, id, request, slot }
 fn slots_of(order: [Request]) -> List<Slot?> {
   var schedule = Schedule {}
   for next in order { schedule.add(next) }
-  schedule.entries.map(entry => entry.slot)
+  schedule.entries.map(entry => entry.slot())
 }
 
 test "a request falls back in order, and is unplaced when nothing is left" {
@@ -40,6 +40,6 @@ test "matches the model, with roll-backs" (steps: List<(SmallWish, u8?)>) {
     next = Request { id: id(stamp), action: :book(small.wish("any", order), none) }
     schedule.add(next)
     order.push(next)
-    expect schedule.entries.map(entry => entry.slot) == model.slots_for(order)
+    expect schedule.entries.map(entry => entry.slot()) == model.slots_for(order)
   }
 }

@@ -1,13 +1,13 @@
 // Runs whole networks through faults, and checks the rules in NOTES.md after every step. It looks
 // only at what a teacher could see: each desk's schedule, the notices, and the words for both.
 import random
+import ./entries { Entry }
 import ./model
 import ./networks { Faults, Network, Refusal }
 import ./nodes { Node }
 import ./reports
 import ./requests { Request, Slot, Wish }
 import ./samples { SmallSlot, SmallWish, first_offer, wish_of }
-import ./schedules { Entry }
 import ./slot_text
 
 type Place = Int where 0 <= it <= 3
@@ -89,23 +89,23 @@ fn Witness.read_notices(edit self) {
     match notice {
       :accepted(entry) => {
         expect not @told.has(entry.request.title())
-        expect entry.slot == first_offer(entry.request)
-        expect line.ends_with(" {entry.request.title()} is accepted: {place(entry.slot)}\n")
+        expect entry.slot() == first_offer(entry.request)
+        expect line.ends_with(" {entry.request.title()} is accepted: {place(entry.slot())}\n")
         @accepted.push(entry.request)
-        @told[entry.request.title()] = entry.slot
+        @told[entry.request.title()] = entry.slot()
       }
       :moved(entry, from) => {
         title = entry.request.title()
-        expect @told[title] == from and from != entry.slot and not @told_confirmed.has(title)
+        expect @told[title] == from and from != entry.slot() and not @told_confirmed.has(title)
         verb = if likes_better(entry, from) { "is displaced" } else { "moves up" }
-        expect line.ends_with(" {title} {verb}: {place(entry.slot)} (was {place(from)})\n")
-        @told[title] = entry.slot
+        expect line.ends_with(" {title} {verb}: {place(entry.slot())} (was {place(from)})\n")
+        @told[title] = entry.slot()
         @moves += 1
       }
       :confirmed(entry) => {
         title = entry.request.title()
-        expect @told[title] == entry.slot and not @told_confirmed.has(title)
-        expect line.ends_with(" {title} is confirmed: {place(entry.slot)}\n")
+        expect @told[title] == entry.slot() and not @told_confirmed.has(title)
+        expect line.ends_with(" {title} is confirmed: {place(entry.slot())}\n")
         @told_confirmed.add(title)
       }
     }
@@ -117,7 +117,7 @@ fn Witness.check(edit self) {
   for machine in @network.machines {
     node = machine.node() else continue
     order = node.schedule.entries.map(entry => entry.request)
-    rows = node.schedule.entries.map(entry => (Text(entry.request.title()), entry.slot))
+    rows = node.schedule.entries.map(entry => (Text(entry.request.title()), entry.slot()))
 
     // Rules 1 to 3: the places are the model's, and a request comes after the one it depends on.
     expect rows.map(row => row.1) == model.slots_for(order)
@@ -160,7 +160,7 @@ fn place(slot: Slot?) -> Text { slot.map(held => slot_text.format(held)) else "u
 fn missed(entry: Entry) -> List<Slot> {
   var better = List<Slot>()
   for choice in wish_of(entry.request).choices {
-    if entry.slot == choice { break }
+    if entry.slot() == choice { break }
     better.push(choice)
   }
 
@@ -177,7 +177,7 @@ fn true_reasons(earlier: [Entry], wish: Wish, choice: Slot) -> List<Text> {
   for other in earlier {
     title = other.request.title()
     is_followed = wish.after == other.request.id
-    if other.slot is some(held) {
+    if other.slot() is some(held) {
       if is_followed and choice.start < held.end { reasons.push("{title} isn't over") }
       if held.room == choice.room and max(held.start, choice.start) < min(held.end, choice.end) {
         reasons.push("taken by {title}")
@@ -205,7 +205,7 @@ fn check_words(node: Node, printed: Str) {
     is_confirmed = node.log.confirmed.any(request => request.id == id)
     status = if is_confirmed { "confirmed" } else { "tentative" }
     mark = if likes_better(entry, first_offer(entry.request)) { " (displaced)" } else { "" }
-    expect lines[next] == "{status} {wish.title} {place(entry.slot)}{mark}"
+    expect lines[next] == "{status} {wish.title} {place(entry.slot())}{mark}"
     next += 1
     for choice in missed(entry) {
       reasons = true_reasons(entries[..at], wish, choice)

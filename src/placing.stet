@@ -1,0 +1,88 @@
+// What it is for a slot to fit a wish, and the search for one that does. Each takes the entries
+// that are earlier than a turn's step, and looks at them as they stood at that turn.
+import ./entries { Entry, Turn }
+import ./requests { RequestId, Slot, Wish }
+
+// A step gives out slots a row at a time.
+pub spec fn slot_at(entry: Entry, turn: Turn) -> Slot? {
+  grant = entry.grant else return none
+  if grant.step > turn.step or (grant.step == turn.step and entry.position >= turn.row) {
+    return none
+  }
+
+  grant.slot
+}
+
+pub spec fn is_over_by(entry: Entry, turn: Turn, id: RequestId, start: Moment) -> Bool {
+  entry.request.id == id
+    and entry.position < turn.row
+    and slot_at(entry, turn) is some(slot)
+    and slot.end <= start
+}
+
+pub spec fn leaves_free(entry: Entry, turn: Turn, slot: Slot) -> Bool {
+  held = slot_at(entry, turn) else return true
+  held.room != slot.room or held.end <= slot.start or slot.end <= held.start
+}
+
+pub spec fn fits(earlier: [Entry], turn: Turn, wish: Wish, slot: Slot) -> Bool {
+  (every entry in earlier { leaves_free(entry, turn, slot) })
+    and if wish.after is some(id) {
+      any entry in earlier { is_over_by(entry, turn, id, slot.start) }
+    }
+}
+
+pub spec fn is_first_fit(earlier: [Entry], turn: Turn, wish: Wish, given: Slot?) -> Bool {
+  slot = given else return every choice in wish.choices { not fits(earlier, turn, wish, choice) }
+  fits(earlier, turn, wish, slot) and any rank, choice in wish.choices {
+    choice == slot
+      and every better in 0..rank { not fits(earlier, turn, wish, wish.choices[better]) }
+  }
+}
+
+pub fn first_fit(earlier: [Entry], turn: Turn, wish: Wish) -> Slot? {
+  claim is_first_fit(earlier, turn, wish, result)
+
+  for choice in wish.choices {
+    if obstacle(earlier, turn, wish, choice) is none { return choice }
+  }
+
+  none
+}
+
+// Why a choice doesn't fit.
+pub type Obstacle =
+  | taken(by: Size)       // The booking at this position has the room.
+  | not_after(RequestId)  // That booking has no place, or isn't over in time.
+
+pub fn obstacle(earlier: [Entry], turn: Turn, wish: Wish, slot: Slot) -> Obstacle? {
+  claim (result is none) == fits(earlier, turn, wish, slot)
+
+  // The reason that it gives is true.
+  claim match result {
+    none => true
+    some(:taken(by)) => by < earlier.size and not leaves_free(earlier[by], turn, slot)
+    some(:not_after(id)) => wish.after == id
+      and every other in earlier { not is_over_by(other, turn, id, slot.start) }
+  }
+
+  // Both searches go backward, since what they're looking for is usually recent.
+  if wish.after is some(id)
+      and earlier.find_last_where(other => precedes(other, turn, id, slot)) is none {
+    return :not_after(id)
+  }
+
+  :taken(try earlier.find_last_where(other => takes(other, turn, slot)))
+}
+
+fn precedes(entry: Entry, turn: Turn, id: RequestId, slot: Slot) -> Bool {
+  entry.request.id == id
+    and entry.position < turn.row
+    and entry.grant is some(grant)
+    and grant.slot.end <= slot.start
+    and entry.holds_at(turn)
+}
+
+fn takes(entry: Entry, turn: Turn, slot: Slot) -> Bool {
+  entry.grant is some(grant) and grant.slot.overlaps(slot) and entry.holds_at(turn)
+}

@@ -8,18 +8,51 @@ pub data Turn { step: Size, row: Size }
 
 pub data Grant { slot: Slot, step: Size }
 
+// A booking is given a slot at most once, and canceled at most once.
 pub data Entry {
   request: Request,
-  position: Size,  // This is also the step that runs the request.
-  grant: Grant? = none,
+  position: Size,        // This is also the step that runs the request.
+  grant: Grant? = none,  // The slot that a booking was given, even if it's since been canceled.
+  canceled_at: Size? = none,
+  blocked_by: Text? = none,  // The title of the booking that blocked a cancellation.
+}
+
+// The first three are a booking's place, and the others are a cancellation's outcome.
+pub type Standing = unplaced | placed(Slot) | canceled | done | blocked(by: Text)
+
+pub fn Entry.standing(self) -> Standing {
+  if @request.is_cancellation() {
+    return if @blocked_by is some(title) { :blocked(title) } else { :done }
+  }
+
+  if @canceled_at is not none { return :canceled }
+  if @slot() is some(slot) { :placed(slot) } else { :unplaced }
 }
 
 // The slot that it holds now.
-pub fn Entry.slot(self) -> Slot? { @grant?.slot }
+pub fn Entry.slot(self) -> Slot? {
+  if @canceled_at is none { @grant?.slot } else { none }
+}
+
+// The step that gave it its standing.
+pub fn Entry.decided_at(self) -> Size { @canceled_at else @grant?.step else @position }
+
+// The entry as it was when `count` steps had been run.
+pub fn Entry.as_of(self, count: Size) -> Entry {
+  var then = copy self
+  if @grant is some(grant) and grant.step >= count { then.grant = none }
+  if @canceled_at is some(step) and step >= count { then.canceled_at = none }
+  then
+}
+
+// Whether it had been canceled by the end of that step.
+pub fn Entry.is_canceled_by(self, step: Size) -> Bool { @canceled_at is some(at) and at <= step }
 
 // Whether it had its slot at that turn.
 pub fn Entry.holds_at(self, turn: Turn) -> Bool {
-  @grant is some(grant) and (grant.step, @position) < (turn.step, turn.row)
+  @grant is some(grant)
+    and (grant.step, @position) < (turn.step, turn.row)
+    and not @is_canceled_by(turn.step)
 }
 
 // How many choices come before this slot. Being unplaced comes after them all.

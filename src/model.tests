@@ -1,7 +1,16 @@
-// A slow model of placing, written from SPEC.md: a wall chart with a box for each room and hour.
-// It's only right for slots of whole hours.
-import ./requests { Request, RequestId, Slot }
-import ./samples
+// A slow model of running an order, written from SPEC.md and the rules in NOTES.md: a wall chart
+// with a box for each room and hour. It's only right for slots of whole hours.
+import ./entries { Standing }
+import ./requests { Request, RequestId, Slot, Wish }
+import ./samples { wish_of }
+
+pub data Row {
+  request: Request,
+  standing: Standing = :unplaced,
+  needs: List<Size>,  // It's confirmed once the requests at all these positions are.
+}
+
+type Wall { rows: List<Row> = [], chart: Map<(Text, Int), Size> = Map() }
 
 fn boxes(slot: Slot) -> List<(Text, Int)> {
   var found = List<(Text, Int)>()
@@ -12,26 +21,54 @@ fn boxes(slot: Slot) -> List<(Text, Int)> {
   found
 }
 
-pub fn slots_for(order: [Request]) -> List<Slot?> {
-  var chart = Set<(Text, Int)>(), ends = Map<RequestId, Moment>(), slots = List<Slot?>()
-  for request in order {
-    wish = samples.wish_of(request)
-    usable = wish.choices.filter(choice => {
-      if wish.after is some(id) {
-        end = ends.get(id) else return false
-        if choice.start < end { return false }
-      }
-
-      boxes(choice).all(box => not chart.has(box))
-    })
-
-    if usable.first() is some(best) {
-      chart.extend(boxes(best))
-      ends[request.id] = best.end
-    }
-
-    slots.push(usable.first())
+fn Wall.is_usable(self, wish: Wish, choice: Slot) -> Bool {
+  if wish.after is some(id) {
+    some(:placed(followed)) =
+      @rows.first_where(row => row.request.id == id)?.standing else return false
+    if choice.start < followed.end { return false }
   }
 
-  slots
+  boxes(choice).all(box => not @chart.has(box))
+}
+
+fn Wall.try_to_place(edit self, at: Size) {
+  wish = wish_of(@rows[at].request)
+  best = wish.choices.first_where(choice => @is_usable(wish, choice)) else return
+  for box in boxes(best) { @chart[box] = at }
+  @rows[at].standing = :placed(best)
+}
+
+fn Wall.cancel(edit self, id: RequestId, step: Size) -> Standing {
+  for row in @rows {
+    if row.standing is :placed(_) and wish_of(row.request).after == id {
+      return :blocked(wish_of(row.request).title)
+    }
+  }
+
+  at = @rows.find_where(row => row.request.id == id)
+    else panic("a booking comes before its cancellation")
+  if @rows[at].standing is :canceled { return :done }
+  @rows[at].standing = :canceled
+  @rows[at].needs.push(step)
+  @chart.retain((_, holder) => holder != at)
+  :done
+}
+
+// Returns a row for each request, including the cancellations.
+pub fn run(order: [Request]) -> List<Row> {
+  var wall = Wall {}
+  for step, request in order {
+    match request.action {
+      :book(_, _) => {
+        wall.rows.push(Row { request, needs: [step] })
+        wall.try_to_place(step)
+      }
+      :cancel(id, _) => {
+        outcome = wall.cancel(id, step)
+        wall.rows.push(Row { request, standing: outcome, needs: [step] })
+      }
+    }
+  }
+
+  wall.rows
 }

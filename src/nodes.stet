@@ -5,7 +5,7 @@ import ./entries { Entry }
 import ./logs { Log, News, Role }
 import ./placing
 import ./requests { Request, RequestId, Slot, Wish }
-import ./schedules { Schedule }
+import ./schedules { Schedule, agree_up_to }
 
 pub type Node { pub readonly name: Text, pub readonly log: Log, pub readonly schedule: Schedule }
   // The schedule is never stale: it has each request of the log, in the log's order.
@@ -14,11 +14,10 @@ pub type Node { pub readonly name: Text, pub readonly log: Log, pub readonly sch
   claim every at, request in @log.tentative {
     @schedule.entries[@log.confirmed.size + at].request == request
   }
-  // A confirmed booking stays confirmed, and never moves.
+  // What a confirmed request did is never taken back.
   claim every method {
-    old @log.confirmed.size <= @log.confirmed.size and every at in 0..old @log.confirmed.size {
-      @schedule.entries[at] == (old @schedule.entries)[at]
-    }
+    old @log.confirmed.size <= @log.confirmed.size
+      and agree_up_to(old @schedule.entries, @schedule.entries, old @log.confirmed.size)
   }
 
 pub spec fn Node.shows(self, request: Request) -> Bool {
@@ -93,10 +92,9 @@ pub fn Node.learn(edit self, news: News) -> List<Notice> {
   claim every notice in result { notice.is_true_of(self) }
 
   settled = @log.confirmed.size
-  size_before = @schedule.entries.size
   @log.learn(news)
-  undone = @schedule.rerun(settled, @log.confirmed[settled..] + @log.tentative)
-  @notices(settled, size_before - undone.size, undone)
+  rerun = @schedule.rerun(settled, @log.confirmed[settled..] + @log.tentative)
+  @notices(settled, rerun.kept, rerun.undone)
 }
 
 // Before the news, the first `settled` bookings were confirmed. It left the first `kept` alone, and

@@ -3,9 +3,10 @@
 import ./entries { Entry, Turn }
 import ./requests { RequestId, Slot, Wish }
 
-// A step gives out slots a row at a time.
+// A step cancels first, and then gives out slots a row at a time.
 pub spec fn slot_at(entry: Entry, turn: Turn) -> Slot? {
   grant = entry.grant else return none
+  if entry.canceled_at is some(step) and step <= turn.step { return none }
   if grant.step > turn.step or (grant.step == turn.step and entry.position >= turn.row) {
     return none
   }

@@ -32,6 +32,12 @@ pub data Request { id: RequestId, action: Action }
 
 pub fn Request.is_cancellation(self) -> Bool { @action is :cancel(_, _) }
 
+pub fn Request.books(self, id: RequestId) -> Bool { @id == id and @action is :book(_, _) }
+
+pub fn Request.follows(self, id: RequestId) -> Bool {
+  @action is :book(wish, _) and wish.after == id
+}
+
 // The title of the booking that it makes or cancels.
 pub fn Request.title(self) -> Str {
   match @action {

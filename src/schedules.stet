@@ -1,17 +1,14 @@
-// Runs requests in a given order, giving each the first of its choices that fits.
+// Runs requests in a given order. A booking gets the first of its choices that fits, and a
+// cancellation frees its booking's room.
 import ./entries { Entry, Grant, Turn }
 import ./placing { is_first_fit }
 import ./requests { Request, RequestId, Slot, Wish }
+import ./steps { are_dated, is_run }
 
 pub type Schedule { pub readonly entries: List<Entry> = [] }
-  claim every at, entry in @entries { entry.position == at }
-  // Each request has its first choice that fits after the bookings before it, or none if none does.
-  claim every at, entry in @entries {
-    match entry.request.action {
-      :book(wish, _) => is_first_fit(@entries[..at], Turn { step: at, row: at }, wish, entry.slot())
-      :cancel(_, _) => entry.slot() is none
-    }
-  }
+  claim are_dated(@entries)
+  // Each booking got its first choice that fitted, and each cancellation did just what it should.
+  claim every entry in @entries { is_run(@entries, entry) }
   // No room is ever held by two bookings at once.
   claim every later in 0..@entries.size {
     every earlier in 0..later {
@@ -49,41 +46,81 @@ pub fn Schedule.first_fit(self, wish: Wish) -> Slot? {
   placing.first_fit(@entries, @next_turn(), wish)
 }
 
+// Whether the first `count` steps did the same in both.
+pub spec fn agree_up_to(a: [Entry], b: [Entry], count: Size) -> Bool {
+  count <= min(a.size, b.size) and every at in 0..count { a[at].as_of(count) == b[at].as_of(count) }
+}
+
 fn Schedule.add(edit self, take request: Request) {
   claim @entries.size == (old @entries).size + 1
-  claim (old @entries).is_prefix_of(@entries)
+  claim agree_up_to(old @entries, @entries, (old @entries).size)
   claim @entries[@entries.size - 1].request == old request
 
   step = @entries.size
-  var grant: Grant? = none
-  if request.action is :book(wish, _) and @first_fit(wish) is some(slot) {
-    grant = Grant { slot, step }
+  var grant: Grant? = none, blocked_by: Text? = none
+  match request.action {
+    :book(wish, _) => if @first_fit(wish) is some(slot) { grant = Grant { slot, step } }
+    :cancel(id, _) => match @entries.first_where(
+      other => other.request.follows(id) and other.slot() is not none
+    ) {
+      some(follower) => blocked_by = follower.request.title()
+      none => cancel(edit @entries, id)
+    }
   }
 
-  @entries.push(Entry { request, position: step, grant })
+  @entries.push(Entry { request, position: step, grant, blocked_by })
 }
 
-// Takes back every booking but the first `count`, and returns those that it took back.
+// Cancels the booking, in the step that comes after these entries.
+fn cancel(edit entries: List<Entry>, id: RequestId) {
+  step = entries.size
+  target = entries.find_last_where(entry => entry.request.books(id)) else return
+  if entries[target].canceled_at is not none { return }
+  entries[target].canceled_at = step
+}
+
+// The first position whose entry may have been changed by step `step` or a later one. Only a
+// cancellation changes an entry that's before its own.
+pub fn Schedule.reach_of(self, step: Size) -> Size {
+  require step <= @entries.size
+
+  if @entries[step..].any(entry => entry.request.is_cancellation()) { 0 } else { step }
+}
+
+// Takes back every step but the first `count`. Returns each entry that this removed or changed, as
+// it was before.
 fn Schedule.roll_back(edit self, count: Size) -> List<Entry> {
   require count <= @entries.size
-  claim @entries == (old @entries)[..count]
-  claim result == (old @entries)[count..]
+  claim @entries.size == count and agree_up_to(old @entries, @entries, count)
 
-  @entries.split_off(count)
+  first = @reach_of(count)
+  var undone = @entries.split_off(count)
+  for at in first..count {
+    if @entries[at].decided_at() >= count {
+      undone.push(@entries[at])
+      @entries[at] = @entries[at].as_of(count)
+    }
+  }
+
+  undone
 }
 
+// A rerun left the first `kept` steps alone. `undone` has the entries that it took back, or that
+// the steps which it took back had changed, as they were before.
+pub data Rerun { kept: Size, undone: List<Entry> }
+
 // Makes `order` the requests from position `from` on. It only reruns them from the first one that
-// differs, and returns the bookings that it took back to do that.
-pub fn Schedule.rerun(edit self, from: Size, order: [Request]) -> List<Entry> {
+// differs.
+pub fn Schedule.rerun(edit self, from: Size, order: [Request]) -> Rerun {
   require from <= @entries.size
   claim @entries.size == from + order.size
-  claim every at in 0..from { @entries[at] == (old @entries)[at] }
+  claim agree_up_to(old @entries, @entries, from)
   claim every at in from..@entries.size { @entries[at].request == order[at - from] }
 
-  var kept = 0
-  while kept < order.size and @entries.get(from + kept)?.request == order[kept] { kept += 1 }
+  var same = 0
+  while same < order.size and @entries.get(from + same)?.request == order[same] { same += 1 }
 
-  undone = @roll_back(from + kept)
-  for request in order[kept..] { @add(request) }
-  undone
+  undone = @roll_back(from + same)
+  for request in order[same..] { @add(request) }
+  Rerun { kept: from + same, undone }
 }

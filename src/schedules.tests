@@ -1,10 +1,17 @@
+import ./entries { Standing }
 import ./model
-import ./samples { SmallWish, id, request, slot }
+import ./samples { SmallWish, cancellation, id, request, slot }
 
 fn slots_of(order: [Request]) -> List<Slot?> {
   var schedule = Schedule {}
   for next in order { schedule.add(next) }
   schedule.entries.map(entry => entry.slot())
+}
+
+fn standings_of(order: [Request]) -> List<Standing> {
+  var schedule = Schedule {}
+  for next in order { schedule.add(next) }
+  schedule.entries.map(entry => entry.standing())
 }
 
 test "a request falls back in order, and is unplaced when nothing is left" {
@@ -29,17 +36,45 @@ test "a talk follows its sitting, wherever that lands" {
   expect slots_of([talk, sitting])[0] is none
 }
 
-test "matches the model, with roll-backs" (steps: List<(SmallWish, u8?)>) {
+test "a cancellation frees the room, and a second one changes nothing" {
+  sitting = request(id(1), [slot("hall", 9, 10)])
+  yoga = request(id(3), [slot("hall", 9, 10)])
+  expect standings_of([sitting, cancellation(id(2), sitting), yoga, cancellation(id(4), sitting)])
+    == [:canceled, :done, :placed(slot("hall", 9, 10)), :done]
+}
+
+test "the first follower that has a place blocks a cancellation, which isn't tried again" {
+  sitting = request(id(1), [slot("hall", 9, 10)])
+  too_early = request(id(2), [slot("hut", 9, 10)], after: id(1))
+  talk = request(id(3), [slot("hall", 10, 11)], after: id(1))
+  walk = request(id(4), [slot("hall", 11, 12)], after: id(1))
+  cancellations = [sitting, talk, sitting, walk].map(booking => cancellation(id(5), booking))
+  standings = standings_of([sitting, too_early, talk, walk] + cancellations)
+  expect standings[0] == :placed(slot("hall", 9, 10))
+  expect standings[4..] == [:blocked("north3"), :done, :blocked("north4"), :done]
+}
+
+// `cancel` picks one of the bookings so far, and `keep` takes back all but that many steps.
+type Change = book(SmallWish) | cancel(u8) | keep(u8)
+
+fn check_against_model(changes: [Change]) {
   var schedule = Schedule {}, order = List<Request>()
-  for stamp, (small, keep) in steps {
-    if keep is some(count) and count <= order.size {
-      _ = schedule.roll_back(count)
-      order.truncate(count)
+  for stamp, change in changes {
+    bookings = order.filter(each => not each.is_cancellation())
+    match change {
+      :book(small) => {
+        order.push(Request { id: id(stamp), action: :book(small.wish("{stamp}", bookings), none) })
+      }
+      :cancel(pick) => if bookings.size > 0 {
+        order.push(cancellation(id(stamp), bookings[Int(pick) % bookings.size]))
+      }
+      :keep(count) => order.truncate(count)
     }
 
-    next = Request { id: id(stamp), action: :book(small.wish("any", order), none) }
-    schedule.add(next)
-    order.push(next)
-    expect schedule.entries.map(entry => entry.slot()) == model.slots_for(order)
+    _ = schedule.rerun(0, order)
+    expect schedule.entries.map(entry => (entry.standing(), some(entry.decided_at())))
+      == model.run(order).map(row => (row.standing, row.needs.max()))
   }
 }
+
+test "matches the model, with roll-backs" (changes: List<Change>) { check_against_model(changes) }

@@ -120,7 +120,8 @@ fn Witness.check(edit self) {
     rows = node.schedule.entries.map(entry => (Text(entry.request.title()), entry.slot()))
 
     // Rules 1 to 3: the places are the model's, and a request comes after the one it depends on.
-    expect rows.map(row => row.1) == model.slots_for(order)
+    expect node.schedule.entries.map(entry => entry.standing())
+      == model.run(order).map(row => row.standing)
     for at, request in order {
       if wish_of(request).after is some(id) { expect order[..at].any(other => other.id == id) }
     }

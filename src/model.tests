@@ -51,6 +51,12 @@ fn Wall.cancel(edit self, id: RequestId, step: Size) -> Standing {
   @rows[at].standing = :canceled
   @rows[at].needs.push(step)
   @chart.retain((_, holder) => holder != at)
+  for waiting in 0..@rows.size {
+    if @rows[waiting].standing is not :unplaced { continue }
+    @try_to_place(waiting)
+    if @rows[waiting].standing is :placed(_) { @rows[waiting].needs.push(step) }
+  }
+
   :done
 }
 

@@ -1,4 +1,5 @@
 // Small values for tests. There are few rooms and hours, so that generated requests often clash.
+import random
 import ./requests { Request, RequestId, Slot, Wish }
 
 pub type Room = hall | hut
@@ -23,6 +24,23 @@ pub fn SmallWish.wish(self, title: Str, known: [Request]) -> Wish {
   var after: RequestId? = none
   if @after is some(pick) and known.size > 0 { after = known[Int(pick) % known.size].id }
   Wish { title, choices, after }
+}
+
+fn any_slot(edit rng: random.Rng) -> SmallSlot {
+  SmallSlot {
+    room: if rng.chance(0.5) { :hall } else { :hut },
+    hour: rng.below(6),
+    length: if rng.chance(0.8) { 1 } else { 2 },
+  }
+}
+
+pub fn any_wish(edit rng: random.Rng) -> SmallWish {
+  SmallWish {
+    first: any_slot(edit rng),
+    second: any_slot(edit rng),
+    third: any_slot(edit rng),
+    after: if rng.chance(0.3) { u8(rng.below(256)) } else { none },
+  }
 }
 
 pub fn id(stamp: Int, desk: Str = "north") -> RequestId { RequestId { stamp, desk } }

@@ -1,5 +1,5 @@
 // Runs requests in a given order. A booking gets the first of its choices that fits, and a
-// cancellation frees its booking's room.
+// cancellation gives its booking's room to those who are waiting.
 import ./entries { Entry, Grant, Turn }
 import ./placing { is_first_fit }
 import ./requests { Request, RequestId, Slot, Wish }
@@ -9,6 +9,8 @@ pub type Schedule { pub readonly entries: List<Entry> = [] }
   claim are_dated(@entries)
   // Each booking got its first choice that fitted, and each cancellation did just what it should.
   claim every entry in @entries { is_run(@entries, entry) }
+  // Nobody is left unplaced while one of their choices fits.
+  claim every entry in @entries { not is_overlooked(@entries, entry) }
   // No room is ever held by two bookings at once.
   claim every later in 0..@entries.size {
     every earlier in 0..later {
@@ -21,6 +23,18 @@ pub type Schedule { pub readonly entries: List<Entry> = [] }
       any other in @entries { ends_by(other, id, slot.start) }
     }
   }
+
+pub spec fn is_overlooked(entries: [Entry], entry: Entry) -> Bool {
+  :book(wish, _) = entry.request.action else return false
+  entry.standing() is :unplaced and any choice in wish.choices {
+    (every other in entries { not (other.slot() is some(held) and held.overlaps(choice)) })
+      and if wish.after is some(id) {
+        any other in entries {
+          other.position < entry.position and ends_by(other, id, choice.start)
+        }
+      }
+  }
+}
 
 pub spec fn share_a_room(a: Entry, b: Entry, now: Moment) -> Bool {
   a.slot() is some(x)
@@ -76,7 +90,28 @@ fn cancel(edit entries: List<Entry>, id: RequestId) {
   step = entries.size
   target = entries.find_last_where(entry => entry.request.books(id)) else return
   if entries[target].canceled_at is not none { return }
+  freed = entries[target].slot()
   entries[target].canceled_at = step
+  if freed is some(slot) { try_again(edit entries, slot) }
+}
+
+// Gives each unplaced booking, in order, its first choice that now fits. None fitted before, so
+// there's only a need to search for one that wants the freed slot, or follows one that's just been
+// placed.
+fn try_again(edit entries: List<Entry>, freed: Slot) {
+  step = entries.size
+  var just_placed = List<RequestId>()
+  for row in 0..step {
+    entry = entries[row]
+    if entry.grant is not none or entry.canceled_at is not none { continue }
+    :book(wish, _) = entry.request.action else continue
+    has_a_chance = wish.choices.any(choice => choice.overlaps(freed))
+      or (wish.after is some(id) and just_placed.has(id))
+    if has_a_chance and placing.first_fit(entries, Turn { step, row }, wish) is some(slot) {
+      just_placed.push(entry.request.id)
+      entries[row].grant = Grant { slot, step }
+    }
+  }
 }
 
 // The first position whose entry may have been changed by step `step` or a later one. Only a

@@ -1,6 +1,7 @@
+import random
 import ./entries { Standing }
 import ./model
-import ./samples { SmallWish, cancellation, id, request, slot }
+import ./samples { SmallWish, any_wish, cancellation, id, request, slot }
 
 fn slots_of(order: [Request]) -> List<Slot?> {
   var schedule = Schedule {}
@@ -54,6 +55,30 @@ test "the first follower that has a place blocks a cancellation, which isn't tri
   expect standings[4..] == [:blocked("north3"), :done, :blocked("north4"), :done]
 }
 
+test "a freed room goes to those who wait, in order, and a booking that has a place keeps it" {
+  (nine, ten) = (slot("hall", 9, 10), slot("hut", 10, 11))
+  retreat = request(id(1), [slot("hall", 9, 12)])
+  order = [
+    retreat,
+    request(id(2), [nine, slot("hut", 9, 10)]),
+    request(id(3), [nine]),
+    request(id(4), [ten], after: id(3)),
+    request(id(5), [nine]),
+    cancellation(id(6), retreat),
+    request(id(7), [nine]),
+  ]
+
+  expect standings_of(order) == [
+    :canceled,
+    :placed(slot("hut", 9, 10)),
+    :placed(nine),
+    :placed(ten),
+    :unplaced,
+    :done,
+    :unplaced,
+  ]
+}
+
 // `cancel` picks one of the bookings so far, and `keep` takes back all but that many steps.
 type Change = book(SmallWish) | cancel(u8) | keep(u8)
 
@@ -78,3 +103,16 @@ fn check_against_model(changes: [Change]) {
 }
 
 test "matches the model, with roll-backs" (changes: List<Change>) { check_against_model(changes) }
+
+test "matches the model on crowded days, when many are waiting" (seed: u16) {
+  var rng = random.new(seed), changes = List<Change>()
+  for _ in 0..50 {
+    changes.push(match rng.below(20) {
+      0..=11 => :book(any_wish(edit rng))
+      12..=18 => :cancel(u8(rng.below(256)))
+      else => :keep(u8(rng.between(15, 40)))
+    })
+  }
+
+  check_against_model(changes)
+}

@@ -30,8 +30,25 @@ pub spec fn is_run(entries: [Entry], entry: Entry) -> Bool {
             and is_target(earlier, other, id)
             and not was_canceled(other, step))
       })
-      and every other in earlier { given_at(other, step) is none }
+      and every other in earlier {
+        if cancels_one(earlier, step) and is_waiting(other, step) {
+          is_tried(earlier, other, step)
+        } else {
+          given_at(other, step) is none
+        }
+      }
   }
+}
+
+pub spec fn cancels_one(entries: [Entry], step: Int) -> Bool {
+  any entry in entries { entry.canceled_at == step }
+}
+
+// Whether it's a booking that the step found unplaced, and didn't cancel.
+pub spec fn is_waiting(entry: Entry, step: Int) -> Bool {
+  entry.request.action is :book(_, _)
+    and not was_given_a_slot(entry, step)
+    and not was_canceled(entry, step + 1)
 }
 
 pub spec fn given_at(entry: Entry, step: Int) -> Slot? {

@@ -7,7 +7,7 @@ import ./networks { Faults, Network, Refusal }
 import ./nodes { Node }
 import ./reports
 import ./requests { Request, Slot, Wish }
-import ./samples { SmallSlot, SmallWish, first_offer, wish_of }
+import ./samples { SmallWish, any_wish, first_offer, wish_of }
 import ./slot_text
 
 type Place = Int where 0 <= it <= 3
@@ -264,23 +264,10 @@ test "the rules hold through any steps" (steps: List<Step>, seed: u8) {
   witness.finish()
 }
 
-fn any_slot(edit rng: random.Rng) -> SmallSlot {
-  SmallSlot {
-    room: if rng.chance(0.5) { :hall } else { :hut },
-    hour: rng.below(6),
-    length: if rng.chance(0.8) { 1 } else { 2 },
-  }
-}
-
 fn any_step(edit rng: random.Rng) -> Step {
   at = rng.below(4)
   match rng.below(20) {
-    0..=5 => :book(at, SmallWish {
-      first: any_slot(edit rng),
-      second: any_slot(edit rng),
-      third: any_slot(edit rng),
-      after: if rng.chance(0.3) { u8(rng.below(256)) } else { none },
-    })
+    0..=5 => :book(at, any_wish(edit rng))
     6..=9 => :link(at, rng.below(4))
     10..=12 => :cut(at, rng.below(4))
     13 => :crash(at, rng.between(1, 6))

@@ -1,11 +1,12 @@
 // The rules in NOTES.md that compare one node with another, or with itself at another time. They
 // follow from the claims on `Network`, so they hold after any faults. Nothing here is run.
+import ./entries { Entry }
 import ./logs { Log, Summary, has_id, has_no_repeats, has_prerequisites_first }
 import ./machines { Machine }
 import ./networks { Network }
 import ./nodes { Node }
 import ./requests { Request }
-import ./schedules { Schedule }
+import ./schedules { Schedule, agree_up_to }
 import ./soundness { official }
 
 pub proof fn time_adds_up(first: Network, second: Network, third: Network) {
@@ -28,15 +29,30 @@ pub proof fn prerequisites_come_first(network: Network, at: Size, node: Node) {
   }
 }
 
-// Rule 4. A booking that a node has confirmed is still confirmed there, and in the same place.
+// Rule 4. A place that a node has confirmed never moves there, and is lost only to a cancellation
+// of that very booking. A booking that it has confirmed as canceled stays so, and a cancellation
+// keeps its confirmed outcome.
 pub proof fn confirmed_stays(then: Network, now: Network, at: Size, was: Node, node: Node) {
   require now.comes_after(then), then.runs(at, was), now.runs(at, node)
-  claim was.confirmed_entries().is_prefix_of(node.confirmed_entries())
+  claim every entry in was.schedule.entries {
+    if was.is_confirmed(entry) { has_kept(node, entry) }
+  }
 
-  confirmed_entries_agree(was, node)
+  confirmed_steps_agree(was, node)
 }
 
-// Rule 4. If any two nodes ever confirm a request, they give it the same room and time.
+pub spec fn has_kept(node: Node, was: Entry) -> Bool {
+  entry = node.schedule.entries.get(was.position) else return false
+  entry.request == was.request and match was.standing() {
+    :unplaced => true
+    :placed(_) if entry.standing() is :canceled => any other in node.schedule.entries {
+      other.request.action is :cancel(id, _) and id == was.request.id and other.standing() is :done
+    }
+    else => entry.standing() == was.standing() and node.is_confirmed(entry)
+  }
+}
+
+// Rule 4. If any two nodes ever confirm a place for a request, they give it the same room and time.
 pub proof fn never_confirmed_elsewhere(
   then: Network,
   here: Size,
@@ -46,9 +62,13 @@ pub proof fn never_confirmed_elsewhere(
   b: Node,
 ) {
   require now.comes_after(then), then.runs(here, a), now.runs(there, b)
-  claim every first in a.confirmed_entries() {
-    every second in b.confirmed_entries() {
-      if first.request.id == second.request.id { first == second }
+  claim every first in a.schedule.entries {
+    every second in b.schedule.entries {
+      if first.request.id == second.request.id
+          and a.is_confirmed(first)
+          and b.is_confirmed(second) {
+        first.slot() is none or second.slot() is none or first.slot() == second.slot()
+      }
     }
   }
 
@@ -56,9 +76,9 @@ pub proof fn never_confirmed_elsewhere(
   prove b.log.confirmed.is_prefix_of(official(now.machines))
 
   if a.log.confirmed.size <= b.log.confirmed.size {
-    confirmed_entries_agree(a, b)
+    confirmed_steps_agree(a, b)
   } else {
-    confirmed_entries_agree(b, a)
+    confirmed_steps_agree(b, a)
   }
 }
 
@@ -185,12 +205,10 @@ pub fn catches_up(take log: Log, sender: Log, summary: Summary, office: Log) -> 
   )
 }
 
-// A desk that's in step with the office shows each confirmed booking just where the office does.
-pub proof fn confirmed_entries_agree(desk: Node, office: Node) {
+// At a desk that's in step with the office, each confirmed request did just what it did there.
+pub proof fn confirmed_steps_agree(desk: Node, office: Node) {
   require desk.log.confirmed.is_prefix_of(office.log.confirmed)
-  claim every at in 0..desk.log.confirmed.size {
-    desk.schedule.entries[at] == office.schedule.entries[at]
-  }
+  claim agree_up_to(desk.schedule.entries, office.schedule.entries, desk.log.confirmed.size)
 
   same_order_same_entries(desk.schedule, office.schedule, desk.log.confirmed.size)
 }
@@ -215,11 +233,11 @@ pub proof fn same_log_same_schedule(a: Node, b: Node) {
   same_order_same_entries(a.schedule, b.schedule, a.schedule.entries.size)
 }
 
-// Where a booking lands depends only on the requests up to it, and not on how they arrived.
-pub proof fn same_order_same_entries(a: Schedule, b: Schedule, count: Int) {
-  require 0 <= count <= min(a.entries.size, b.entries.size)
+// What a request does depends only on the requests up to it, and not on how they arrived.
+pub proof fn same_order_same_entries(a: Schedule, b: Schedule, count: Size) {
+  require count <= min(a.entries.size, b.entries.size)
   require every at in 0..count { a.entries[at].request == b.entries[at].request }
-  claim every at in 0..count { a.entries[at] == b.entries[at] }
+  claim agree_up_to(a.entries, b.entries, count)
   decreases count
 
   if count > 0 { same_order_same_entries(a, b, count - 1) }

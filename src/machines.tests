@@ -23,7 +23,7 @@ test "a teacher who is displaced just before a crash is told after it" {
   _ = machine.take_notices()
   machine.save(wants_hall("north"))
   machine.crash(1)
-  expect machine.restart() is [:moved(_, _)]
+  expect machine.restart() is [:changed(_, _)]
 }
 
 test "a request that's saved just before a crash stands, and is announced once, after it" {

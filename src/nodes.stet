@@ -1,11 +1,11 @@
 // The rules that each desk, and the office, follows. A node does no input or output. Whoever runs
 // it has to add each piece of news that it learns to the node's journal, and never sends or
 // shows anything that isn't in the journal.
-import ./entries { Entry }
+import ./entries { Entry, Standing }
 import ./logs { Log, News, Role }
 import ./placing
-import ./requests { Request, RequestId, Slot, Wish }
-import ./schedules { Schedule, agree_up_to }
+import ./requests { Request, RequestId, Wish }
+import ./schedules { Rerun, Schedule, agree_up_to }
 
 pub type Node { pub readonly name: Text, pub readonly log: Log, pub readonly schedule: Schedule }
   // The schedule is never stale: it has each request of the log, in the log's order.
@@ -33,17 +33,18 @@ pub spec fn Node.lists_prerequisites_first(self) -> Bool {
   }
 }
 
-// The rows of the schedule that are shown as confirmed.
-pub spec fn Node.confirmed_entries(self) -> [Entry] { @schedule.entries[..@log.confirmed.size] }
+// Whether the entry's request is confirmed, and so is any cancellation that canceled it or gave it
+// its place.
+pub fn Node.is_confirmed(self, entry: Entry) -> Bool { entry.decided_at() < @log.confirmed.size }
 
-// What a desk has to tell a teacher who booked there.
-pub type Notice = accepted(Entry) | moved(Entry, from: Slot?) | confirmed(Entry)
+// What a desk has to tell a teacher who booked or canceled there.
+pub type Notice = accepted(Entry) | changed(Entry, from: Standing) | confirmed(Entry)
 
 // Whether the notice says what the node's schedule does.
 spec fn Notice.is_true_of(self, node: Node) -> Bool {
   match self {
-    :accepted(entry) | :moved(entry, _) => node.schedule.entries.has(entry)
-    :confirmed(entry) => node.confirmed_entries().has(entry)
+    :accepted(entry) | :changed(entry, _) => node.schedule.entries.has(entry)
+    :confirmed(entry) => node.schedule.entries.has(entry) and node.is_confirmed(entry)
   }
 }
 
@@ -73,11 +74,24 @@ pub fn Node.draft(self, wish: Wish) -> Request {
 
   claim if succeeds and wish.after is some(id) { id < result.id }
 
-  if wish.after is some(id) and not @schedule.entries.any(entry => entry.request.id == id) {
-    fail UnknownBooking {}
-  }
-
+  if wish.after is some(id) and not @has_heard_of(id) { fail UnknownBooking {} }
   Request { id: @log.next_id(@name), action: :book(wish, @schedule.first_fit(wish)) }
+}
+
+// The same, for canceling the booking with this id and title.
+pub fn Node.draft_cancellation(self, id: RequestId, title: Str) -> Request {
+  claim fails == not @log.knows(id)
+  claim if succeeds { result.id.desk == @name and not @log.knows(result.id) }
+  claim if succeeds { result.action == :cancel(id, title) and id < result.id }
+
+  if not @has_heard_of(id) { fail UnknownBooking {} }
+  Request { id: @log.next_id(@name), action: :cancel(id, title) }
+}
+
+fn Node.has_heard_of(self, id: RequestId) -> Bool {
+  claim result == @log.knows(id)
+
+  @schedule.entries.any(entry => entry.request.id == id)
 }
 
 // Takes in news, and reruns the requests that weren't yet confirmed.
@@ -94,26 +108,34 @@ pub fn Node.learn(edit self, news: News) -> List<Notice> {
   settled = @log.confirmed.size
   @log.learn(news)
   rerun = @schedule.rerun(settled, @log.confirmed[settled..] + @log.tentative)
-  @notices(settled, rerun.kept, rerun.undone)
+  @notices(settled, rerun)
 }
 
-// Before the news, the first `settled` bookings were confirmed. It left the first `kept` alone, and
-// took back the rest, which are `undone`.
-fn Node.notices(self, settled: Size, kept: Size, undone: [Entry]) -> List<Notice> {
+// Before the news, the first `settled` requests were confirmed. The notices about cancellations
+// come ahead of those about bookings.
+fn Node.notices(self, settled: Size, rerun: Rerun) -> List<Notice> {
   claim every notice in result { notice.is_true_of(self) }
 
-  earlier_slots = Map.of(undone, entry => (entry.request.id, entry.slot()))
-  var notices = List<Notice>()
-  for at in settled..@schedule.entries.size {
+  undone = Map.of(rerun.undone, entry => (entry.request.id, (entry.standing(), entry.decided_at())))
+  var of_cancellations = List<Notice>(), of_bookings = List<Notice>()
+  for at in @schedule.reach_of(settled)..@schedule.entries.size {
     entry = @schedule.entries[at]
     if entry.request.id.desk != @name { continue }
-    match earlier_slots.get(entry.request.id) {
-      some(from) => if from != entry.slot() { notices.push(:moved(entry, from)) }
-      none => if at >= kept { notices.push(:accepted(entry)) }
+    edit notices = if entry.request.is_cancellation() { of_cancellations } else { of_bookings }
+
+    // Whether the teacher has already been told that this standing is confirmed.
+    var is_told = entry.decided_at() < settled
+    if undone.get(entry.request.id) is some((from, decided_at)) {
+      is_told = decided_at < settled and from == entry.standing()
+      if from != entry.standing() { notices.push(:changed(entry, from)) }
+    } else if at >= rerun.kept {
+      notices.push(:accepted(entry))
+    } else if entry.decided_at() >= rerun.kept {
+      notices.push(:changed(entry, entry.as_of(rerun.kept).standing()))
     }
 
-    if at < @log.confirmed.size { notices.push(:confirmed(entry)) }
+    if @is_confirmed(entry) and not is_told { notices.push(:confirmed(entry)) }
   }
 
-  notices
+  of_cancellations + of_bookings
 }

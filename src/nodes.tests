@@ -1,5 +1,6 @@
 import random
 import ./entries { Grant }
+import ./requests { Slot }
 import ./samples { SmallWish, first_offer, id, slot }
 
 fn wish(title: Str, choices: [Slot], after: RequestId? = none) -> Wish {
@@ -22,12 +23,12 @@ test "news displaces a tentative booking, and the office's order can bring it ba
   expect south.book(hall_or_hut("yoga")) is [:accepted(_)]
   expect office.hear_from(south) == []
 
-  [:moved(displaced, from)] = south.hear_from(north) else panic("yoga should have moved")
-  expect displaced.slot() == slot("hut", 9, 10) and from == slot("hall", 9, 10)
-  expect first_offer(displaced.request) == from
+  [:changed(displaced, from)] = south.hear_from(north) else panic("yoga should have moved")
+  expect displaced.slot() == slot("hut", 9, 10) and from == :placed(slot("hall", 9, 10))
+  expect first_offer(displaced.request) == slot("hall", 9, 10)
 
   restored = Entry { ..displaced, grant: Grant { slot: slot("hall", 9, 10), step: 0 }, position: 0 }
-  expect south.hear_from(office) == [:moved(restored, displaced.slot()), :confirmed(restored)]
+  expect south.hear_from(office) == [:changed(restored, displaced.standing()), :confirmed(restored)]
   expect south.hear_from(office) == []
 }
 
@@ -47,6 +48,50 @@ test "a desk refuses to follow a booking until it has heard of it" {
   expect north.draft(talk) fails UnknownBooking {}
   _ = north.hear_from(south)
   expect first_offer(north.draft(talk)) == slot("hall", 10, 11)
+}
+
+fn Node.cancel(edit self, title: Str) -> List<Notice> {
+  booking =
+    @schedule.entries.first_where(entry => entry.request.title() == title) else panic("unknown")
+  @learn(News { tentative: [@draft_cancellation(booking.request.id, title)] })
+}
+
+fn gist(notices: [Notice]) -> List<(Text, Text, Standing)> {
+  notices.map(notice => match notice {
+    :accepted(entry) => (Text("accepted"), Text(entry.request.title()), entry.standing())
+    :changed(entry, _) => (Text("changed"), Text(entry.request.title()), entry.standing())
+    :confirmed(entry) => (Text("confirmed"), Text(entry.request.title()), entry.standing())
+  })
+}
+
+test "late news blocks a tentative cancellation, and undoes what came of it" {
+  var north = desk("north"), office = Node.recover("office", :office, [])
+  nine = slot("hall", 9, 10)
+  for title in ["sitting", "yoga"] { _ = north.book(wish(title, [nine])) }
+  _ = office.hear_from(north)
+  _ = north.hear_from(office)
+  expect gist(north.cancel("sitting")) == [
+    ("accepted", "sitting", :done),
+    ("changed", "sitting", :canceled),
+    ("changed", "yoga", :placed(nine)),
+  ]
+
+  expect not north.schedule.entries.any(entry => north.is_confirmed(entry))
+
+  _ = office.book(wish("talk", [slot("hall", 10, 11)], after: id(1)))
+  expect office.hear_from(north) == []
+  expect gist(north.hear_from(office)) == [
+    ("changed", "sitting", :blocked("talk")),
+    ("confirmed", "sitting", :blocked("talk")),
+    ("changed", "sitting", :placed(nine)),
+    ("confirmed", "sitting", :placed(nine)),
+    ("changed", "yoga", :unplaced),
+    ("confirmed", "yoga", :unplaced),
+  ]
+}
+
+test "a desk refuses to cancel a booking that it hasn't heard of" {
+  expect desk("north").draft_cancellation(id(1, "south"), "sitting") fails UnknownBooking {}
 }
 
 test "a node recovers its schedule from its journal, and doesn't reuse an id" {

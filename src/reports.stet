@@ -1,10 +1,10 @@
 // Puts events and schedules into words.
 import ./agreement
-import ./entries { Entry, Turn, rank_of }
+import ./entries { Entry, Standing, Turn, rank_of }
 import ./networks { Event, Network, Refusal }
 import ./nodes { Node, Notice }
 import ./placing
-import ./requests { Slot, Wish }
+import ./requests { Request, Slot, Wish }
 import ./slot_text
 
 pub fn event_line(event: Event) -> Text {
@@ -26,17 +26,37 @@ table refusal_text(refusal: Refusal) -> Str {
 
 fn notice_text(notice: Notice) -> Text {
   match notice {
-    :accepted(entry) => "{entry.request.title()} is accepted: {place(entry.slot())}"
-    :confirmed(entry) => "{entry.request.title()} is confirmed: {place(entry.slot())}"
-    :moved(entry, from) => {
-      verb = if entry.is_worse_than(from) { "is displaced" } else { "moves up" }
-      "{entry.request.title()} {verb}: {place(entry.slot())} (was {place(from)})"
-    }
+    :accepted(entry) => "{subject(entry.request)} is accepted: {standing_text(entry.standing())}"
+    :confirmed(entry) => "{subject(entry.request)} is confirmed: {standing_text(entry.standing())}"
+    :changed(entry, from) => "{subject(entry.request)} {change_text(entry, from)}"
   }
 }
 
-fn place(slot: Slot?) -> Text {
-  if slot is some(held) { slot_text.format(held) } else { "unplaced" }
+fn subject(request: Request) -> Text {
+  if request.is_cancellation() { "cancel {request.title()}" } else { request.title() }
+}
+
+fn change_text(entry: Entry, from: Standing) -> Text {
+  (now, was) = (standing_text(entry.standing()), standing_text(from))
+  if entry.standing() is :canceled { return "is canceled (was {was})" }
+  verb = match from {
+    :canceled => return "is restored: {now}"
+    :done | :blocked(_) => "changes"
+    :placed(slot) if entry.is_worse_than(slot) => "is displaced"
+    :placed(_) | :unplaced => "moves up"
+  }
+
+  "{verb}: {now} (was {was})"
+}
+
+fn standing_text(standing: Standing) -> Text {
+  match standing {
+    :unplaced => "unplaced"
+    :placed(slot) => slot_text.format(slot)
+    :canceled => "canceled"
+    :done => "done"
+    :blocked(by) => "blocked by {by}"
+  }
 }
 
 // Shows the schedules of these nodes. Those that are the same are shown once, under all their
@@ -75,10 +95,10 @@ fn schedule_text(node: Node) -> Text {
     prove placing.is_first_fit(entries[..at], turn, wish, entry.slot())
     status = if at < node.log.confirmed.size { "confirmed" } else { "tentative" }
     mark = if entry.is_displaced() { "  (displaced)" } else { "" }
-    text += "  {status}  {wish.title.pad_end(width)}  {place(entry.slot())}{mark}\n"
+    text += "  {status}  {wish.title.pad_end(width)}  {standing_text(entry.standing())}{mark}\n"
     for choice in wish.choices[..rank_of(wish, entry.slot())] {
       reason = reason_against(entries[..at], turn, wish, choice)
-      text += "{" ".repeat(width + 17)}not {place(choice)}: {reason}\n"
+      text += "{" ".repeat(width + 17)}not {slot_text.format(choice)}: {reason}\n"
     }
   }
 

@@ -94,7 +94,8 @@ fn Witness.read_notices(edit self) {
         @accepted.push(entry.request)
         @told[entry.request.title()] = entry.slot()
       }
-      :moved(entry, from) => {
+      :changed(entry, was) => {
+        from = if was is :placed(slot) { some(slot) } else { none }
         title = entry.request.title()
         expect @told[title] == from and from != entry.slot() and not @told_confirmed.has(title)
         verb = if likes_better(entry, from) { "is displaced" } else { "moves up" }

@@ -32,7 +32,13 @@ data Packet { from: Size, to: Size, message: Message, ticks_left: Size }
 
 pub type Refusal = desk_is_down | crashed_before_saving | unknown_booking
 
-pub type Happening = notice(Notice) | refused(title: Text, Refusal) | crashed | restarted
+pub type Happening =
+  | notice(Notice)
+  | refused(title: Text, Refusal)
+  | refused_to_cancel(title: Text, Refusal)
+  | crashed
+  | restarted
+
 pub data Event { tick: Int, node: Text, what: Happening }
 
 pub data Traffic { sent: Int = 0, lost: Int = 0, duplicated: Int = 0 }
@@ -41,7 +47,7 @@ pub type Network {
   pub readonly machines: List<Machine>,
   pub readonly now: Int = 0,
   pub readonly traffic: Traffic = Traffic {},
-  // All that `book` has accepted.
+  // All that `book` and `cancel` have accepted.
   pub readonly accepted: ProofOnly<List<Request>> = proof_only([]),
   pub faults: Faults = Faults {},
   rng: random.Rng,
@@ -65,9 +71,11 @@ pub type Network {
   claim every packet in @in_flight { packet.is_sound(@machines, @accepted) }
   // No node ever takes back a confirmation or forgets a request.
   claim every method { have_grown(old @machines, @machines) }
-  // Requests only come from `book`, and stay accepted.
+  // Requests only come from `book` and `cancel`, and stay accepted.
   claim every method { (old @accepted).is_prefix_of(@accepted) }
-  claim every method except [book, try_booking, take_in] { @accepted == old @accepted }
+  claim every method except [book, try_booking, cancel, try_canceling, take_in] {
+    @accepted == old @accepted
+  }
 
 // However late a message arrives, it says nothing that isn't so.
 spec fn Packet.is_sound(self, machines: [Machine], accepted: [Request]) -> Bool {
@@ -171,10 +179,46 @@ fn Network.try_booking(edit self, at: Size, title: Str, choices: Choices, after:
   @ids_by_title[title] = request.id
 }
 
-spec fn Network.can_accept(self, at: Size, after: Text?) -> Bool {
+// A teacher comes to a desk, to cancel the booking with this title.
+pub fn Network.cancel(edit self, at: Size, title: Str) {
+  // Either the teacher is refused, or this one cancellation is accepted, as this desk's own.
+  claim if @accepted == old @accepted {
+    @events.last()?.what is some(:refused_to_cancel(refused, _)) and refused == title
+  } else {
+    adds_cancellation(old @accepted, @accepted, title)
+      and @accepted.last()?.id.desk == @machines[at].name
+  }
+
+  // A desk that's up, and doesn't crash, refuses only if it hasn't heard of the booking.
+  claim if (old self).can_accept(at, Text(title)) { @accepted != old @accepted }
+
+  @try_canceling(at, title) catch refusal { @record(at, :refused_to_cancel(title, refusal)) }
+}
+
+fn Network.try_canceling(edit self, at: Size, title: Str) {
+  claim if fails {
+    @accepted == old @accepted
+  } else {
+    adds_cancellation(old @accepted, @accepted, title)
+      and @accepted.last()?.id.desk == @machines[at].name
+  }
+
+  claim if (old self).can_accept(at, Text(title)) { succeeds }
+
+  node = @machines[at].node() else fail Refusal.desk_is_down
+  id = @ids_by_title.get(title) else fail Refusal.unknown_booking
+  request = node.draft_cancellation(id, title) catch _ { fail Refusal.unknown_booking }
+  spec made = request
+  if not @take_in(at, News { tentative: [request] }, proof_only([made])) {
+    fail Refusal.crashed_before_saving
+  }
+}
+
+// `named` is the title of the booking that the request follows or cancels.
+spec fn Network.can_accept(self, at: Size, named: Text?) -> Bool {
   node = @machines.get(at)?.node() else return false
   @faults.crash == 0
-    and if after is some(other) { @ids_by_title.get(other) is some(id) and node.log.knows(id) }
+    and if named is some(other) { @ids_by_title.get(other) is some(id) and node.log.knows(id) }
 }
 
 // Whether `now` has one request more than `before`, and that's the one that the teacher asked for.
@@ -191,6 +235,14 @@ spec fn adds_request(
     none => wish.after is none
     some(other) => wish.after is some(id) and is_title_of(other, id, before)
   }
+}
+
+// Whether `now` has one request more than `before`, and that cancels the booking with this title.
+spec fn adds_cancellation(before: [Request], now: [Request], title: Str) -> Bool {
+  now.size == before.size + 1
+    and now[before.size].action is :cancel(id, named)
+    and named == title
+    and is_title_of(title, id, before)
 }
 
 spec fn is_title_of(title: Str, id: RequestId, requests: [Request]) -> Bool {

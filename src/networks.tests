@@ -65,3 +65,30 @@ test "a teacher is told why a booking is refused" {
     :refused("tea", :unknown_booking),
   ]
 }
+
+test "a teacher is told why a cancellation is refused" {
+  var network = two_desks()
+  network.book(south, "sitting", [slot("hall", 9, 10)], none)
+  network.crash(south, 5)
+  network.book(south, "yoga", [slot("hall", 9, 10)], none)
+  _ = network.take_events()
+  network.cancel(south, "sitting")
+  network.cancel(north, "sitting")
+  network.cancel(north, "yoga")
+  expect network.take_events().map(event => event.what) == [
+    :refused_to_cancel("sitting", :desk_is_down),
+    :refused_to_cancel("sitting", :unknown_booking),
+    :refused_to_cancel("yoga", :unknown_booking),
+  ]
+}
+
+test "a cancellation that meets a crash is either refused or kept" (seed: u8) {
+  var network = Network.new(["north", "south"], seed)
+  network.book(south, "sitting", [slot("hall", 9, 10)], none)
+  network.faults.crash = 100
+  network.cancel(south, "sitting")
+  is_refused = network.take_events()
+    .any(event => event.what == :refused_to_cancel("sitting", :crashed_before_saving))
+  network.heal()
+  expect network.counts(north) == (if is_refused { 1 } else { 2 }, 0)
+}

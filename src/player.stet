@@ -20,6 +20,7 @@ fn perform<E>(edit network: Network, step: Step, print: fn(Str) fails E) {
 
   match step {
     :book(at, title, choices, after) => network.book(at, title, choices, after)
+    :cancel(at, title) => network.cancel(at, title)
     :link(a, b) => network.link(a, b)
     :cut(a, b) => network.cut(a, b)
     :crash(at, ticks) => network.crash(at, ticks)

@@ -11,6 +11,9 @@ pub fn event_line(event: Event) -> Text {
   what = match event.what {
     :notice(notice) => notice_text(notice)
     :refused(title, refusal) => "{title} is refused: {refusal_text(refusal)}"
+    :refused_to_cancel(title, :unknown_booking) =>
+      "cancel {title} is refused: the desk hasn't heard of it"
+    :refused_to_cancel(title, refusal) => "cancel {title} is refused: {refusal_text(refusal)}"
     :crashed => "crashes"
     :restarted => "restarts"
   }

@@ -8,6 +8,7 @@ import ./slot_text
 // Nodes are numbered as they are in a Network: the office, and then the desks.
 pub type Step =
   | book(at: Size, title: Text, choices: Choices, after: Text?)
+  | cancel(at: Size, title: Text)
   | link(Size, Size)
   | cut(Size, Size)
   | crash(at: Size, ticks: Size)
@@ -27,6 +28,7 @@ table Command | usage: Str {
   rooms       | "rooms NAME..."
   desks       | "desks NAME..."
   book        | "book NODE TITLE [after TITLE]: CHOICE, CHOICE..."
+  cancel      | "cancel NODE TITLE"
   link        | "link NODE NODE"
   cut         | "cut NODE NODE"
   crash       | "crash NODE TICKS"
@@ -119,6 +121,10 @@ fn Reader.step(self, command: Command, words: [Str], choices: Str) -> Step {
   match (command, words) {
     (:book, [at, title]) => @booking(at, title, choices, none)
     (:book, [at, title, "after", other]) => @booking(at, title, choices, other)
+    (:cancel, [at, title]) => {
+      @check_booked(title)
+      :cancel(@node(at), title)
+    }
     (:link | :cut, [a, b]) if a == b => fail Mistake { message: "a link needs two different nodes" }
     (:link, [a, b]) => :link(@node(a), @node(b))
     (:cut, [a, b]) => :cut(@node(a), @node(b))
@@ -134,11 +140,12 @@ fn Reader.step(self, command: Command, words: [Str], choices: Str) -> Step {
 
 fn Reader.booking(self, at: Str, title: Str, choices: Str, after: Text?) -> Step {
   check_new_name(title, @titles.has(title))
-  if after is some(other) and not @titles.has(other) {
-    fail Mistake { message: "no earlier line books `{other}`" }
-  }
-
+  if after is some(other) { @check_booked(other) }
   :book(@node(at), title, choices.split(',').map(choice => @slot(choice)), after)
+}
+
+fn Reader.check_booked(self, title: Str) {
+  if not @titles.has(title) { fail Mistake { message: "no earlier line books `{title}`" } }
 }
 
 // Rooms have to be declared, or a misspelled hall could be booked beside the real one.

@@ -8,6 +8,7 @@ const every_command = """
   desks north south
   book north sitting: hall 2027-03-01 09:00 to 10:00  # So is this.
   book office talk after sitting: hall 2027-03-01 10:00 to 11:00,hall 2027-03-01 09:00 to 10:00
+  cancel south sitting
   link north south
   cut south office
   crash south 3
@@ -25,6 +26,7 @@ test "every command is read" {
   expect script.steps == [
     :book(1, "sitting", [first], none),
     :book(0, "talk", [second, first], "sitting"),
+    :cancel(2, "sitting"),
     :link(1, 2),
     :cut(2, 0),
     :crash(2, 3),
@@ -58,6 +60,10 @@ test "each mistake is reported with its line" {
   expect complaint("rooms \u{202e}llah") == "a name can't have a comma or a control character"
   expect complaint("book north sitting: {ten}") == "the name `sitting` is already in use"
   expect complaint("book north talk after talk: {ten}") == "no earlier line books `talk`"
+  expect complaint("cancel north talk") == "no earlier line books `talk`"
+  expect complaint("cancel west sitting") == "there's no desk called `west`"
+  expect complaint("cancel sitting") == "expected `cancel NODE TITLE`"
+  expect complaint("cancel north sitting: {ten}") == "expected `cancel NODE TITLE`"
   expect complaint("book north talk:").starts_with("a choice should look like")
   expect complaint("book north talk: H{ten[1..]}") == "there's no room called `Hall`"
   expect complaint("link north west") == "there's no desk called `west`"
@@ -65,6 +71,12 @@ test "each mistake is reported with its line" {
   expect complaint("faults loss 101") == "`101` isn't a percentage from 0 to 100"
   expect complaint("crash north 0") == "`0` isn't a number of ticks, from 1 up"
   expect complaint("wait -1") == "`-1` isn't a number of ticks, from 0 up"
+}
+
+test "a canceled booking's title can't be used again" {
+  expect parse(
+    "rooms hall\nbook office tea: {nine}\ncancel office tea\nbook office tea: {ten}"
+  ) fails BadLine { number: 4, .. }
 }
 
 test "a damaged script is read or refused, and never panics" (position: u16, new_byte: u8?) {
@@ -101,6 +113,7 @@ const every_name = """
   desks gîte
   book gîte thé: café 2027-03-01 09:00 to 10:00
   book office dîner after thé: café 2027-03-01 09:00 to 11:00
+  cancel gîte thé
   link gîte office
   show gîte
   """

@@ -34,8 +34,16 @@ pub fn Entry.slot(self) -> Slot? {
   if @canceled_at is none { @grant?.slot } else { none }
 }
 
+// The step that gave it a slot, or else its own step.
+pub fn Entry.placed_at(self) -> Size { @grant?.step else @position }
+
 // The step that gave it its standing.
-pub fn Entry.decided_at(self) -> Size { @canceled_at else @grant?.step else @position }
+pub fn Entry.decided_at(self) -> Size { @canceled_at else @placed_at() }
+
+// When a booking that isn't canceled was last tried. `last_retry` is its schedule's.
+pub fn Entry.last_try(self, last_retry: Size) -> Turn {
+  Turn { step: @grant?.step else max(@position, last_retry), row: @position }
+}
 
 // The entry as it was when `count` steps had been run.
 pub fn Entry.as_of(self, count: Size) -> Entry {
@@ -75,7 +83,10 @@ pub fn Entry.is_worse_than(self, other: Slot?) -> Bool {
 }
 
 pub fn Entry.is_displaced(self) -> Bool {
-  claim result == (@request.action is :book(wish, offer) and prefers(wish, offer, @slot()))
+  claim result
+    == (@canceled_at is none
+      and @request.action is :book(wish, first_offer)
+      and prefers(wish, first_offer, @slot()))
 
-  @request.action is :book(_, first_offer) and @is_worse_than(first_offer)
+  @canceled_at is none and @request.action is :book(_, first_offer) and @is_worse_than(first_offer)
 }

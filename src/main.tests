@@ -62,6 +62,13 @@ test "a script with a mistake isn't played at all" with scenarios {
   with_tool(() => {
     expect run_command("play", input: "show\ncut office west")
       == CommandResult { exit_code: 1, stderr: "bookings: line 2: there's no desk called `west`\n" }
+    early =
+      "rooms hall\ncancel office sitting\nbook office sitting: hall 2027-03-01 09:00 to 10:00\n"
+    expect run_command("play", input: early) == CommandResult {
+      exit_code: 1,
+      stderr: "bookings: line 2: no earlier line books `sitting`\n",
+    }
+
     expect run_command("play x")
       == CommandResult { exit_code: 2, stderr: "bookings: \"x\": no such file or folder\n" }
     expect run_command("dance").exit_code == 2

@@ -45,7 +45,9 @@ pub fn first_fit(earlier: [Entry], turn: Turn, wish: Wish) -> Slot? {
   claim is_first_fit(earlier, turn, wish, result)
 
   for choice in wish.choices {
-    if obstacle(earlier, turn, wish, choice) is none { return choice }
+    if unmet(earlier, turn, wish, choice) is none and last_holder(earlier, turn, choice) is none {
+      return choice
+    }
   }
 
   none
@@ -53,27 +55,59 @@ pub fn first_fit(earlier: [Entry], turn: Turn, wish: Wish) -> Slot? {
 
 // Why a choice doesn't fit.
 pub type Obstacle =
-  | taken(by: Size)       // The booking at this position has the room.
+  | taken(by: Size)       // Of the bookings that have the room, the one here was placed last.
   | not_after(RequestId)  // That booking has no place, or isn't over in time.
 
-pub fn obstacle(earlier: [Entry], turn: Turn, wish: Wish, slot: Slot) -> Obstacle? {
+// `last_retry` is the latest step that may have placed a booking other than its own.
+pub fn obstacle(
+  earlier: [Entry],
+  turn: Turn,
+  wish: Wish,
+  slot: Slot,
+  last_retry: Size,
+) -> Obstacle? {
+  proved require every at, entry in earlier {
+    if entry.grant is some(grant) { at <= grant.step <= max(at, last_retry) }
+  }
+
   claim (result is none) == fits(earlier, turn, wish, slot)
 
   // The reason that it gives is true.
   claim match result {
     none => true
-    some(:taken(by)) => by < earlier.size and not leaves_free(earlier[by], turn, slot)
+    some(:taken(by)) => by < earlier.size
+      and not leaves_free(earlier[by], turn, slot)
+      and every at, other in earlier {
+        leaves_free(other, turn, slot) or (other.placed_at(), at) <= (earlier[by].placed_at(), by)
+      }
     some(:not_after(id)) => wish.after == id
       and every other in earlier { not is_over_by(other, turn, id, slot.start) }
   }
 
-  // Both searches go backward, since what they're looking for is usually recent.
-  if wish.after is some(id)
-      and earlier.find_last_where(other => precedes(other, turn, id, slot)) is none {
-    return :not_after(id)
+  if unmet(earlier, turn, wish, slot) is some(id) { return :not_after(id) }
+  last = try last_holder(earlier, turn, slot)
+  if last >= last_retry { return :taken(last) }
+
+  var by = last
+  for at in reverse 0..last {
+    if takes(earlier[at], turn, slot) and earlier[at].placed_at() > earlier[by].placed_at() {
+      by = at
+    }
   }
 
-  :taken(try earlier.find_last_where(other => takes(other, turn, slot)))
+  :taken(by)
+}
+
+// The booking that the wish follows, unless that's over by the start of the slot. This search and
+// the next go backward, since what they're looking for is usually recent.
+fn unmet(earlier: [Entry], turn: Turn, wish: Wish, slot: Slot) -> RequestId? {
+  id = try wish.after
+  if earlier.find_last_where(other => precedes(other, turn, id, slot)) is none { id } else { none }
+}
+
+// The last position whose booking has any of the slot.
+fn last_holder(earlier: [Entry], turn: Turn, slot: Slot) -> Size? {
+  earlier.find_last_where(other => takes(other, turn, slot))
 }
 
 fn precedes(entry: Entry, turn: Turn, id: RequestId, slot: Slot) -> Bool {

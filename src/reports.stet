@@ -3,8 +3,8 @@ import ./agreement
 import ./entries { Entry, Standing, Turn, rank_of }
 import ./networks { Event, Network, Refusal }
 import ./nodes { Node, Notice }
-import ./placing
-import ./requests { Request, Slot, Wish }
+import ./placing { Obstacle }
+import ./requests { Request }
 import ./slot_text
 
 pub fn event_line(event: Event) -> Text {
@@ -82,7 +82,7 @@ pub fn schedules_at(network: Network, nodes: [Size]) -> Text {
 }
 
 // Has a row for each booking, in the order that they're run. Under it is each better choice, with
-// what's in its way.
+// what was in its way at the booking's last try.
 fn schedule_text(node: Node) -> Text {
   proved require node.lists_prerequisites_first()
   claim never panics
@@ -91,16 +91,22 @@ fn schedule_text(node: Node) -> Text {
   width =
     entries.map(entry => entry.request.title().char_count()).max() else return "  no bookings\n"
 
+  last_retry = node.schedule.last_retry()
   var text = ""
-  for at, entry in entries {
+  for entry in entries {
     :book(wish, _) = entry.request.action else continue
-    turn = Turn { step: at, row: at }
-    prove placing.is_first_fit(entries[..at], turn, wish, entry.slot())
-    status = if at < node.log.confirmed.size { "confirmed" } else { "tentative" }
+    status = if node.is_confirmed(entry) { "confirmed" } else { "tentative" }
     mark = if entry.is_displaced() { "  (displaced)" } else { "" }
     text += "  {status}  {wish.title.pad_end(width)}  {standing_text(entry.standing())}{mark}\n"
+    if entry.canceled_at is not none { continue }
+
+    turn = entry.last_try(last_retry)
+    earlier = entries[..turn.step]
+    prove placing.is_first_fit(earlier, turn, wish, entry.slot())
     for choice in wish.choices[..rank_of(wish, entry.slot())] {
-      reason = reason_against(entries[..at], turn, wish, choice)
+      obstacle = placing.obstacle(earlier, turn, wish, choice, last_retry)
+        else panic("a better choice would have been given")
+      reason = obstacle_text(obstacle, earlier, turn)
       text += "{" ".repeat(width + 17)}not {slot_text.format(choice)}: {reason}\n"
     }
   }
@@ -108,21 +114,27 @@ fn schedule_text(node: Node) -> Text {
   text
 }
 
-fn reason_against(earlier: [Entry], turn: Turn, wish: Wish, choice: Slot) -> Text {
-  proved require not placing.fits(earlier, turn, wish, choice)
-  proved require if wish.after is some(id) {
-    any other in earlier { other.request.id == id }
+fn obstacle_text(obstacle: Obstacle, earlier: [Entry], turn: Turn) -> Text {
+  proved require match obstacle {
+    :taken(by) => by < earlier.size
+    :not_after(id) => any other in earlier { other.request.id == id }
   }
 
   claim never panics
 
-  obstacle = placing.obstacle(earlier, turn, wish, choice)
-  match obstacle else panic("a better choice would have been given") {
+  match obstacle {
     :taken(by) => "taken by {earlier[by].request.title()}"
     :not_after(id) => {
       other = earlier.last_where(each => each.request.id == id)
         else panic("a request comes after the one that it depends on")
-      state = if other.slot() is none { "is unplaced" } else { "isn't over" }
+      state = if other.is_canceled_by(turn.step) {
+        "is canceled"
+      } else if other.holds_at(turn) {
+        "isn't over"
+      } else {
+        "is unplaced"
+      }
+
       "{other.request.title()} {state}"
     }
   }

@@ -60,6 +60,21 @@ pub fn Schedule.first_fit(self, wish: Wish) -> Slot? {
   placing.first_fit(@entries, @next_turn(), wish)
 }
 
+// The latest step that canceled a booking, and so tried every unplaced one again, or else 0.
+pub fn Schedule.last_retry(self) -> Size {
+  claim result == 0 or steps.cancels_one(@entries, result)
+  claim every entry in @entries {
+    if entry.canceled_at is some(step) { step <= result }
+  }
+
+  var last: Size = 0
+  for entry in @entries {
+    if entry.canceled_at is some(step) { last = max(last, step) }
+  }
+
+  last
+}
+
 // Whether the first `count` steps did the same in both.
 pub spec fn agree_up_to(a: [Entry], b: [Entry], count: Size) -> Bool {
   count <= min(a.size, b.size) and every at in 0..count { a[at].as_of(count) == b[at].as_of(count) }

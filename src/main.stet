@@ -21,6 +21,7 @@ data Invent {
   seed: Int = 1,                         // decides what's in the script
   desks: inventor.DeskCount = 3,         // how many desks there are, besides the office
   requests: inventor.RequestCount = 16,  // how many requests they get
+  cancel: Percent = 0,                   // the percentage of them that are canceled later
   loss: Percent = 20,                    // the percentage of messages that are lost
   duplicate: Percent = 10,               // the percentage that are sent twice
   delay: Size = 2,                       // the most extra ticks that one takes
@@ -49,10 +50,10 @@ fn play(options: Play) -> u8 {
 }
 
 fn invent(options: Invent) -> u8 {
-  Invent { seed, desks, requests, loss, duplicate, delay, crash } = options
+  Invent { seed, desks, requests, cancel, loss, duplicate, delay, crash } = options
   faults = Faults { loss, duplicate, delay, crash }
   io.with_stdout(
-    add => inventor.invent(desks, requests, faults, seed, piece => add(piece))
+    add => inventor.invent(desks, requests, cancel, faults, seed, piece => add(piece))
   ) catch e {
     return complain(3, "the output is incomplete: {e}")
   }

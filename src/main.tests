@@ -81,6 +81,8 @@ test "invent takes its options, and play takes what it prints" with scenarios {
     expect script.contains("desks desk-1 desk-2\nfaults loss 1 duplicate 2 delay 3 crash 4\n")
     expect run_command("play", input: script).stdout
       .contains("office, desk-1, desk-2:\n  confirmed")
+    expect run_command("invent --cancel 100").stdout.count("\ncancel ") == 16
+    expect run_command("invent --cancel 101").exit_code == 2
     expect run_command("invent --desks 0").exit_code == 2
     expect run_command("invent --loss 101").exit_code == 2
   })

@@ -91,7 +91,7 @@ pub fn Node.draft_cancellation(self, id: RequestId, title: Str) -> Request {
 fn Node.has_heard_of(self, id: RequestId) -> Bool {
   claim result == @log.knows(id)
 
-  @schedule.entries.any(entry => entry.request.id == id)
+  @schedule.entries.find_last_where(entry => entry.request.id == id) is not none
 }
 
 // Takes in news, and reruns the requests that weren't yet confirmed.

@@ -119,5 +119,6 @@ fn precedes(entry: Entry, turn: Turn, id: RequestId, slot: Slot) -> Bool {
 }
 
 fn takes(entry: Entry, turn: Turn, slot: Slot) -> Bool {
-  entry.grant is some(grant) and grant.slot.overlaps(slot) and entry.holds_at(turn)
+  // Most entries end before the slot starts, which is the first thing that this way round tests.
+  entry.grant is some(grant) and slot.overlaps(grant.slot) and entry.holds_at(turn)
 }

@@ -7,10 +7,17 @@ import ./samples { wish_of }
 pub data Row {
   request: Request,
   standing: Standing = :unplaced,
-  needs: List<Size>,  // It's confirmed once the requests at all these positions are.
+  needs: List<Size>,                // It's confirmed once the requests at all these positions are.
+  missed: List<(Slot, Text)> = [],  // Each better choice, and what was in its way at the last try.
 }
 
-type Wall { rows: List<Row> = [], chart: Map<(Text, Int), Size> = Map() }
+pub fn Row.is_confirmed(self, confirmed: Size) -> Bool { @needs.all(at => at < confirmed) }
+
+type Wall {
+  rows: List<Row> = [],
+  chart: Map<(Text, Int), Size> = Map(),  // The row that has each box.
+  placed: List<Size> = [],  // The rows that have been placed, in the order that they were.
+}
 
 fn boxes(slot: Slot) -> List<(Text, Int)> {
   var found = List<(Text, Int)>()
@@ -21,21 +28,37 @@ fn boxes(slot: Slot) -> List<(Text, Int)> {
   found
 }
 
-fn Wall.is_usable(self, wish: Wish, choice: Slot) -> Bool {
+fn Wall.objection(self, wish: Wish, choice: Slot) -> Text? {
   if wish.after is some(id) {
-    some(:placed(followed)) =
-      @rows.first_where(row => row.request.id == id)?.standing else return false
-    if choice.start < followed.end { return false }
+    followed =
+      @rows.first_where(row => row.request.id == id) else panic("a sitting comes before its talk")
+    title = followed.request.title()
+    match followed.standing {
+      :placed(slot) => if choice.start < slot.end { return "{title} isn't over" }
+      :canceled => return "{title} is canceled"
+      else => return "{title} is unplaced"
+    }
   }
 
-  boxes(choice).all(box => not @chart.has(box))
+  holders = boxes(choice).filter_map(box => @chart.get(box))
+  last = try @placed.last_where(row => holders.has(row))
+  "taken by {@rows[last].request.title()}"
 }
 
 fn Wall.try_to_place(edit self, at: Size) {
   wish = wish_of(@rows[at].request)
-  best = wish.choices.first_where(choice => @is_usable(wish, choice)) else return
-  for box in boxes(best) { @chart[box] = at }
-  @rows[at].standing = :placed(best)
+  @rows[at].missed = []
+  for choice in wish.choices {
+    if @objection(wish, choice) is some(reason) {
+      @rows[at].missed.push((choice, reason))
+      continue
+    }
+
+    for box in boxes(choice) { @chart[box] = at }
+    @rows[at].standing = :placed(choice)
+    @placed.push(at)
+    return
+  }
 }
 
 fn Wall.cancel(edit self, id: RequestId, step: Size) -> Standing {
@@ -50,6 +73,7 @@ fn Wall.cancel(edit self, id: RequestId, step: Size) -> Standing {
   if @rows[at].standing is :canceled { return :done }
   @rows[at].standing = :canceled
   @rows[at].needs.push(step)
+  @rows[at].missed = []
   @chart.retain((_, holder) => holder != at)
   for waiting in 0..@rows.size {
     if @rows[waiting].standing is not :unplaced { continue }

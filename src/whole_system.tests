@@ -1,12 +1,12 @@
 // Runs whole networks through faults, and checks the rules in NOTES.md after every step. It looks
 // only at what a teacher could see: each desk's schedule, the notices, and the words for both.
 import random
-import ./entries { Entry }
-import ./model
+import ./entries { Entry, Standing }
+import ./model { Row }
 import ./networks { Faults, Network, Refusal }
-import ./nodes { Node }
+import ./nodes { Node, Notice }
 import ./reports
-import ./requests { Request, Slot, Wish }
+import ./requests { Request, RequestId, Slot, Wish }
 import ./samples { SmallWish, any_wish, first_offer, wish_of }
 import ./slot_text
 
@@ -16,22 +16,35 @@ type Chance = Int where 0 <= it <= 100
 
 type Step =
   | book(Place, SmallWish)
+  | cancel(Place, pick: u8)
   | link(Place, Place)
   | cut(Place, Place)
   | crash(Place, Ticks)
   | faults(loss: Chance, duplicate: Chance, delay: Ticks, crash: Chance)
   | wait(Ticks)
 
+// What a teacher came for. A booking's title is its own, but several may cancel the same one.
+data Errand { node: Text, title: Text, wish: Wish? }
+
 type Witness {
   network: Network,
-  asked: Map<Text, Wish> = Map(),
-  refused: Map<Text, Refusal> = Map(),
+  unanswered: List<Errand> = [],  // Those that have been neither refused nor accepted.
+  refusal: Refusal? = none,       // The last errand's, if it was refused.
+  titles: List<Text> = [],        // Every booking that's been asked for, even if it was refused.
   accepted: List<Request> = [],
-  told: Map<Text, Slot?> = Map(),  // What each teacher last heard.
-  told_confirmed: Set<Text> = Set(),
-  confirmed: List<(Text, Slot?)> = [],         // All that any node has ever shown as confirmed.
-  shown: Map<Text, (Int, Set<Text>)> = Map(),  // Each node's confirmed count and titles, last time.
-  moves: Int = 0,
+  told: Map<RequestId, Standing> = Map(),  // What each teacher last heard.
+  told_confirmed: Set<RequestId> = Set(),  // Those who have heard that that's confirmed.
+  confirmed: List<Request> = [],           // All that any node has ever confirmed.
+  confirmed_places: Map<RequestId, Slot> = Map(),
+  shown: Map<Text, View> = Map(),  // What each node showed last time.
+  verbs: Map<Text, Int> = Map(),   // How often each kind of change was announced.
+}
+
+// `lasting` has the rows that the node has ever shown as confirmed, with a place or as canceled.
+data View {
+  confirmed: Size = 0,
+  ids: Set<RequestId> = Set(),
+  lasting: Map<RequestId, Standing> = Map(),
 }
 
 fn Witness.new(seed: Int) -> Witness {
@@ -41,18 +54,20 @@ fn Witness.new(seed: Int) -> Witness {
 fn Witness.perform(edit self, step: Step) {
   match step {
     :book(at, small) => {
-      wish = small.wish("request {@asked.size + 1}", @accepted)
-      @asked[wish.title] = wish
+      bookings = @accepted.filter(request => not request.is_cancellation())
+      wish = small.wish("request {@titles.size + 1}", bookings)
       after =
-        @accepted.first_where(other => other.id == wish.after).map(other => Text(other.title()))
-      excuse = @excuse(at, wish)
+        bookings.first_where(other => other.id == wish.after).map(other => Text(other.title()))
+      @titles.push(wish.title)
+      excuse = @excuse(at, after)
       @network.book(at, wish.title, wish.choices, after)
-      @read_notices()
-      match @refused.get(wish.title) {
-        none => expect excuse is none
-        some(:crashed_before_saving) => expect excuse is none and @network.faults.crash > 0
-        some(refusal) => expect excuse == refusal
-      }
+      @await_answer(at, wish.title, wish, excuse)
+    }
+    :cancel(at, pick) => if @titles.size > 0 {
+      title = @titles[Int(pick) % @titles.size]
+      excuse = @excuse(at, title)
+      @network.cancel(at, title)
+      @await_answer(at, title, none, excuse)
     }
     :link(a, b) => if a != b { @network.link(a, b) }
     :cut(a, b) => @network.cut(a, b)
@@ -72,151 +87,222 @@ fn Witness.perform(edit self, step: Step) {
   }
 }
 
-// Why this desk has to refuse the wish, if it has to.
-fn Witness.excuse(self, at: Place, wish: Wish) -> Refusal? {
+// Why this desk has to refuse a request that follows or cancels `named`, if it has to.
+fn Witness.excuse(self, at: Place, named: Text?) -> Refusal? {
   node = @network.machines[at].node() else return :desk_is_down
-  id = try wish.after
-  if node.schedule.entries.any(entry => entry.request.id == id) { return none }
+  title = try named
+  if node.schedule.entries.any(entry => entry.request.title() == title) { return none }
   :unknown_booking
 }
 
-// Each notice has to follow from the last one about that booking.
+fn Witness.await_answer(edit self, at: Place, title: Str, wish: Wish?, excuse: Refusal?) {
+  @unanswered.push(Errand { node: @network.machines[at].name, title, wish })
+  @refusal = none
+  @read_notices()
+  match @refusal {
+    none => expect excuse is none
+    some(:crashed_before_saving) => expect excuse is none and @network.faults.crash > 0
+    some(refusal) => expect excuse == refusal
+  }
+}
+
+// Each errand is answered once, and by its own desk.
+fn Witness.answer(edit self, errand: Errand) {
+  _ = @unanswered.remove(@unanswered.find(errand) else panic("nobody is waiting for this answer"))
+}
+
 fn Witness.read_notices(edit self) {
   for event in @network.take_events() {
-    if event.what is :refused(title, refusal) { @refused[title] = refusal }
-    :notice(notice) = event.what else continue
-    line = reports.event_line(event)
-    match notice {
-      :accepted(entry) => {
-        expect not @told.has(entry.request.title())
-        expect entry.slot() == first_offer(entry.request)
-        expect line.ends_with(" {entry.request.title()} is accepted: {place(entry.slot())}\n")
-        @accepted.push(entry.request)
-        @told[entry.request.title()] = entry.slot()
+    match event.what {
+      :notice(notice) => @read_notice(event.node, notice, reports.event_line(event))
+      :refused(title, refusal) | :refused_to_cancel(title, refusal) => {
+        errand = @unanswered.pop() else panic("nobody is waiting for this answer")
+        expect errand.node == event.node and errand.title == title
+        expect (errand.wish is none) == (event.what is :refused_to_cancel(_, _))
+        @refusal = refusal
       }
-      :changed(entry, was) => {
-        from = if was is :placed(slot) { some(slot) } else { none }
-        title = entry.request.title()
-        expect @told[title] == from and from != entry.slot() and not @told_confirmed.has(title)
-        verb = if likes_better(entry, from) { "is displaced" } else { "moves up" }
-        expect line.ends_with(" {title} {verb}: {place(entry.slot())} (was {place(from)})\n")
-        @told[title] = entry.slot()
-        @moves += 1
-      }
-      :confirmed(entry) => {
-        title = entry.request.title()
-        expect @told[title] == entry.slot() and not @told_confirmed.has(title)
-        expect line.ends_with(" {title} is confirmed: {place(entry.slot())}\n")
-        @told_confirmed.add(title)
-      }
+      :crashed | :restarted => {}
     }
   }
+}
+
+// Each notice has to follow from the last one about that request.
+fn Witness.read_notice(edit self, node: Str, notice: Notice, line: Str) {
+  entry = match notice {
+    :accepted(about) | :changed(about, _) | :confirmed(about) => about
+  }
+
+  (request, standing) = (entry.request, entry.standing())
+  subject: Text = if request.is_cancellation() {
+    "cancel {request.title()}"
+  } else {
+    request.title()
+  }
+
+  expect request.id.desk == node
+  match notice {
+    :accepted(_) => {
+      expect not @told.has(request.id)
+      expect line.ends_with(": {subject} is accepted: {words(standing)}\n")
+      wish = if request.is_cancellation() { none } else { some(wish_of(request)) }
+      @answer(Errand { node, title: request.title(), wish })
+      if wish is not none { expect entry.slot() == first_offer(request) }
+      @accepted.push(request)
+    }
+    :changed(_, from) => {
+      expect @told[request.id] == from and from != standing
+      verb = verb_for(entry, from)
+      expect line.ends_with(match verb {
+        "is canceled" => ": {subject} is canceled (was {words(from)})\n"
+        "is restored" => ": {subject} is restored: {words(standing)}\n"
+        else => ": {subject} {verb}: {words(standing)} (was {words(from)})\n"
+      })
+
+      // What's confirmed can only change from waiting to anything, or from a place to canceled.
+      if @told_confirmed.has(request.id) {
+        expect from is :unplaced or (from is :placed(_) and standing is :canceled)
+      }
+
+      _ = @told_confirmed.swap_remove(request.id)
+      @verbs.increment(verb)
+    }
+    :confirmed(_) => {
+      expect @told[request.id] == standing and not @told_confirmed.has(request.id)
+      expect line.ends_with(": {subject} is confirmed: {words(standing)}\n")
+      @told_confirmed.add(request.id)
+    }
+  }
+
+  @told[request.id] = standing
 }
 
 fn Witness.check(edit self) {
   @read_notices()
-  for machine in @network.machines {
-    node = machine.node() else continue
+  for at in 0..@network.machines.size {
+    node = copy @network.machines[at].node() else continue
     order = node.schedule.entries.map(entry => entry.request)
-    rows = node.schedule.entries.map(entry => (Text(entry.request.title()), entry.slot()))
+    count = node.log.confirmed.size
+    rows = model.run(order)
 
     // Rules 1 to 3: the places are the model's, and a request comes after the one it depends on.
-    expect node.schedule.entries.map(entry => entry.standing())
-      == model.run(order).map(row => row.standing)
-    for at, request in order {
-      if wish_of(request).after is some(id) { expect order[..at].any(other => other.id == id) }
-    }
+    expect node.schedule.entries.map(entry => (entry.standing(), node.is_confirmed(entry)))
+      == rows.map(row => (row.standing, row.is_confirmed(count)))
+    check_for_harm(rows)
 
     // Rule 4: every node confirms the same things, for all time.
-    count = node.log.confirmed.size
-    if count > @confirmed.size { @confirmed.extend(rows[@confirmed.size..count]) }
-    expect rows[..count] == @confirmed[..count]
+    if count > @confirmed.size { @confirmed.extend(order[@confirmed.size..count]) }
+    expect order[..count] == @confirmed[..count]
+    @check_what_lasts(node.name, rows, count)
 
     // Rule 5: nothing is there twice, and nothing is forgotten, even in a crash.
-    titles = Set.of(rows.map(row => row.0))
-    expect titles.size == rows.size
-    if @shown.get(node.name) is some((count_before, titles_before)) {
-      expect count >= count_before and titles.has_all(titles_before)
-    }
+    ids = Set.of(order.map(request => request.id))
+    edit view = @shown.get_or_insert(node.name, View {})
+    expect ids.size == order.size and count >= view.confirmed and ids.has_all(view.ids)
+    view.confirmed = count
+    view.ids = ids
 
-    @shown[node.name] = (count, titles)
-
-    // Rule 5: each row is just what a teacher asked for, and wasn't refused.
-    expect order.all(request => @asked.get(request.title()) == wish_of(request))
-    expect not titles.any(title => @refused.has(title))
+    // Rule 5: each request is just what a teacher asked for, and wasn't refused.
+    expect order.all(request => @accepted.has(request))
 
     // Rule 6: tentative requests are in the common order.
     expect order[count..].map(request => (request.id.stamp, request.id.desk)).is_sorted()
 
-    // A teacher who booked here has been told what the schedule now says.
-    for at, (title, slot) in rows {
-      if order[at].id.desk != node.name { continue }
-      expect @told[title] == slot and @told_confirmed.has(title) == (at < count)
+    // A teacher who came here has been told what the schedule now says.
+    for row in rows {
+      id = row.request.id
+      if id.desk != node.name { continue }
+      expect @told[id] == row.standing and @told_confirmed.has(id) == row.is_confirmed(count)
     }
   }
 }
 
-fn place(slot: Slot?) -> Text { slot.map(held => slot_text.format(held)) else "unplaced" }
+fn clash(a: Slot, b: Slot) -> Bool {
+  a.room == b.room and max(a.start, b.start) < min(a.end, b.end)
+}
 
-// The choices that the teacher would rather have had.
-fn missed(entry: Entry) -> List<Slot> {
-  var better = List<Slot>()
-  for choice in wish_of(entry.request).choices {
-    if entry.slot() == choice { break }
-    better.push(choice)
+// Looks at where everyone has ended up, without asking how they got there.
+fn check_for_harm(rows: [Row]) {
+  var held = Map<RequestId, Slot>()
+  for row in rows {
+    :placed(slot) = row.standing else continue
+    expect not held.any((_, other) => clash(slot, other))
+    held[row.request.id] = slot
   }
 
-  better
+  for row in rows {
+    :book(wish, _) = row.request.action else continue
+    in_time = wish.choices.filter(choice => {
+      id = wish.after else return true
+      held.get(id) is some(sitting) and sitting.end <= choice.start
+    })
+
+    if row.standing is :placed(slot) { expect in_time.has(slot) }
+    if row.standing is :unplaced {
+      expect in_time.all(choice => held.any((_, other) => clash(choice, other)))
+    }
+  }
+}
+
+// Rule 4: a confirmed place is lost only by canceling that booking, and that's for good once it's
+// confirmed.
+fn Witness.check_what_lasts(edit self, node: Str, rows: [Row], count: Size) {
+  edit view = @shown.get_or_insert(node, View {})
+  for row in rows {
+    id = row.request.id
+    if view.lasting.get(id) is some(was) and was != row.standing {
+      expect was is :placed(_) and row.standing is :canceled
+      expect rows.any(other => other.request.action == :cancel(id, row.request.title()))
+    }
+
+    if not row.is_confirmed(count) or row.standing is :unplaced { continue }
+    view.lasting[id] = row.standing
+    if row.standing is :placed(slot) { expect @confirmed_places.get_or_insert(id, slot) == slot }
+  }
+}
+
+fn words(standing: Standing) -> Text {
+  match standing {
+    :placed(slot) => slot_text.format(slot)
+    :unplaced => "unplaced"
+    :canceled => "canceled"
+    :done => "done"
+    :blocked(title) => "blocked by {title}"
+  }
 }
 
 fn likes_better(entry: Entry, other: Slot?) -> Bool {
-  other is some(slot) and missed(entry).has(slot)
-}
-
-// What could truly be said against a choice.
-fn true_reasons(earlier: [Entry], wish: Wish, choice: Slot) -> List<Text> {
-  var reasons = List<Text>()
-  for other in earlier {
-    title = other.request.title()
-    is_followed = wish.after == other.request.id
-    if other.slot() is some(held) {
-      if is_followed and choice.start < held.end { reasons.push("{title} isn't over") }
-      if held.room == choice.room and max(held.start, choice.start) < min(held.end, choice.end) {
-        reasons.push("taken by {title}")
-      }
-    } else if is_followed {
-      reasons.push("{title} is unplaced")
-    }
+  for choice in wish_of(entry.request).choices {
+    if entry.slot() == choice { return false }
+    if other == choice { return true }
   }
 
-  reasons
+  false
 }
 
-// Each row has the booking's standing and place, and then a true reason for each better choice.
+fn verb_for(entry: Entry, from: Standing) -> Str {
+  if entry.request.is_cancellation() { return "changes" }
+  if entry.standing() is :canceled { return "is canceled" }
+  if from is :canceled { return "is restored" }
+  if from is :placed(slot) and likes_better(entry, slot) { "is displaced" } else { "moves up" }
+}
+
+// Each booking's row has its standing and place, and then the model's reason for each better
+// choice.
 fn check_words(node: Node, printed: Str) {
   entries = node.schedule.entries
-  lines = printed.trim().lines()[1..].map(line => line.words().list().join(" "))
-  if entries.is_empty() {
-    expect lines == ["no bookings"]
-    return
+  var expected = List<Text>()
+  for at, row in model.run(entries.map(entry => entry.request)) {
+    if row.request.is_cancellation() { continue }
+    status = if row.is_confirmed(node.log.confirmed.size) { "confirmed" } else { "tentative" }
+    is_displaced =
+      row.standing is not :canceled and likes_better(entries[at], first_offer(row.request))
+    mark = if is_displaced { " (displaced)" } else { "" }
+    expected.push("{status} {row.request.title()} {words(row.standing)}{mark}")
+    for (choice, reason) in row.missed { expected.push("not {slot_text.format(choice)}: {reason}") }
   }
 
-  var next = 0
-  for at, entry in entries {
-    (id, wish) = (entry.request.id, wish_of(entry.request))
-    is_confirmed = node.log.confirmed.any(request => request.id == id)
-    status = if is_confirmed { "confirmed" } else { "tentative" }
-    mark = if likes_better(entry, first_offer(entry.request)) { " (displaced)" } else { "" }
-    expect lines[next] == "{status} {wish.title} {place(entry.slot())}{mark}"
-    next += 1
-    for choice in missed(entry) {
-      reasons = true_reasons(entries[..at], wish, choice)
-      expect reasons.any(reason => lines[next] == "not {place(choice)}: {reason}")
-      next += 1
-    }
-  }
-
-  expect next == lines.size
+  if entries.is_empty() { expected.push("no bookings") }
+  expect printed.trim().lines()[1..].map(line => line.words().list().join(" ")) == expected
 }
 
 // Rule 6: if any two nodes met now on a good link, three ticks would give each all that the other
@@ -250,7 +336,7 @@ fn Witness.finish(edit self) {
   @network.heal()
   expect @network.now - healed_at <= 5
   @check()
-  expect @accepted.size + @refused.size == @asked.size
+  expect @unanswered.is_empty()
   expect @confirmed.size == @accepted.size and @told_confirmed.size == @accepted.size
   for machine in @network.machines {
     node = machine.node() else panic("healing restarts every machine")
@@ -277,16 +363,35 @@ fn any_step(edit rng: random.Rng) -> Step {
 }
 
 // Generated lists are mostly short, so these runs make sure that faults meet real reshuffling.
-test "the rules hold through long, busy runs" {
-  set_time_limit(120s)
-  var moves = 0
+// Returns how often each kind of change was announced.
+fn busy_runs(canceling: F64) -> Map<Text, Int> {
+  var verbs = Map<Text, Int>()
   for seed in 0..100 {
-    var witness = Witness.new(seed), rng = random.stream(seed, 1)
+    var witness = Witness.new(seed), rng = random.stream(seed, 1), whims = random.stream(seed, 2)
     witness.perform(:faults(25, 25, 4, 15))
-    for _ in 0..100 { witness.perform(any_step(edit rng)) }
+    for _ in 0..100 {
+      witness.perform(any_step(edit rng))
+      if whims.chance(canceling) {
+        witness.perform(:cancel(whims.below(4), u8(whims.below(256))))
+      }
+    }
+
     witness.finish()
-    moves += witness.moves
+    for verb, count in witness.verbs { verbs.get_or_insert(verb, 0) += count }
   }
 
-  expect moves > 200
+  verbs
+}
+
+test "the rules hold through long, busy runs" {
+  set_time_limit(120s)
+  verbs = busy_runs(canceling: 0.0)
+  expect verbs["is displaced"] + verbs["moves up"] > 200
+}
+
+test "the rules hold through long, busy runs with cancellations" {
+  set_time_limit(120s)
+  verbs = busy_runs(canceling: 0.3)
+  expect verbs["is canceled"] > 200 and verbs["moves up"] > 100
+  expect verbs["is restored"] > 0 and verbs["changes"] > 0
 }

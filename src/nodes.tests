@@ -1,7 +1,8 @@
 import random
 import ./entries { Grant }
+import ./model
 import ./requests { Slot }
-import ./samples { SmallWish, first_offer, id, slot }
+import ./samples { SmallWish, any_wish, first_offer, id, slot }
 
 fn wish(title: Str, choices: [Slot], after: RequestId? = none) -> Wish {
   Wish { title, choices: copy choices, after }
@@ -134,4 +135,44 @@ test "desks that hear the same news in different orders show the same schedule" 
   expect north.schedule.entries.size == steps.size
   expect south.schedule.entries == north.schedule.entries
   expect south.log.confirmed == office.log.confirmed
+}
+
+// The notices that NOTES.md calls for, from the model's rows before and after a piece of news.
+fn notices_due(was: Node, node: Node) -> List<(Text, Text, Standing)> {
+  before = model.run(was.log.confirmed + was.log.tentative)
+  own = model.run(node.log.confirmed + node.log.tentative)
+    .filter(row => row.request.id.desk == node.name)
+  var due = List<(Text, Text, Standing)>()
+  for row in own.sorted_by(each => not each.request.is_cancellation()) {
+    title = row.request.title()
+    earlier = before.first_where(other => other.request == row.request)
+    has_changed = earlier?.standing != row.standing
+    if has_changed {
+      due.push((if earlier is none { "accepted" } else { "changed" }, title, row.standing))
+    }
+
+    was_confirmed = earlier is some(other) and other.is_confirmed(was.log.confirmed.size)
+    if row.is_confirmed(node.log.confirmed.size) and (has_changed or not was_confirmed) {
+      due.push(("confirmed", title, row.standing))
+    }
+  }
+
+  due
+}
+
+test "each piece of news gives just the notices that are due, in order" (seed: u16) {
+  var nodes: List<Node> = [Node.recover("office", :office, []), desk("north"), desk("south")]
+  var rng = random.new(seed)
+  for number in 0..80 {
+    (at, other) = (rng.below(3), copy nodes[rng.below(3)])
+    was = copy nodes[at]
+    known = (was.log.confirmed + was.log.tentative).filter(request => not request.is_cancellation())
+    notices = match rng.below(10) {
+      0..=3 => nodes[at].book(any_wish(edit rng).wish("request {number}", known))
+      4..=6 if rng.choice(known) is some(booking) => nodes[at].cancel(booking.title())
+      else => nodes[at].hear_from(other)
+    }
+
+    expect gist(notices) == notices_due(was, nodes[at])
+  }
 }

@@ -1,13 +1,14 @@
 // The rules in NOTES.md that compare one node with another, or with itself at another time. They
 // follow from the claims on `Network`, so they hold after any faults. Nothing here is run.
 import ./entries { Entry }
+import ./histories { same_order_same_steps }
 import ./logs { Log, Summary, has_id, has_no_repeats, has_prerequisites_first }
 import ./machines { Machine }
 import ./networks { Network }
 import ./nodes { Node }
 import ./requests { Request }
-import ./schedules { Schedule, agree_up_to }
 import ./soundness { official }
+import ./steps { agree_up_to }
 
 pub proof fn time_adds_up(first: Network, second: Network, third: Network) {
   require second.comes_after(first), third.comes_after(second)
@@ -39,6 +40,34 @@ pub proof fn confirmed_stays(then: Network, now: Network, at: Size, was: Node, n
   }
 
   confirmed_steps_agree(was, node)
+  prove every entry in was.schedule.entries {
+    if was.is_confirmed(entry) { has_kept(node, entry) }
+  } by {
+    confirmed_entry_stays(was, node, entry.position)
+  }
+}
+
+proof fn confirmed_entry_stays(was: Node, node: Node, at: Size) {
+  spec count = was.log.confirmed.size
+
+  require count <= node.log.confirmed.size,
+    agree_up_to(was.schedule.entries, node.schedule.entries, count)
+  require at < was.schedule.entries.size
+
+  spec entry = was.schedule.entries[at]
+  claim if was.is_confirmed(entry) { has_kept(node, entry) }
+
+  histories.grant_was_first_fit(was.schedule.entries, at)
+  histories.canceled_on_request(was.schedule.entries, at)
+  if was.is_confirmed(entry) {
+    prove at < count
+    prove entry.as_of(count) == entry
+    now = node.schedule.entries[at]
+    prove now.as_of(count) == entry
+    histories.grant_was_first_fit(node.schedule.entries, at)
+    histories.canceled_on_request(node.schedule.entries, at)
+    if now.canceled_at is some(step) { prove node.schedule.entries[step].standing() is :done }
+  }
 }
 
 pub spec fn has_kept(node: Node, was: Entry) -> Bool {
@@ -210,7 +239,7 @@ pub proof fn confirmed_steps_agree(desk: Node, office: Node) {
   require desk.log.confirmed.is_prefix_of(office.log.confirmed)
   claim agree_up_to(desk.schedule.entries, office.schedule.entries, desk.log.confirmed.size)
 
-  same_order_same_entries(desk.schedule, office.schedule, desk.log.confirmed.size)
+  same_order_same_steps(desk.schedule.entries, office.schedule.entries, desk.log.confirmed.size)
 }
 
 // A crash and a restart change nothing that a node shows. It has every booking that it had, whether
@@ -230,15 +259,5 @@ pub proof fn same_log_same_schedule(a: Node, b: Node) {
   require a.log.confirmed == b.log.confirmed and a.log.tentative == b.log.tentative
   claim a.schedule.entries == b.schedule.entries
 
-  same_order_same_entries(a.schedule, b.schedule, a.schedule.entries.size)
-}
-
-// What a request does depends only on the requests up to it, and not on how they arrived.
-pub proof fn same_order_same_entries(a: Schedule, b: Schedule, count: Size) {
-  require count <= min(a.entries.size, b.entries.size)
-  require every at in 0..count { a.entries[at].request == b.entries[at].request }
-  claim agree_up_to(a.entries, b.entries, count)
-  decreases count
-
-  if count > 0 { same_order_same_entries(a, b, count - 1) }
+  same_order_same_steps(a.schedule.entries, b.schedule.entries, a.schedule.entries.size)
 }

@@ -5,7 +5,8 @@ import ./entries { Entry, Standing }
 import ./logs { Log, News, Role }
 import ./placing
 import ./requests { Request, RequestId, Wish }
-import ./schedules { Rerun, Schedule, agree_up_to }
+import ./schedules { Rerun, Schedule }
+import ./steps { agree_up_to }
 
 pub type Node { pub readonly name: Text, pub readonly log: Log, pub readonly schedule: Schedule }
   // The schedule is never stale: it has each request of the log, in the log's order.

@@ -1,6 +1,7 @@
 // Puts events and schedules into words.
 import ./agreement
 import ./entries { Entry, Standing, Turn, rank_of }
+import ./histories
 import ./networks { Event, Network, Refusal }
 import ./nodes { Node, Notice }
 import ./placing { Obstacle }
@@ -92,9 +93,14 @@ fn schedule_text(node: Node) -> Text {
     entries.map(entry => entry.request.title().char_count()).max() else return "  no bookings\n"
 
   last_retry = node.schedule.last_retry()
+  proof histories.none_is_placed_since(entries, last_retry)
   var text = ""
   for entry in entries {
     :book(wish, _) = entry.request.action else continue
+    proof if entry.canceled_at is none {
+      histories.last_try_stands(entries, entry.position, last_retry)
+    }
+
     status = if node.is_confirmed(entry) { "confirmed" } else { "tentative" }
     mark = if entry.is_displaced() { "  (displaced)" } else { "" }
     text += "  {status}  {wish.title.pad_end(width)}  {standing_text(entry.standing())}{mark}\n"
@@ -102,7 +108,6 @@ fn schedule_text(node: Node) -> Text {
 
     turn = entry.last_try(last_retry)
     earlier = entries[..turn.step]
-    prove placing.is_first_fit(earlier, turn, wish, entry.slot())
     for choice in wish.choices[..rank_of(wish, entry.slot())] {
       obstacle = placing.obstacle(earlier, turn, wish, choice, last_retry)
         else panic("a better choice would have been given")

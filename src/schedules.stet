@@ -1,9 +1,10 @@
 // Runs requests in a given order. A booking gets the first of its choices that fits, and a
 // cancellation gives its booking's room to those who are waiting.
 import ./entries { Entry, Grant, Turn }
-import ./placing { is_first_fit }
+import ./histories
+import ./placing { fits, is_first_fit }
 import ./requests { Request, RequestId, Slot, Wish }
-import ./steps { are_dated, is_run }
+import ./steps { agree_up_to, are_dated, given_at, is_run, is_target, is_tried, is_waiting }
 
 pub type Schedule { pub readonly entries: List<Entry> = [] }
   claim are_dated(@entries)
@@ -62,10 +63,7 @@ pub fn Schedule.first_fit(self, wish: Wish) -> Slot? {
 
 // The latest step that canceled a booking, and so tried every unplaced one again, or else 0.
 pub fn Schedule.last_retry(self) -> Size {
-  claim result == 0 or steps.cancels_one(@entries, result)
-  claim every entry in @entries {
-    if entry.canceled_at is some(step) { step <= result }
-  }
+  claim histories.is_last_retry(@entries, result)
 
   var last: Size = 0
   for entry in @entries {
@@ -73,11 +71,6 @@ pub fn Schedule.last_retry(self) -> Size {
   }
 
   last
-}
-
-// Whether the first `count` steps did the same in both.
-pub spec fn agree_up_to(a: [Entry], b: [Entry], count: Size) -> Bool {
-  count <= min(a.size, b.size) and every at in 0..count { a[at].as_of(count) == b[at].as_of(count) }
 }
 
 fn Schedule.add(edit self, take request: Request) {
@@ -97,34 +90,94 @@ fn Schedule.add(edit self, take request: Request) {
     }
   }
 
+  spec earlier = @entries
   @entries.push(Entry { request, position: step, grant, blocked_by })
+  prove @entries[..step] == earlier
+  prove agree_up_to(old @entries, @entries, step)
+  prove are_dated(@entries)
+  proof histories.steps_stay_run(old @entries, @entries, step)
+  prove is_run(@entries, @entries[step])
+  proof histories.does_no_harm(@entries)
 }
 
 // Cancels the booking, in the step that comes after these entries.
 fn cancel(edit entries: List<Entry>, id: RequestId) {
+  proved require steps.is_history(entries)
+  claim entries.size == (old entries).size
+  claim every at, entry in entries { is_changed_only_at((old entries)[at], entry, entries.size) }
+  claim every entry in entries {
+    (entry.canceled_at == entries.size)
+      == (is_target(entries, entry, id) and not steps.was_canceled(entry, entries.size))
+  }
+
+  claim every entry in entries {
+    if steps.cancels_one(entries, entries.size) and is_waiting(entry, entries.size) {
+      is_tried(entries, entry, entries.size)
+    } else {
+      given_at(entry, entries.size) is none
+    }
+  }
+
   step = entries.size
   target = entries.find_last_where(entry => entry.request.books(id)) else return
   if entries[target].canceled_at is not none { return }
   freed = entries[target].slot()
   entries[target].canceled_at = step
+  proof histories.only_the_freed_slot_is_new(old entries, entries, step, target)
   if freed is some(slot) { try_again(edit entries, slot) }
+  prove entries[target].canceled_at == step
+  prove every at, entry in entries { is_target(entries, entry, id) == (at == target) }
+}
+
+spec fn is_changed_only_at(was: Entry, entry: Entry, step: Size) -> Bool {
+  entry.request == was.request
+    and entry.position == was.position
+    and entry.blocked_by == was.blocked_by
+    and (entry.grant == was.grant or (was.grant is none and given_at(entry, step) is not none))
+    and (entry.canceled_at == was.canceled_at
+      or (was.canceled_at is none and entry.canceled_at == step))
 }
 
 // Gives each unplaced booking, in order, its first choice that now fits. None fitted before, so
 // there's only a need to search for one that wants the freed slot, or follows one that's just been
 // placed.
 fn try_again(edit entries: List<Entry>, freed: Slot) {
+  proved require histories.awaits_retry(entries, entries.size, freed)
+  claim entries.size == (old entries).size
+  claim every at, entry in entries {
+    is_changed_only_at((old entries)[at], entry, entries.size)
+      and entry.canceled_at == (old entries)[at].canceled_at
+  }
+
+  claim every entry in entries { histories.is_retried(entries, entry, entries.size) }
+
   step = entries.size
   var just_placed = List<RequestId>()
   for row in 0..step {
+    invariant entries.size == step
+    invariant every at in 0..step {
+      entries[at] == (old entries)[at]
+        or (at < row
+          and histories.is_placed_at((old entries)[at], entries[at], step)
+          and just_placed.has(entries[at].request.id))
+    }
+
+    invariant every at in 0..row { histories.is_retried(entries, entries[at], step) }
+
     entry = entries[row]
     if entry.grant is not none or entry.canceled_at is not none { continue }
     :book(wish, _) = entry.request.action else continue
     has_a_chance = wish.choices.any(choice => choice.overlaps(freed))
       or (wish.after is some(id) and just_placed.has(id))
+    proof if not has_a_chance {
+      histories.has_no_chance(old entries, entries, step, freed, row, wish)
+    }
+
     if has_a_chance and placing.first_fit(entries, Turn { step, row }, wish) is some(slot) {
       just_placed.push(entry.request.id)
+      spec before = entries
       entries[row].grant = Grant { slot, step }
+      proof histories.tries_stand(before, entries, step, row)
     }
   }
 }
@@ -145,13 +198,23 @@ fn Schedule.roll_back(edit self, count: Size) -> List<Entry> {
 
   first = @reach_of(count)
   var undone = @entries.split_off(count)
+  proof if first > 0 { histories.bookings_change_no_other(old @entries, count) }
   for at in first..count {
+    invariant @entries.size == count
+    invariant every row in 0..count {
+      @entries[row] == if row < at { (old @entries)[row].as_of(count) } else { (old @entries)[row] }
+    }
+
+    proof histories.grant_was_first_fit(old @entries, at)
     if @entries[at].decided_at() >= count {
       undone.push(@entries[at])
       @entries[at] = @entries[at].as_of(count)
     }
   }
 
+  prove are_dated(@entries) and agree_up_to(old @entries, @entries, count)
+  proof histories.steps_stay_run(old @entries, @entries, count)
+  proof histories.does_no_harm(@entries)
   undone
 }
 

@@ -4,6 +4,15 @@ import ./entries { Entry, Turn }
 import ./placing { is_first_fit }
 import ./requests { RequestId, Slot }
 
+pub spec fn is_history(entries: [Entry]) -> Bool {
+  are_dated(entries) and every entry in entries { is_run(entries, entry) }
+}
+
+// Whether the first `count` steps did the same in both.
+pub spec fn agree_up_to(a: [Entry], b: [Entry], count: Size) -> Bool {
+  count <= min(a.size, b.size) and every at in 0..count { a[at].as_of(count) == b[at].as_of(count) }
+}
+
 // Whether the entries are numbered in order, and only their own and later steps have touched them.
 pub spec fn are_dated(entries: [Entry]) -> Bool {
   every at, entry in entries {
@@ -22,7 +31,7 @@ pub spec fn is_run(entries: [Entry], entry: Entry) -> Bool {
     :book(_, _) => entry.blocked_by is none
       and is_tried(earlier, entry, step)
       and every other in earlier { other.canceled_at != step and given_at(other, step) is none }
-    :cancel(id, _) => entry.grant is none
+    :cancel(id, _) => given_at(entry, step) is none
       and names_blocker(earlier, id, entry.blocked_by)
       and (every other in earlier {
         (other.canceled_at == step)

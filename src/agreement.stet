@@ -39,6 +39,26 @@ pub proof fn confirmed_stays(then: Network, now: Network, at: Size, was: Node, n
     if was.is_confirmed(entry) { has_kept(node, entry) }
   }
 
+  confirmed_holds_elsewhere(then, at, was, now, at, node)
+}
+
+// Rule 4. The same goes for any other node, once it has confirmed as many requests.
+pub proof fn confirmed_holds_elsewhere(
+  then: Network,
+  here: Size,
+  was: Node,
+  now: Network,
+  there: Size,
+  node: Node,
+) {
+  require now.comes_after(then), then.runs(here, was), now.runs(there, node)
+  require was.log.confirmed.size <= node.log.confirmed.size
+  claim every entry in was.schedule.entries {
+    if was.is_confirmed(entry) { has_kept(node, entry) }
+  }
+
+  prove was.log.confirmed.is_prefix_of(official(now.machines))
+
   confirmed_steps_agree(was, node)
   prove every entry in was.schedule.entries {
     if was.is_confirmed(entry) { has_kept(node, entry) }

@@ -102,6 +102,26 @@ pub proof fn canceled_on_request(entries: [Entry], at: Size) {
   if entries[at].canceled_at is some(step) { prove is_run(entries, entries[step]) }
 }
 
+// When a cancellation says that it's done, its booking is canceled and holds no room.
+pub proof fn done_is_canceled(entries: [Entry], step: Size, id: RequestId) {
+  require is_history(entries), step < entries.size, entries[step].standing() is :done
+  require entries[step].request.action is :cancel(named, _) and named == id
+  require any entry in entries[..step] {
+    entry.request.id == id and entry.request.action is :book(_, _)
+  }
+
+  claim any entry in entries {
+    entry.request.id == id and entry.standing() is :canceled and entry.slot() is none
+  }
+
+  prove is_run(entries, entries[step])
+
+  if entries[..step].find_last_where(entry => entry.request.books(id)) is some(at) {
+    prove is_target(entries[..step], entries[at], id)
+    prove entries[at].standing() is :canceled
+  }
+}
+
 pub spec fn is_last_retry(entries: [Entry], last: Size) -> Bool {
   (last == 0 or cancels_one(entries, last)) and every entry in entries {
     if entry.canceled_at is some(step) { step <= last }

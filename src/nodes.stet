@@ -2,6 +2,7 @@
 // it has to add each piece of news that it learns to the node's journal, and never sends or
 // shows anything that isn't in the journal.
 import ./entries { Entry, Standing }
+import ./histories
 import ./logs { Log, News, Role }
 import ./placing
 import ./requests { Request, RequestId, Wish }
@@ -36,7 +37,21 @@ pub spec fn Node.lists_prerequisites_first(self) -> Bool {
 
 // Whether the entry's request is confirmed, and so is any cancellation that canceled it or gave it
 // its place.
-pub fn Node.is_confirmed(self, entry: Entry) -> Bool { entry.decided_at() < @log.confirmed.size }
+pub fn Node.is_confirmed(self, entry: Entry) -> Bool {
+  spec count = @log.confirmed.size
+  claim if @schedule.entries.has(entry) {
+    result
+      == (entry.position < count
+        and (if entry.grant is some(grant) { grant.step < count })
+        and if entry.canceled_at is some(step) { step < count })
+  }
+
+  proof if @schedule.entries.has(entry) {
+    histories.grant_was_first_fit(@schedule.entries, entry.position)
+  }
+
+  entry.decided_at() < @log.confirmed.size
+}
 
 // What a desk has to tell a teacher who booked or canceled there.
 pub type Notice = accepted(Entry) | changed(Entry, from: Standing) | confirmed(Entry)

@@ -57,8 +57,6 @@ pub proof fn confirmed_holds_elsewhere(
     if was.is_confirmed(entry) { has_kept(node, entry) }
   }
 
-  prove was.log.confirmed.is_prefix_of(official(now.machines))
-
   confirmed_steps_agree(was, node)
   prove every entry in was.schedule.entries {
     if was.is_confirmed(entry) { has_kept(node, entry) }
@@ -77,16 +75,10 @@ proof fn confirmed_entry_stays(was: Node, node: Node, at: Size) {
   spec entry = was.schedule.entries[at]
   claim if was.is_confirmed(entry) { has_kept(node, entry) }
 
-  histories.grant_was_first_fit(was.schedule.entries, at)
-  histories.canceled_on_request(was.schedule.entries, at)
   if was.is_confirmed(entry) {
     prove at < count
-    prove entry.as_of(count) == entry
-    now = node.schedule.entries[at]
-    prove now.as_of(count) == entry
     histories.grant_was_first_fit(node.schedule.entries, at)
     histories.canceled_on_request(node.schedule.entries, at)
-    if now.canceled_at is some(step) { prove node.schedule.entries[step].standing() is :done }
   }
 }
 

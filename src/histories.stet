@@ -1,6 +1,6 @@
 // What follows from each step having done what steps.stet says. Nothing here is run.
 import ./entries { Entry, Turn }
-import ./placing { fits, is_first_fit, is_over_by, leaves_free, slot_at }
+import ./placing { fits, is_first_fit, is_over_by, slot_at }
 import ./requests { RequestId, Slot, Wish }
 import ./schedules { ends_by, is_overlooked, share_a_room }
 import ./steps {
@@ -20,8 +20,6 @@ pub spec fn look_alike(a: [Entry], b: [Entry], turn: Turn) -> Bool {
 pub proof fn alike_fit_alike(a: [Entry], b: [Entry], turn: Turn, wish: Wish, given: Slot?) {
   require look_alike(a, b, turn), is_first_fit(a, turn, wish, given)
   claim is_first_fit(b, turn, wish, given)
-
-  prove every choice in wish.choices { fits(a, turn, wish, choice) == fits(b, turn, wish, choice) }
 }
 
 // Whether the two stood the same just before that step.
@@ -40,8 +38,6 @@ proof fn rule_alike(a: [Entry], b: [Entry], step: Size, id: RequestId, named: Te
   require start_alike(a, b, step), names_blocker(a, id, named)
   claim names_blocker(b, id, named)
   claim every at in 0..step { is_target(a, a[at], id) == is_target(b, b[at], id) }
-
-  prove every at in 0..step { blocks(a[at], id, step) == blocks(b[at], id, step) }
 }
 
 // Running more steps, or taking later ones back, doesn't change whether a step was run properly.
@@ -56,14 +52,12 @@ proof fn step_stays_run(a: [Entry], b: [Entry], count: Size, step: Size) {
   require are_dated(a), agree_up_to(a, b, count), step < count, is_run(a, a[step])
   claim is_run(b, b[step])
 
-  prove start_alike(a[..step], b[..step], step)
   prove every at in 0..=step {
     given_at(a[at], step) == given_at(b[at], step)
       and (a[at].canceled_at == step) == (b[at].canceled_at == step)
       and is_waiting(a[at], step) == is_waiting(b[at], step)
   }
 
-  prove cancels_one(a[..step], step) == cancels_one(b[..step], step)
   prove every row in 0..=step {
     if is_tried(a[..step], a[row], step) { is_tried(b[..step], b[row], step) }
   } by {
@@ -98,8 +92,6 @@ pub proof fn canceled_on_request(entries: [Entry], at: Size) {
       and entries[step].blocked_by is none
       and every other in entries[..step] { not blocks(other, id, step) }
   }
-
-  if entries[at].canceled_at is some(step) { prove is_run(entries, entries[step]) }
 }
 
 // When a cancellation says that it's done, its booking is canceled and holds no room.
@@ -112,13 +104,6 @@ pub proof fn done_is_canceled(entries: [Entry], step: Size, id: RequestId) {
 
   claim any entry in entries {
     entry.request.id == id and entry.standing() is :canceled and entry.slot() is none
-  }
-
-  prove is_run(entries, entries[step])
-
-  if entries[..step].find_last_where(entry => entry.request.books(id)) is some(at) {
-    prove is_target(entries[..step], entries[at], id)
-    prove entries[at].standing() is :canceled
   }
 }
 
@@ -152,11 +137,7 @@ pub proof fn last_try_stands(entries: [Entry], at: Size, last_retry: Size) {
     is_first_fit(entries[..turn.step], turn, wish, entries[at].slot())
   }
 
-  grant_was_first_fit(entries, at)
   prove is_run(entries, entries[turn.step])
-  if entries[at].grant is none and at < last_retry {
-    prove cancels_one(entries[..last_retry], last_retry)
-  }
 }
 
 spec fn last_retry_of(entries: [Entry]) -> Size {
@@ -271,20 +252,11 @@ proof fn next_step_agrees(a: [Entry], b: [Entry], step: Size) {
   require a[step].request == b[step].request, is_run(a, a[step]), is_run(b, b[step])
   claim agree_up_to(a, b, step + 1)
 
-  prove start_alike(a[..step], b[..step], step)
-
   if a[step].request.action is :cancel(id, _) {
     rule_alike(a[..step], b[..step], step, id, a[step].blocked_by)
   }
 
   prove a[step].blocked_by == b[step].blocked_by
-  prove every at in 0..step { (a[at].canceled_at == step) == (b[at].canceled_at == step) }
-  prove cancels_one(a[..step], step) == cancels_one(b[..step], step)
-  prove every at in 0..=step { is_waiting(a[at], step) == is_waiting(b[at], step) }
-  prove every at in 0..=step {
-    (is_tried(a[..step], a[at], step) and is_tried(b[..step], b[at], step))
-      or (given_at(a[at], step) is none and given_at(b[at], step) is none)
-  }
 
   same_tries_same_slots(a, b, step, step + 1)
 }
@@ -394,8 +366,6 @@ pub proof fn has_no_chance(
 
   spec turn = Turn { step, row }
   claim is_first_fit(entries, turn, wish, none)
-
-  prove every choice in wish.choices { not fits(before, turn, wish, choice) }
 }
 
 // Placing a booking changes nothing that it, or those ahead of it, found at their turns.
@@ -408,10 +378,4 @@ pub proof fn tries_stand(before: [Entry], entries: [Entry], step: Size, row: Siz
   require is_placed_at(before[row], entries[row], step), is_waiting(entries[row], step)
   require every at in 0..=row { is_retried(before, entries[at], step) }
   claim every at in 0..=row { is_retried(entries, entries[at], step) }
-
-  prove every at in 0..=row { is_retried(entries, entries[at], step) } by {
-    if is_waiting(entries[at], step) and entries[at].request.action is :book(wish, _) {
-      alike_fit_alike(before, entries, Turn { step, row: at }, wish, given_at(entries[at], step))
-    }
-  }
 }

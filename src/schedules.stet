@@ -82,22 +82,25 @@ fn Schedule.add(edit self, take request: Request) {
   var grant: Grant? = none, blocked_by: Text? = none
   match request.action {
     :book(wish, _) => if @first_fit(wish) is some(slot) { grant = Grant { slot, step } }
-    :cancel(id, _) => match @entries.first_where(
-      other => other.request.follows(id) and other.slot() is not none
-    ) {
-      some(follower) => blocked_by = follower.request.title()
-      none => cancel(edit @entries, id)
+    :cancel(id, _) => {
+      blocked_by = @blocker_of(id)
+      if blocked_by is none { cancel(edit @entries, id) }
     }
   }
 
   spec earlier = @entries
   @entries.push(Entry { request, position: step, grant, blocked_by })
   prove @entries[..step] == earlier
-  prove agree_up_to(old @entries, @entries, step)
-  prove are_dated(@entries)
   proof histories.steps_stay_run(old @entries, @entries, step)
   prove is_run(@entries, @entries[step])
   proof histories.does_no_harm(@entries)
+}
+
+// The title of the first booking that follows this one and has a place.
+fn Schedule.blocker_of(self, id: RequestId) -> Text? {
+  follower =
+    try @entries.first_where(other => other.request.follows(id) and other.slot() is not none)
+  Text(follower.request.title())
 }
 
 // Cancels the booking, in the step that comes after these entries.
@@ -125,8 +128,6 @@ fn cancel(edit entries: List<Entry>, id: RequestId) {
   entries[target].canceled_at = step
   proof histories.only_the_freed_slot_is_new(old entries, entries, step, target)
   if freed is some(slot) { try_again(edit entries, slot) }
-  prove entries[target].canceled_at == step
-  prove every at, entry in entries { is_target(entries, entry, id) == (at == target) }
 }
 
 spec fn is_changed_only_at(was: Entry, entry: Entry, step: Size) -> Bool {
@@ -154,7 +155,6 @@ fn try_again(edit entries: List<Entry>, freed: Slot) {
   step = entries.size
   var just_placed = List<RequestId>()
   for row in 0..step {
-    invariant entries.size == step
     invariant every at in 0..step {
       entries[at] == (old entries)[at]
         or (at < row
@@ -169,6 +169,8 @@ fn try_again(edit entries: List<Entry>, freed: Slot) {
     :book(wish, _) = entry.request.action else continue
     has_a_chance = wish.choices.any(choice => choice.overlaps(freed))
       or (wish.after is some(id) and just_placed.has(id))
+
+    // This is why skipping the search is the same as trying and finding nothing.
     proof if not has_a_chance {
       histories.has_no_chance(old entries, entries, step, freed, row, wish)
     }
@@ -200,7 +202,6 @@ fn Schedule.roll_back(edit self, count: Size) -> List<Entry> {
   var undone = @entries.split_off(count)
   proof if first > 0 { histories.bookings_change_no_other(old @entries, count) }
   for at in first..count {
-    invariant @entries.size == count
     invariant every row in 0..count {
       @entries[row] == if row < at { (old @entries)[row].as_of(count) } else { (old @entries)[row] }
     }

@@ -32,7 +32,7 @@ pub proof fn prerequisites_come_first(network: Network, at: Size, node: Node) {
 
 // Rule 4. A place that a node has confirmed never moves there, and is lost only to a cancellation
 // of that very booking. A booking that it has confirmed as canceled stays so, and a cancellation
-// keeps its confirmed outcome.
+// keeps its confirmed outcome. Only a cancellation changes a booking that's confirmed as unplaced.
 pub proof fn confirmed_stays(then: Network, now: Network, at: Size, was: Node, node: Node) {
   require now.comes_after(then), then.runs(at, was), now.runs(at, node)
   claim every entry in was.schedule.entries {
@@ -85,7 +85,10 @@ proof fn confirmed_entry_stays(was: Node, node: Node, at: Size) {
 pub spec fn has_kept(node: Node, was: Entry) -> Bool {
   entry = node.schedule.entries.get(was.position) else return false
   entry.request == was.request and match was.standing() {
-    :unplaced => true
+    :unplaced if entry.standing() is not :unplaced => {
+      node.schedule.entries.get(entry.decided_at()) is some(cause)
+        and cause.request.is_cancellation()
+    }
     :placed(_) if entry.standing() is :canceled => any other in node.schedule.entries {
       other.request.action is :cancel(id, _) and id == was.request.id and other.standing() is :done
     }

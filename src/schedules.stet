@@ -197,6 +197,7 @@ pub fn Schedule.reach_of(self, step: Size) -> Size {
 fn Schedule.roll_back(edit self, count: Size) -> List<Entry> {
   require count <= @entries.size
   claim @entries.size == count and agree_up_to(old @entries, @entries, count)
+  claim (old @entries)[count..].is_prefix_of(result)
 
   first = @reach_of(count)
   var undone = @entries.split_off(count)

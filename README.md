@@ -3,12 +3,13 @@
 Teachers at a meditation center book rooms at desks that are rarely online. Each request ranks the
 rooms and times that would do, and may follow another booking. A desk answers at once, passes
 requests on when it meets a neighbor, and reruns them in a common order. The office makes that order
-permanent as requests reach it. This program has the rules for those nodes, and plays them on a
-simulated network with faulty links and crashes.
+permanent as requests reach it. A booking can be canceled at any desk, and its room goes to whoever
+is waiting. This program has the rules for those nodes, and plays them on a simulated network with
+faulty links and crashes.
 
     stet build                                    # writes tmp/main
     tmp/main play examples/morning.txt            # prints examples/morning.out
-    tmp/main invent --seed 2 --desks 4 --loss 40 | tmp/main play --seed 5
+    tmp/main invent --seed 2 --desks 4 --loss 40 --cancel 10 | tmp/main play --seed 5
 
 `play` prints what each teacher is told, and the schedules wherever the script says `show`:
 
@@ -18,10 +19,15 @@ simulated network with faulty links and crashes.
                             not hall 2027-03-01 09:00 to 10:00: taken by yoga
 
 Rows are in the order that they're run. One is *displaced* if it's now worse off than when its desk
-accepted it. The same script and seed always give the same output. `invent` prints a random script
-with up to 100,000 desks, and `invent --help` lists its options. The exit code is 1 for a mistake in
-the script, 2 for a wrong option or an unreadable file, and 3 if the output can't be written. A
-closed pipe ends it quietly, with 141.
+accepted it. A canceled booking keeps its row, with `canceled` as its place, and a cancellation has no
+row. The same script and seed always give the same output.
+
+`invent` prints a random script with up to 100,000 desks, and `invent --help` lists its options.
+`--cancel N` adds `cancel` lines for about N percent of the requests, mostly at the desk that took the
+booking, and leaves the other lines as they'd be without it.
+
+The exit code is 1 for a mistake in the script, 2 for a wrong option or an unreadable file, and 3 if
+the output can't be written. A closed pipe ends it quietly, with 141.
 
 ## Scripts
 A script has one command on each line, which ends with LF or CR LF, and `#` starts a comment. Names
@@ -33,6 +39,7 @@ and links start out down.
 | `rooms NAME...`, `desks NAME...` | Declares them, before they're used. `heal` uses every desk, so none can be declared after it. |
 | `book NODE TITLE: CHOICE, CHOICE...` | Makes a request, best choice first. A choice is `hall 2027-03-01 09:00 to 10:00`, or `hut 2027-03-01 18:00 to 2027-03-03 08:00`. |
 | `book NODE TITLE after TITLE: CHOICE...` | The same, but it can't start until that other booking is over. |
+| `cancel NODE TITLE` | Cancels a booking that an earlier line made, and then tries the unplaced ones again, in order. It's `done`, or else `blocked by` a booking that follows that one and has a place. |
 | `link NODE NODE`, `cut NODE NODE` | Brings a link up or down. |
 | `faults loss 20 duplicate 10 delay 3 crash 5` | Sets the percentage of messages that are lost or sent twice, the most extra ticks that one takes, and the percentage of saves at which a node crashes. Any that's left out is 0. |
 | `crash NODE TICKS` | Takes a node down for that long. Only what it had saved survives. |
@@ -45,30 +52,39 @@ These hold on the network that `play` runs, with any number of desks, whatever i
 delayed or cut off, and whatever crashes. The numbers are those of the rules in NOTES.md.
 
 1. No schedule ever has two bookings in one room at the same moment.
-2. Each request has its first choice that fits after those before it in the node's order, and is
-   unplaced only if none fits.
-3. A booking that follows another has a place only if that one has, and is over in time. It never
-   reaches a node ahead of that one, and is always run after it.
-4. Once a node has confirmed a booking, it stays confirmed there, in the same room and at the same
-   time. No other node ever confirms it elsewhere.
-5. An accepted request has the title, the choices and the prerequisite that the teacher gave, and an
-   id that no other has. Its desk lists it, unchanged, whenever that desk is up, and so does any node
-   that has listed it once. No node lists a request twice, or one that wasn't accepted. A crash and a
-   restart change nothing in a node's schedule, whether confirmed or tentative.
-6. Two desks that have heard of the same requests and the same confirmations have the same schedule.
-   The office confirms requests that arrive in one message in the common order. A node that takes in
-   a neighbor's answer then knows of every request and confirmation that the neighbor had. When `heal`
-   ends, every node is up, and has confirmed every accepted request.
+2. Each booking gets its first choice that fits at its place in the node's order. Straight after a
+   booking is canceled, each that's unplaced gets its first choice that then fits, in order, and ahead
+   of any later request. No other moves, and none is left unplaced while one of its choices fits.
+3. A booking that follows another has a place only if that one has, and is over in time. Neither it
+   nor a cancellation ever reaches a node ahead of the booking that it names, or is run before it.
+4. A place that a node has confirmed stays confirmed there, in the same room and at the same time,
+   unless the node has a cancellation of that very booking. A booking that it has confirmed as
+   canceled stays so, and a confirmed cancellation keeps its outcome. The same goes for any other node
+   that has confirmed as much, and no node ever confirms another place for the booking.
+5. An accepted booking has the title, the choices and the prerequisite that the teacher gave, and an
+   accepted cancellation names the booking with the title that the teacher gave. Each has an id that
+   no other has. Its desk runs it, unchanged, whenever that desk is up, and so does any node that has
+   run it once. No node runs one twice, or one that wasn't accepted. A crash and a restart change
+   nothing in a node's schedule, whether confirmed or tentative.
+6. Two desks that have heard of the same requests, cancellations and confirmations have the same
+   schedule. The office confirms those that arrive in one message in the common order. A node that
+   takes in a neighbor's answer then knows of all that the neighbor had. When `heal` ends, every node
+   is up, and has confirmed every accepted request and cancellation.
 
 It's also proved that:
-- A desk that's up, with random crashes off, accepts any request that follows no other.
-- When a node makes a notice, it gives the place that's in its schedule, and says "confirmed" only of
-  a confirmed booking.
+- A cancellation is blocked just when a booking that follows has a place, and then it names the first
+  such booking and changes nothing. Otherwise its booking is canceled and holds no room. Canceling that
+  again changes nothing.
+- A row counts as confirmed just when its request is, and so is any cancellation that canceled it or
+  gave it its place.
+- A desk that's up, with random crashes off, accepts any booking that follows no other.
+- When a node makes a notice, it gives the place or the outcome that's in its schedule, and says
+  "confirmed" only of one that's confirmed.
 - When a message is delivered to a node that's up, over a link that's up, with loss and random crashes
   off, the node answers it with all that the asker lacks, or takes in the whole of it.
-- A desk drafts a request with the first choice that fits there as its first offer. A booking counts as
-  displaced just when the teacher ranked its first offer ahead of what it has now. That the saved
-  offer is the place that the teacher was told is only tested.
+- A desk drafts a request with the first choice that fits there as its first offer. A booking that
+  isn't canceled counts as displaced just when the teacher ranked its first offer ahead of what it has
+  now. That the saved offer is the place that the teacher was told is only tested.
 - Putting a node's schedule into words never panics.
 
 The proofs are about calls that return, so they suppose that memory doesn't run out, and the last is
@@ -79,12 +95,13 @@ stop at the schedules that the nodes hold, before those are printed.
 - That messages are sent and come due, so that news gets through: it crosses a good link in three
   ticks, `heal` ends within five, and requests also cross bad links.
 - That teachers get each notice, once and in order, even across a crash. That a refusal gives the true
-  reason, and that a request that follows another is accepted if its desk has heard of that one.
+  reason, and that a desk accepts a request to follow or cancel a booking that it has heard of.
+- That the `not` lines give the reasons at a booking's last try.
 - Reading scripts, the words that are printed, and `invent`.
 
 src/whole_system.tests checks the rules and the notices after every tick under random faults, and
 compares each schedule with a plain model, and with the words that are printed for it.
-test/large.sh checks the printed text of a large run.
+test/large.sh and test/canceling.sh check the printed text of large runs.
 
 Two things are checked at run time: a slot ends after it starts, and a request's first offer is one
 of its choices.
@@ -93,10 +110,14 @@ The simulation doesn't corrupt messages, tear a saved record or lose a disk, and
 
 A node searches its whole schedule to place a request, and places them all again when it restarts.
 So 8,000 invented requests play in about a second with no crashes. At the default rate, 2,000 take half
-a second and 8,000 take 15, and each doubling takes about six times as long.
+a second and 8,000 take 15, and each doubling takes about six times as long. With `--cancel 10`,
+2,000 take under a second, and with `--cancel 100` about three. A long queue for one slot is slow:
+2,000 who all want it, and then cancel in turn, take about four seconds.
 
 ## The code
-The nodes' rules are in src/requests.stet, schedules.stet (placing), logs.stet (order and gossip) and
-nodes.stet. machines.stet and networks.stet are the simulation. soundness.stet defines what always
-holds of a network, and agreement.stet proves rules 3 to 6 from that. The rest is the command.
-NOTES.md has the open questions and the rules.
+The nodes' rules are in src/requests.stet, entries.stet, placing.stet, schedules.stet (running an
+order), logs.stet (order and gossip) and nodes.stet. There, a cancellation is a kind of request.
+machines.stet and networks.stet are the simulation. steps.stet says what running each request has to
+do, and histories.stet proves rules 1 to 3 from that. soundness.stet defines what always holds of a
+network, and agreement.stet proves rules 3 to 6 from that. The rest is the command.
+NOTES.md has the rules.

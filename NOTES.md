@@ -1,7 +1,13 @@
 # Notes
 
 ## Open questions
-There are none.
+1. What should `retry` do with a booking that another desk accepted, at a desk that hasn't heard of
+   it yet? The ticket covers only a request that was refused, and a desk that has the row. Taking it
+   would book one teacher twice, or bring back a canceled booking, against rules 4 and 5. So for now
+   it says `retry talk is refused: another desk has already accepted it`. The desk can't know that
+   by itself, so this supposes that a teacher who asks again can show that their last try was turned
+   away. If desks should take it anyway and merge the two later, we need to know which copy wins, and
+   what its teacher is told.
 
 ## Rules that must always hold
 1. No desk ever shows two bookings in one room at the same time.
@@ -12,16 +18,26 @@ There are none.
 4. Once any desk shows my place as confirmed, it never moves, no desk confirms me elsewhere, and I
    lose it only if that very booking is canceled. A booking that's confirmed as canceled never comes
    back. That's so whatever arrives late and whatever crashes.
-5. A request or a cancellation that a desk has accepted is never lost, and never counted twice.
+5. A request or a cancellation that a desk has accepted is never lost, and never counted twice,
+   however often it's retried, and wherever.
 6. Desks that have heard the same news show the same schedule, and once the links work, every
    request and cancellation is confirmed everywhere.
+7. A retried request has the very choices, in the same order, and the same booking to follow, that its
+   `book` line gave.
+8. Having been refused earns no priority: a retry never goes ahead of a request that its desk had
+   already heard of.
 
 ## Other rules
 - A booking may start at the very minute that another ends.
 - An alternative of a booking that follows another fits only if that one has a place, and ends by the
   time that the alternative starts. Any room and any gap will do.
 - A desk refuses to follow or to cancel a booking that it hasn't heard of, and no desk ever hears of
-  one that was refused.
+  one that was refused, unless a retry of it is accepted.
+- A retry that's accepted is a new request of the desk that took it, with its place in the order and
+  its first offer from that moment. A talk or a cancellation that was refused meanwhile stays refused.
+- A refused retry changes no schedule, and gives the first of these reasons that's true: the desk is
+  down, it already has a row for the title, it hasn't heard of the booking to follow, another desk has
+  accepted it, or it crashed before saving.
 - Tentative requests and cancellations are ordered by a logical clock, and ties by the desk's name. So
   each comes after all that its desk had heard of, and the time of day when it was made doesn't count.
 - The office makes permanent the order in which they reach it, and the desks' common order among those
@@ -44,7 +60,8 @@ There are none.
   instead, so it can say "is displaced" of a booking that's still no worse off than its first offer.
 - Nothing can be edited, and a canceled booking's title can't be used again.
 - A desk refuses a request or a cancellation while it's down, or if it crashes before saving it. If it
-  crashes just after saving, that stands, and the teacher hears when the desk restarts.
+  crashes just after saving, that stands, and the teacher hears when the desk restarts. Such a booking
+  wasn't turned away, so a retry of it is refused, even before the teacher has heard.
 - Only the desk where a request or a cancellation was made announces what becomes of it. For one piece
   of news, the cancellations' notices come first, in order, and then the bookings'.
 - "is confirmed" is announced whenever a row turns confirmed, or changes its place and is still

@@ -30,11 +30,17 @@ pub data Faults {
 type Message = ask(Summary) | tell(News)
 data Packet { from: Size, to: Size, message: Message, ticks_left: Size }
 
-pub type Refusal = desk_is_down | crashed_before_saving | unknown_booking
+pub type Refusal =
+  | desk_is_down
+  | crashed_before_saving
+  | unknown_booking
+  | already_here
+  | accepted_elsewhere
 
 pub type Happening =
   | notice(Notice)
   | refused(title: Text, Refusal)
+  | refused_retry(title: Text, Refusal)
   | refused_to_cancel(title: Text, Refusal)
   | crashed
   | restarted
@@ -47,7 +53,7 @@ pub type Network {
   pub readonly machines: List<Machine>,
   pub readonly now: Int = 0,
   pub readonly traffic: Traffic = Traffic {},
-  // All that `book` and `cancel` have accepted.
+  // All that `book`, `retry` and `cancel` have accepted.
   pub readonly accepted: ProofOnly<List<Request>> = proof_only([]),
   pub faults: Faults = Faults {},
   rng: random.Rng,
@@ -71,9 +77,9 @@ pub type Network {
   claim every packet in @in_flight { packet.is_sound(@machines, @accepted) }
   // No node ever takes back a confirmation or forgets a request.
   claim every method { have_grown(old @machines, @machines) }
-  // Requests only come from `book` and `cancel`, and stay accepted.
+  // Requests only come from `book`, `retry` and `cancel`, and stay accepted.
   claim every method { (old @accepted).is_prefix_of(@accepted) }
-  claim every method except [book, try_booking, cancel, try_canceling, take_in] {
+  claim every method except [book, retry, try_booking, cancel, try_canceling, take_in] {
     @accepted == old @accepted
   }
 
@@ -149,10 +155,19 @@ pub fn Network.book(edit self, at: Size, title: Str, choices: Choices, after: Te
       and @accepted.last()?.id.desk == @machines[at].name
   }
 
-  // A desk that's up, and doesn't crash, refuses only to follow a booking that it hasn't heard of.
-  claim if (old self).can_accept(at, after) { @accepted != old @accepted }
+  // A desk that's up, and doesn't crash, refuses a new title only if it hasn't heard of the booking
+  // to follow.
+  claim if (old self).can_book(at, title, after) { @accepted != old @accepted }
 
   @try_booking(at, title, choices, after) catch refusal { @record(at, :refused(title, refusal)) }
+}
+
+// A teacher comes to a desk, to ask again for a booking. One that was turned away is taken like any
+// other, and one that wasn't is refused.
+pub fn Network.retry(edit self, at: Size, title: Str, choices: Choices, after: Text?) {
+  @try_booking(at, title, choices, after) catch refusal {
+    @record(at, :refused_retry(title, refusal))
+  }
 }
 
 fn Network.try_booking(edit self, at: Size, title: Str, choices: Choices, after: Text?) {
@@ -163,15 +178,21 @@ fn Network.try_booking(edit self, at: Size, title: Str, choices: Choices, after:
       and @accepted.last()?.id.desk == @machines[at].name
   }
 
-  claim if (old self).can_accept(at, after) { succeeds }
+  claim if (old self).can_book(at, title, after) { succeeds }
 
   node = @machines[at].node() else fail Refusal.desk_is_down
+  if @ids_by_title.get(title) is some(id) and node.has_heard_of(id) { fail Refusal.already_here }
+
   var wish = Wish { title, choices }
   if after is some(other) {
     wish.after = @ids_by_title.get(other) else fail Refusal.unknown_booking
   }
 
   request = node.draft(wish) catch _ { fail Refusal.unknown_booking }
+
+  // The desk would take it, and the teacher would end up with two bookings. Only the teacher knows
+  // that they weren't turned away.
+  if @ids_by_title.has(title) { fail Refusal.accepted_elsewhere }
   if not @take_in(at, News { tentative: [request] }, proof_only([request])) {
     fail Refusal.crashed_before_saving
   }
@@ -219,6 +240,11 @@ spec fn Network.can_accept(self, at: Size, named: Text?) -> Bool {
   node = @machines.get(at)?.node() else return false
   @faults.crash == 0
     and if named is some(other) { @ids_by_title.get(other) is some(id) and node.log.knows(id) }
+}
+
+spec fn Network.can_book(self, at: Size, title: Str, after: Text?) -> Bool {
+  @can_accept(at, after)
+    and every request in @accepted { request.is_cancellation() or request.title() != title }
 }
 
 // Whether `now` has one request more than `before`, and that's the one that the teacher asked for.

@@ -92,3 +92,45 @@ test "a cancellation that meets a crash is either refused or kept" (seed: u8) {
   network.heal()
   expect network.counts(north) == (if is_refused { 1 } else { 2 }, 0)
 }
+
+test "a teacher is told why a retry is refused" {
+  var network = two_desks()
+  (nine, ten) = ([slot("hall", 9, 10)], [slot("hall", 10, 11)])
+  network.book(south, "sitting", nine, none)
+  network.book(south, "talk", ten, "sitting")
+  network.crash(office, 5)
+  _ = network.take_events()
+  network.retry(office, "sitting", nine, none)
+  network.retry(south, "sitting", nine, none)
+  network.retry(north, "talk", ten, "sitting")
+  network.retry(north, "sitting", nine, none)
+  expect network.take_events().map(event => event.what) == [
+    :refused_retry("sitting", :desk_is_down),
+    :refused_retry("sitting", :already_here),
+    :refused_retry("talk", :unknown_booking),
+    :refused_retry("sitting", :accepted_elsewhere),
+  ]
+
+  expect network.counts(north) == (0, 0) and network.counts(south) == (0, 2)
+}
+
+test "a booking that meets a crash, and is retried at another desk, is kept just once" {
+  var network = Network.new(["north", "south"], each(0..16))
+  nine = [slot("hall", 9, 10)]
+  network.faults.crash = 100
+  network.book(south, "sitting", nine, none)
+  was_refused =
+    network.take_events().any(event => event.what == :refused("sitting", :crashed_before_saving))
+
+  network.faults.crash = 0
+  network.retry(north, "sitting", nine, none)
+  [answer] = network.take_events() else panic("a retry gets one answer")
+  if was_refused {
+    expect answer.what is :notice(:accepted(_))
+  } else {
+    expect answer.what == :refused_retry("sitting", :accepted_elsewhere)
+  }
+
+  network.heal()
+  expect network.counts(office) == (1, 0)
+}

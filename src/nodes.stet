@@ -104,7 +104,7 @@ pub fn Node.draft_cancellation(self, id: RequestId, title: Str) -> Request {
   Request { id: @log.next_id(@name), action: :cancel(id, title) }
 }
 
-fn Node.has_heard_of(self, id: RequestId) -> Bool {
+pub fn Node.has_heard_of(self, id: RequestId) -> Bool {
   claim result == @log.knows(id)
 
   @schedule.entries.find_last_where(entry => entry.request.id == id) is not none

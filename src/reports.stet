@@ -12,6 +12,7 @@ pub fn event_line(event: Event) -> Text {
   what = match event.what {
     :notice(notice) => notice_text(notice)
     :refused(title, refusal) => "{title} is refused: {refusal_text(refusal)}"
+    :refused_retry(title, refusal) => "retry {title} is refused: {refusal_text(refusal)}"
     :refused_to_cancel(title, :unknown_booking) =>
       "cancel {title} is refused: the desk hasn't heard of it"
     :refused_to_cancel(title, refusal) => "cancel {title} is refused: {refusal_text(refusal)}"
@@ -26,6 +27,8 @@ table refusal_text(refusal: Refusal) -> Str {
   :desk_is_down          => "the desk is down"
   :crashed_before_saving => "the desk crashed before saving it"
   :unknown_booking       => "the desk hasn't heard of the booking that it follows"
+  :already_here          => "the desk already has it"
+  :accepted_elsewhere    => "another desk has already accepted it"
 }
 
 fn notice_text(notice: Notice) -> Text {

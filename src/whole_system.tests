@@ -115,7 +115,9 @@ fn Witness.read_notices(edit self) {
   for event in @network.take_events() {
     match event.what {
       :notice(notice) => @read_notice(event.node, notice, reports.event_line(event))
-      :refused(title, refusal) | :refused_to_cancel(title, refusal) => {
+      :refused(title, refusal)
+          | :refused_retry(title, refusal)
+          | :refused_to_cancel(title, refusal) => {
         errand = @unanswered.pop() else panic("nobody is waiting for this answer")
         expect errand.node == event.node and errand.title == title
         expect (errand.wish is none) == (event.what is :refused_to_cancel(_, _))

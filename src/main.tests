@@ -62,8 +62,9 @@ test "a script with a mistake isn't played at all" with scenarios {
   with_tool(() => {
     expect run_command("play", input: "show\ncut office west")
       == CommandResult { exit_code: 1, stderr: "bookings: line 2: there's no desk called `west`\n" }
+    verb = each("cancel", "retry")
     early =
-      "rooms hall\ncancel office sitting\nbook office sitting: hall 2027-03-01 09:00 to 10:00\n"
+      "rooms hall\n{verb} office sitting\nbook office sitting: hall 2027-03-01 09:00 to 10:00\n"
     expect run_command("play", input: early) == CommandResult {
       exit_code: 1,
       stderr: "bookings: line 2: no earlier line books `sitting`\n",

@@ -7,19 +7,23 @@ import ./scripts { Script, Step }
 pub fn play<E>(script: Script, seed: Int, print: fn(Str) fails E) {
   var network = Network.new(script.desks, seed)
   for step in script.steps {
-    perform(edit network, step, print)
+    perform(edit network, script, step, print)
     for event in network.take_events() { print(reports.event_line(event)) }
   }
 
   print(reports.traffic_line(network))
 }
 
-fn perform<E>(edit network: Network, step: Step, print: fn(Str) fails E) {
+fn perform<E>(edit network: Network, script: Script, step: Step, print: fn(Str) fails E) {
   // So what agreement.stet says of a network and its future is true of the one that's played.
   claim network.comes_after(old network)
 
   match step {
     :book(at, title, choices, after) => network.book(at, title, choices, after)
+    :retry(at, booking) => {
+      :book(_, title, choices, after) = script.steps[booking] else panic("a retry names a booking")
+      network.retry(at, title, choices, after)
+    }
     :cancel(at, title) => network.cancel(at, title)
     :link(a, b) => network.link(a, b)
     :cut(a, b) => network.cut(a, b)

@@ -8,6 +8,7 @@ import ./slot_text
 // Nodes are numbered as they are in a Network: the office, and then the desks.
 pub type Step =
   | book(at: Size, title: Text, choices: Choices, after: Text?)
+  | retry(at: Size, booking: Size)  // `booking` is the position of a `book` step.
   | cancel(at: Size, title: Text)
   | link(Size, Size)
   | cut(Size, Size)
@@ -28,6 +29,7 @@ table Command | usage: Str {
   rooms       | "rooms NAME..."
   desks       | "desks NAME..."
   book        | "book NODE TITLE [after TITLE]: CHOICE, CHOICE..."
+  retry       | "retry NODE TITLE"
   cancel      | "cancel NODE TITLE"
   link        | "link NODE NODE"
   cut         | "cut NODE NODE"
@@ -43,7 +45,7 @@ fn Command.misuse(self) -> Mistake { Mistake { message: "expected `{@usage}`" } 
 type Reader {
   nodes: List<Text> = [networks.office_name],
   rooms: Set<Text> = Set(),
-  titles: Set<Text> = Set(),
+  bookings: Map<Text, Size> = Map(),  // The position of the step that books each title.
   steps: List<Step> = [],
   has_healed: Bool = false,
 }
@@ -112,7 +114,7 @@ fn Reader.read_line(edit self, line: Str) {
     else => @steps.push(@step(command, rest, tail else ""))
   }
 
-  if command is :book { @titles.add(rest[1]) }
+  if command is :book { @bookings[rest[1]] = @steps.size - 1 }
   if command is :heal { @has_healed = true }
 }
 
@@ -121,8 +123,12 @@ fn Reader.step(self, command: Command, words: [Str], choices: Str) -> Step {
   match (command, words) {
     (:book, [at, title]) => @booking(at, title, choices, none)
     (:book, [at, title, "after", other]) => @booking(at, title, choices, other)
+    (:retry, [at, title]) => {
+      booking = @find_booking(title)
+      :retry(@node(at), booking)
+    }
     (:cancel, [at, title]) => {
-      @check_booked(title)
+      _ = @find_booking(title)
       :cancel(@node(at), title)
     }
     (:link | :cut, [a, b]) if a == b => fail Mistake { message: "a link needs two different nodes" }
@@ -139,13 +145,13 @@ fn Reader.step(self, command: Command, words: [Str], choices: Str) -> Step {
 }
 
 fn Reader.booking(self, at: Str, title: Str, choices: Str, after: Text?) -> Step {
-  check_new_name(title, @titles.has(title))
-  if after is some(other) { @check_booked(other) }
+  check_new_name(title, @bookings.has(title))
+  if after is some(other) { _ = @find_booking(other) }
   :book(@node(at), title, choices.split(',').map(choice => @slot(choice)), after)
 }
 
-fn Reader.check_booked(self, title: Str) {
-  if not @titles.has(title) { fail Mistake { message: "no earlier line books `{title}`" } }
+fn Reader.find_booking(self, title: Str) -> Size {
+  @bookings.get(title) else fail Mistake { message: "no earlier line books `{title}`" }
 }
 
 // Rooms have to be declared, or a misspelled hall could be booked beside the real one.

@@ -9,6 +9,7 @@ const every_command = """
   book north sitting: hall 2027-03-01 09:00 to 10:00  # So is this.
   book office talk after sitting: hall 2027-03-01 10:00 to 11:00,hall 2027-03-01 09:00 to 10:00
   cancel south sitting
+  retry south talk
   link north south
   cut south office
   crash south 3
@@ -27,6 +28,7 @@ test "every command is read" {
     :book(1, "sitting", [first], none),
     :book(0, "talk", [second, first], "sitting"),
     :cancel(2, "sitting"),
+    :retry(2, 1),
     :link(1, 2),
     :cut(2, 0),
     :crash(2, 3),
@@ -64,6 +66,10 @@ test "each mistake is reported with its line" {
   expect complaint("cancel west sitting") == "there's no desk called `west`"
   expect complaint("cancel sitting") == "expected `cancel NODE TITLE`"
   expect complaint("cancel north sitting: {ten}") == "expected `cancel NODE TITLE`"
+  expect complaint("retry north talk") == "no earlier line books `talk`"
+  expect complaint("retry west sitting") == "there's no desk called `west`"
+  expect complaint("retry sitting") == "expected `retry NODE TITLE`"
+  expect complaint("retry north sitting: {ten}") == "expected `retry NODE TITLE`"
   expect complaint("book north talk:").starts_with("a choice should look like")
   expect complaint("book north talk: H{ten[1..]}") == "there's no room called `Hall`"
   expect complaint("link north west") == "there's no desk called `west`"
@@ -76,6 +82,12 @@ test "each mistake is reported with its line" {
 test "a canceled booking's title can't be used again" {
   expect parse(
     "rooms hall\nbook office tea: {nine}\ncancel office tea\nbook office tea: {ten}"
+  ) fails BadLine { number: 4, .. }
+}
+
+test "a retried booking's title can't be used again" {
+  expect parse(
+    "rooms hall\nbook office tea: {nine}\nretry office tea\nbook office tea: {ten}"
   ) fails BadLine { number: 4, .. }
 }
 
@@ -114,6 +126,7 @@ const every_name = """
   book gîte thé: café 2027-03-01 09:00 to 10:00
   book office dîner after thé: café 2027-03-01 09:00 to 11:00
   cancel gîte thé
+  retry gîte dîner
   link gîte office
   show gîte
   """

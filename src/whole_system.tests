@@ -6,7 +6,7 @@ import ./model { Row }
 import ./networks { Faults, Network, Refusal }
 import ./nodes { Node, Notice }
 import ./reports
-import ./requests { Request, RequestId, Slot, Wish }
+import ./requests { Choices, Request, RequestId, Slot, Wish }
 import ./samples { SmallWish, any_wish, first_offer, wish_of }
 import ./slot_text
 
@@ -16,6 +16,8 @@ type Chance = Int where 0 <= it <= 100
 
 type Step =
   | book(Place, SmallWish)
+  | follow(Place, SmallWish, pick: u8)  // It follows any earlier booking, even a refused one.
+  | retry(Place, pick: u8)
   | cancel(Place, pick: u8)
   | link(Place, Place)
   | cut(Place, Place)
@@ -26,18 +28,22 @@ type Step =
 // What a teacher came for. A booking's title is its own, but several may cancel the same one.
 data Errand { node: Text, title: Text, wish: Wish? }
 
+// What a `book` line says.
+data Booking { title: Text, choices: Choices, after: Text? }
+
 type Witness {
   network: Network,
   unanswered: List<Errand> = [],  // Those that have been neither refused nor accepted.
-  refusal: Refusal? = none,       // The last errand's, if it was refused.
-  titles: List<Text> = [],        // Every booking that's been asked for, even if it was refused.
+  refusal: Refusal? = none,  // The last errand's, if it was refused.
+  asked: List<Booking> = [],  // Every booking that's been asked for, even if it was refused.
+  retried: Map<Text, Set<RequestId>> = Map(),  // For each retry that was taken, what its desk had.
   accepted: List<Request> = [],
   told: Map<RequestId, Standing> = Map(),  // What each teacher last heard.
   told_confirmed: Set<RequestId> = Set(),  // Those who have heard that that's confirmed.
   confirmed: List<Request> = [],           // All that any node has ever confirmed.
   confirmed_places: Map<RequestId, Slot> = Map(),
   shown: Map<Text, View> = Map(),  // What each node showed last time.
-  verbs: Map<Text, Int> = Map(),   // How often each kind of change was announced.
+  verbs: Map<Text, Int> = Map(),  // How often each kind of change, or refused retry, was announced.
 }
 
 // `lasting` has the rows that the node has ever shown as confirmed, with a place or as canceled.
@@ -55,16 +61,18 @@ fn Witness.perform(edit self, step: Step) {
   match step {
     :book(at, small) => {
       bookings = @accepted.filter(request => not request.is_cancellation())
-      wish = small.wish("request {@titles.size + 1}", bookings)
+      wish = small.wish("request {@asked.size + 1}", bookings)
       after =
         bookings.first_where(other => other.id == wish.after).map(other => Text(other.title()))
-      @titles.push(wish.title)
-      excuse = @excuse(at, after)
-      @network.book(at, wish.title, wish.choices, after)
-      @await_answer(at, wish.title, wish, excuse)
+      @book(at, Booking { title: wish.title, choices: wish.choices, after })
     }
-    :cancel(at, pick) => if @titles.size > 0 {
-      title = @titles[Int(pick) % @titles.size]
+    :follow(at, small, pick) => if @asked.size > 0 {
+      wish = small.wish("request {@asked.size + 1}", [])
+      @book(at, Booking { title: wish.title, choices: wish.choices, after: @picked(pick).title })
+    }
+    :retry(at, pick) => if @asked.size > 0 { @retry(at, @picked(pick)) }
+    :cancel(at, pick) => if @asked.size > 0 {
+      title = @picked(pick).title
       excuse = @excuse(at, title)
       @network.cancel(at, title)
       @await_answer(at, title, none, excuse)
@@ -85,6 +93,57 @@ fn Witness.perform(edit self, step: Step) {
   for at, machine in @network.machines {
     if machine.node() is some(node) { check_words(node, reports.schedules_at(@network, [at])) }
   }
+}
+
+fn Witness.picked(self, pick: u8) -> Booking { @asked[Int(pick) % @asked.size] }
+
+// The request that a desk has to make of this booking, if it accepts it.
+fn Witness.wish_for(self, booking: Booking) -> Wish {
+  followed = @accepted.first_where(other => booking.after == Text(other.title()))
+  Wish { title: booking.title, choices: booking.choices, after: followed?.id }
+}
+
+fn Witness.book(edit self, at: Place, booking: Booking) {
+  @asked.push(booking)
+  excuse = @excuse(at, booking.after)
+  @network.book(at, booking.title, booking.choices, booking.after)
+  @await_answer(at, booking.title, @wish_for(booking), excuse)
+}
+
+fn Witness.retry(edit self, at: Place, booking: Booking) {
+  excuse = @excuse_for_retry(at, booking)
+  before = @schedules()
+  @network.retry(at, booking.title, booking.choices, booking.after)
+  @await_answer(at, booking.title, @wish_for(booking), excuse)
+  if @refusal is some(refusal) {
+    @verbs.increment(refusal.name)
+    for node, entries in @schedules() { expect entries == before[node] }
+  } else {
+    @retried[booking.title] = Set.of(before[at].map(entry => entry.request.id))
+    @verbs.increment("retried")
+  }
+}
+
+// The schedule of each node that's up.
+fn Witness.schedules(self) -> Map<Int, List<Entry>> {
+  var found = Map<Int, List<Entry>>()
+  for at, machine in @network.machines {
+    if machine.node() is some(node) { found[at] = node.schedule.entries }
+  }
+
+  found
+}
+
+fn Witness.excuse_for_retry(self, at: Place, booking: Booking) -> Refusal? {
+  node = @network.machines[at].node() else return :desk_is_down
+  title = booking.title
+  if node.schedule.entries.any(entry => entry.request.title() == title) { return :already_here }
+  if @excuse(at, booking.after) is some(excuse) { return excuse }
+
+  // A teacher who is still waiting for an answer wasn't turned away.
+  is_accepted = @accepted.any(request => request.title() == title)
+    or @unanswered.any(errand => errand.title == title)
+  if is_accepted { :accepted_elsewhere } else { none }
 }
 
 // Why this desk has to refuse a request that follows or cancels `named`, if it has to.
@@ -203,7 +262,17 @@ fn Witness.check(edit self) {
     view.confirmed = count
     view.ids = ids
 
-    // Rule 5: each request is just what a teacher asked for, and wasn't refused.
+    // Rule 5: no title has two rows.
+    titles = order.filter(request => not request.is_cancellation()).map(row => Text(row.title()))
+    expect Set.of(titles).size == titles.size
+
+    // Rule 8: a retry comes after all that its desk had heard of.
+    for position, request in order {
+      heard = @retried.get(request.title()) else continue
+      expect order[..position].count(other => heard.has(other.id)) == heard.size
+    }
+
+    // Rules 5 and 7: each request is just what a teacher asked for, and wasn't refused.
     expect order.all(request => @accepted.has(request))
 
     // Rule 6: tentative requests are in the common order.
@@ -366,15 +435,27 @@ fn any_step(edit rng: random.Rng) -> Step {
 
 // Generated lists are mostly short, so these runs make sure that faults meet real reshuffling.
 // Returns how often each kind of change was announced.
-fn busy_runs(canceling: F64) -> Map<Text, Int> {
+fn busy_runs(canceling: F64, retrying: F64 = 0.0) -> Map<Text, Int> {
   var verbs = Map<Text, Int>()
   for seed in 0..100 {
     var witness = Witness.new(seed), rng = random.stream(seed, 1), whims = random.stream(seed, 2)
+    var returns = random.stream(seed, 3)
     witness.perform(:faults(25, 25, 4, 15))
     for _ in 0..100 {
       witness.perform(any_step(edit rng))
       if whims.chance(canceling) {
         witness.perform(:cancel(whims.below(4), u8(whims.below(256))))
+      }
+
+      if returns.chance(retrying) {
+        (at, pick) = (returns.below(4), u8(returns.below(256)))
+        witness.perform(
+          if returns.chance(0.9) {
+            :retry(at, pick)
+          } else {
+            :follow(at, any_wish(edit returns), pick)
+          }
+        )
       }
     }
 
@@ -396,4 +477,11 @@ test "the rules hold through long, busy runs with cancellations" {
   verbs = busy_runs(canceling: 0.3)
   expect verbs["is canceled"] > 200 and verbs["moves up"] > 100
   expect verbs["is restored"] > 0 and verbs["changes"] > 0
+}
+
+test "the rules hold through long, busy runs with retries" {
+  set_time_limit(120s)
+  verbs = busy_runs(canceling: 0.1, retrying: 0.6)
+  expect verbs["retried"] > 200
+  for refusal in Refusal.all { expect verbs[refusal.name] > 20 }
 }

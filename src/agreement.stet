@@ -156,6 +156,29 @@ pub proof fn each_is_booked_once(network: Network, at: Size, node: Node) {
   prove has_no_repeats(node.log.confirmed)
 }
 
+// Rule 5. However often a booking is retried, and wherever, its title stands for one request. So no
+// node has two rows for it, and what rule 4 says of a request is true of the teacher's booking.
+pub proof fn one_request_per_title(
+  then: Network,
+  here: Size,
+  a: Node,
+  now: Network,
+  there: Size,
+  b: Node,
+) {
+  require now.comes_after(then), then.runs(here, a), now.runs(there, b)
+  claim every first in a.schedule.entries {
+    every second in b.schedule.entries {
+      if first.request.action is :book(one, _) and second.request.action is :book(other, _) {
+        one.title != other.title or first.request == second.request
+      }
+    }
+  }
+
+  each_is_booked_once(then, here, a)
+  each_is_booked_once(now, there, b)
+}
+
 proof fn known_is_shown(network: Network, at: Size, node: Node, request: Request) {
   require network.runs(at, node), network.accepted.has(request), node.log.knows(request.id)
   claim node.shows(request)

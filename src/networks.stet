@@ -8,7 +8,7 @@ import ./nodes { Node, Notice }
 import ./requests { Choices, Request, RequestId, Slot, Wish }
 import ./soundness {
   are_among, are_in_step, have_grown, hold_only, is_new_at, keep_their_own, official,
-  have_prerequisites, leaves_no_gap, sorts_after_prerequisite,
+  have_prerequisites, have_saved_nothing, leaves_no_gap, sorts_after_prerequisite,
 }
 
 // Nodes are numbered by their position in `Network.machines`.
@@ -70,6 +70,10 @@ pub type Network {
   claim hold_only(@machines, @accepted)
   claim keep_their_own(@machines, @accepted)
   claim every title, id in @ids_by_title { is_title_of(title, id, @accepted) }
+  // No title is booked twice, however often it's retried.
+  claim every request in @accepted {
+    request.is_cancellation() or @ids_by_title.get(request.title()) == request.id
+  }
   // A request never reaches a node ahead of the one that it follows or cancels, or is run before
   // it.
   claim have_prerequisites(@machines)
@@ -165,6 +169,20 @@ pub fn Network.book(edit self, at: Size, title: Str, choices: Choices, after: Te
 // A teacher comes to a desk, to ask again for a booking. One that was turned away is taken like any
 // other, and one that wasn't is refused.
 pub fn Network.retry(edit self, at: Size, title: Str, choices: Choices, after: Text?) {
+  // Either the teacher is refused, or this one request is accepted, as this desk's own.
+  claim if @accepted == old @accepted {
+    @events.last()?.what is some(:refused_retry(refused, _)) and refused == title
+  } else {
+    adds_request(old @accepted, @accepted, title, choices, after)
+      and @accepted.last()?.id.desk == @machines[at].name
+  }
+
+  // Having been refused before is no reason to refuse it again.
+  claim if (old self).can_book(at, title, after) { @accepted != old @accepted }
+
+  // A refused retry changes nothing that any node has saved.
+  claim if @accepted == old @accepted { have_saved_nothing(old @machines, @machines) }
+
   @try_booking(at, title, choices, after) catch refusal {
     @record(at, :refused_retry(title, refusal))
   }
@@ -179,6 +197,7 @@ fn Network.try_booking(edit self, at: Size, title: Str, choices: Choices, after:
   }
 
   claim if (old self).can_book(at, title, after) { succeeds }
+  claim if fails { have_saved_nothing(old @machines, @machines) }
 
   node = @machines[at].node() else fail Refusal.desk_is_down
   if @ids_by_title.get(title) is some(id) and node.has_heard_of(id) { fail Refusal.already_here }
@@ -193,11 +212,9 @@ fn Network.try_booking(edit self, at: Size, title: Str, choices: Choices, after:
   // The desk would take it, and the teacher would end up with two bookings. Only the teacher knows
   // that they weren't turned away.
   if @ids_by_title.has(title) { fail Refusal.accepted_elsewhere }
-  if not @take_in(at, News { tentative: [request] }, proof_only([request])) {
+  if not @take_in(at, News { tentative: [request] }, [request]) {
     fail Refusal.crashed_before_saving
   }
-
-  @ids_by_title[title] = request.id
 }
 
 // A teacher comes to a desk, to cancel the booking with this title.
@@ -229,8 +246,7 @@ fn Network.try_canceling(edit self, at: Size, title: Str) {
   node = @machines[at].node() else fail Refusal.desk_is_down
   id = @ids_by_title.get(title) else fail Refusal.unknown_booking
   request = node.draft_cancellation(id, title) catch _ { fail Refusal.unknown_booking }
-  spec made = request
-  if not @take_in(at, News { tentative: [request] }, proof_only([made])) {
+  if not @take_in(at, News { tentative: [request] }, [request]) {
     fail Refusal.crashed_before_saving
   }
 }
@@ -279,16 +295,19 @@ spec fn is_title_of(title: Str, id: RequestId, requests: [Request]) -> Bool {
 
 // Returns true if the news was saved, even if the machine then crashed. `made` has the request that
 // the news is about if that's a new one, which is accepted by being saved.
-fn Network.take_in(edit self, at: Size, take news: News, made: ProofOnly<List<Request>>) -> Bool {
+fn Network.take_in(edit self, at: Size, take news: News, made: [Request]) -> Bool {
   proved require at < @machines.size and made.size <= 1
   proved require every request in made {
-    is_new_at(@machines[at], request) and news.tentative.has(request)
+    is_new_at(@machines[at], request)
+      and news.tentative.has(request)
+      and (request.is_cancellation() or not @ids_by_title.has(request.title()))
   }
 
   proved require news.agrees_with(official(@machines)) and leaves_no_gap(news, @machines[at].saved)
   proved require are_among(news.tentative, @accepted + made)
   claim @accepted == if result { old @accepted + made } else { old @accepted }
   claim if old @faults.crash == 0 { result }
+  claim if not result { have_saved_nothing(old @machines, @machines) }
   claim if result {
     @machines[at].saved.follows((old @machines)[at].saved, old news)
   }
@@ -301,6 +320,10 @@ fn Network.take_in(edit self, at: Size, take news: News, made: ProofOnly<List<Re
     @machines[at].save(news)
     proof soundness.saving_keeps_prerequisites(before, at, heard, @machines)
     @accepted = proof_only(@accepted + made)
+    if made is [request] and not request.is_cancellation() {
+      @ids_by_title[request.title()] = request.id
+    }
+
     proof packets_stay_sound(@in_flight, before, old @accepted, @machines, @accepted)
   }
 
@@ -408,7 +431,7 @@ fn Network.deliver(edit self, packet: Packet) {
         )
         if not news.is_empty() { @send(packet.to, packet.from, :tell(news)) }
       }
-      :tell(news) => _ = @take_in(packet.to, news, proof_only([]))
+      :tell(news) => _ = @take_in(packet.to, news, [])
     }
   } else {
     @traffic.lost += 1

@@ -28,6 +28,11 @@ pub spec fn have_grown(before: [Machine], after: [Machine]) -> Bool {
   }
 }
 
+pub spec fn have_saved_nothing(before: [Machine], after: [Machine]) -> Bool {
+  after.size == before.size
+    and every at in 0..before.size { identical(after[at].saved, before[at].saved) }
+}
+
 // Whether each of these very requests is among the others, and not just one with its id.
 pub spec fn are_among(requests: [Request], others: [Request]) -> Bool {
   every request in requests { others.has(request) }

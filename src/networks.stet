@@ -264,7 +264,7 @@ spec fn Network.can_book(self, at: Size, title: Str, after: Text?) -> Bool {
 }
 
 // Whether `now` has one request more than `before`, and that's the one that the teacher asked for.
-spec fn adds_request(
+pub spec fn adds_request(
   before: [Request],
   now: [Request],
   title: Str,

@@ -18,6 +18,12 @@ fn perform<E>(edit network: Network, script: Script, step: Step, print: fn(Str) 
   // So what agreement.stet says of a network and its future is true of the one that's played.
   claim network.comes_after(old network)
 
+  // A retry is refused, or else accepted with just what its `book` step gave.
+  claim if step is :retry(_, booking) and network.accepted != old network.accepted {
+    script.steps.get(booking) is some(:book(_, title, choices, after))
+      and networks.adds_request(old network.accepted, network.accepted, title, choices, after)
+  }
+
   match step {
     :book(at, title, choices, after) => network.book(at, title, choices, after)
     :retry(at, booking) => {

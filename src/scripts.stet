@@ -20,6 +20,17 @@ pub type Step =
 
 pub type Script { pub readonly desks: List<Text>, pub readonly steps: List<Step> }
   claim networks.are_desk_names(@desks)
+  claim retries_name_bookings(@steps)
+
+spec fn retries_name_bookings(steps: [Step]) -> Bool {
+  every at, step in steps {
+    if step is :retry(_, booking) { booking < at and steps[booking] is :book(_, _, _, _) }
+  }
+}
+
+spec fn books(steps: [Step], position: Int, title: Str) -> Bool {
+  steps.get(position) is some(:book(_, booked, _, _)) and booked == title
+}
 
 pub data BadLine { number: Int, message: Text }
 
@@ -50,6 +61,12 @@ type Reader {
   has_healed: Bool = false,
 }
   claim @nodes.first() == networks.office_name and @nodes.all_distinct(name => name)
+  claim retries_name_bookings(@steps)
+  // Each title leads to the one step that books it.
+  claim every title, position in @bookings { books(@steps, position, title) }
+  claim every position, step in @steps {
+    if step is :book(_, title, _, _) { @bookings.get(title) == position }
+  }
 
 pub fn parse(text: Str) -> Script {
   var reader = Reader {}
@@ -120,6 +137,14 @@ fn Reader.read_line(edit self, line: Str) {
 
 // `choices` is what comes after the colon, which only `book` has.
 fn Reader.step(self, command: Command, words: [Str], choices: Str) -> Step {
+  // A retry asks the node that its line names, for the booking with the title that its line gives.
+  claim if succeeds and command is :retry {
+    words.size == 2
+      and result is :retry(at, booking)
+      and @nodes.get(at) == words[0]
+      and books(@steps, booking, words[1])
+  }
+
   match (command, words) {
     (:book, [at, title]) => @booking(at, title, choices, none)
     (:book, [at, title, "after", other]) => @booking(at, title, choices, other)

@@ -6,6 +6,7 @@ import ./logs { Log, Summary, has_id, has_no_repeats, has_prerequisites_first }
 import ./machines { Machine }
 import ./networks { Network }
 import ./nodes { Node }
+import ./priority { Priority }
 import ./requests { Request }
 import ./soundness { official }
 import ./steps { agree_up_to }
@@ -237,6 +238,27 @@ proof fn has_all_that_it_heard(network: Network, here: Size, a: Node, there: Siz
 
   prove every request in a.log.tentative { network.machines[here].has_heard_of(request) }
   prove every request in a.log.tentative { b.log.knows(request.id) }
+}
+
+// Rule 8. No node ever runs a request ahead of one that its desk had heard of, or without it.
+pub proof fn priority_is_kept(
+  then: Network,
+  now: Network,
+  at: Size,
+  node: Node,
+  priority: Priority,
+) {
+  require now.comes_after(then), then.priorities.has(priority), now.runs(at, node)
+  claim every row, entry in node.schedule.entries {
+    if entry.request.id == priority.second {
+      any other in node.schedule.entries[..row] { other.request.id == priority.first }
+    }
+  }
+
+  log = node.log
+  prove priority.is_kept_by(now.machines)
+  prove priority.is_kept_in(log.confirmed)
+  prove priority.is_kept_in(log.confirmed + log.tentative)
 }
 
 // A desk that has only confirmed what the office has stays that way, whatever it hears from a node

@@ -2,9 +2,10 @@
 // every node sends its summary to each neighbor, who answers with whatever that node lacks. Nothing
 // is acknowledged: if either message is lost, the next tick asks again.
 import random
-import ./logs { News, Summary, has_no_repeats }
+import ./logs { News, Summary, has_id, has_no_repeats }
 import ./machines { Machine }
 import ./nodes { Node, Notice }
+import ./priority { Priority, priorities_over }
 import ./requests { Choices, Request, RequestId, Slot, Wish }
 import ./soundness {
   are_among, are_in_step, have_grown, hold_only, is_new_at, keep_their_own, official,
@@ -55,6 +56,8 @@ pub type Network {
   pub readonly traffic: Traffic = Traffic {},
   // All that `book`, `retry` and `cancel` have accepted.
   pub readonly accepted: ProofOnly<List<Request>> = proof_only([]),
+  // For each of those, all that its desk had heard of.
+  pub readonly priorities: ProofOnly<List<Priority>> = proof_only([]),
   pub faults: Faults = Faults {},
   rng: random.Rng,
   links: Set<(Size, Size)> = Set(),  // Each link is here in both directions.
@@ -79,12 +82,19 @@ pub type Network {
   claim have_prerequisites(@machines)
   claim every request in @accepted { sorts_after_prerequisite(request) }
   claim every packet in @in_flight { packet.is_sound(@machines, @accepted) }
+  // Nor does it ever go ahead of any other that its desk had heard of.
+  claim every pair in @priorities {
+    pair.is_kept_by(@machines) and has_id(@accepted, pair.second)
+  }
+  claim every packet in @in_flight { packet.keeps(@priorities, @machines) }
   // No node ever takes back a confirmation or forgets a request.
   claim every method { have_grown(old @machines, @machines) }
   // Requests only come from `book`, `retry` and `cancel`, and stay accepted.
-  claim every method { (old @accepted).is_prefix_of(@accepted) }
+  claim every method {
+    (old @accepted).is_prefix_of(@accepted) and (old @priorities).is_prefix_of(@priorities)
+  }
   claim every method except [book, retry, try_booking, cancel, try_canceling, take_in] {
-    @accepted == old @accepted
+    @accepted == old @accepted and @priorities == old @priorities
   }
 
 // However late a message arrives, it says nothing that isn't so.
@@ -96,6 +106,30 @@ spec fn Packet.is_sound(self, machines: [Machine], accepted: [Request]) -> Bool 
       and @to < machines.size
       and leaves_no_gap(news, machines[@to].saved)
   }
+}
+
+spec fn Packet.keeps(self, priorities: [Priority], machines: [Machine]) -> Bool {
+  if @message is :tell(news) {
+    @to < machines.size
+      and every pair in priorities { pair.travels_with(news, machines[@to].saved) }
+  }
+}
+
+// `added` has the priorities over a request that's too new to be in any of the packets.
+proof fn packets_still_keep(
+  packets: [Packet],
+  priorities: [Priority],
+  added: [Priority],
+  before: [Machine],
+  accepted: [Request],
+  machines: [Machine],
+) {
+  require have_grown(before, machines), every pair in added { not has_id(accepted, pair.second) }
+  require every packet in packets {
+    packet.is_sound(before, accepted) and packet.keeps(priorities, before)
+  }
+
+  claim every packet in packets { packet.keeps(priorities + added, machines) }
 }
 
 proof fn packets_stay_sound(
@@ -118,7 +152,9 @@ pub spec fn Network.runs(self, at: Size, node: Node) -> Bool {
 // Whether this is the same network as `earlier`, at a later time or the same one. Every method
 // claims that, and so it's true after any number of them (`time_adds_up`).
 pub spec fn Network.comes_after(self, earlier: Network) -> Bool {
-  have_grown(earlier.machines, @machines) and earlier.accepted.is_prefix_of(@accepted)
+  have_grown(earlier.machines, @machines)
+    and earlier.accepted.is_prefix_of(@accepted)
+    and earlier.priorities.is_prefix_of(@priorities)
 }
 
 // A request's id has the name of the node that made it, so no two nodes may share a name.
@@ -180,6 +216,9 @@ pub fn Network.retry(edit self, at: Size, title: Str, choices: Choices, after: T
   // Having been refused before is no reason to refuse it again.
   claim if (old self).can_book(at, title, after) { @accepted != old @accepted }
 
+  // It earns no priority, either: it goes behind all that the desk has heard of.
+  claim if @accepted != old @accepted { @puts_newest_behind((old @machines)[at]) }
+
   // A refused retry changes nothing that any node has saved.
   claim if @accepted == old @accepted { have_saved_nothing(old @machines, @machines) }
 
@@ -197,7 +236,11 @@ fn Network.try_booking(edit self, at: Size, title: Str, choices: Choices, after:
   }
 
   claim if (old self).can_book(at, title, after) { succeeds }
-  claim if fails { have_saved_nothing(old @machines, @machines) }
+  claim if fails {
+    have_saved_nothing(old @machines, @machines)
+  } else {
+    @puts_newest_behind((old @machines)[at])
+  }
 
   node = @machines[at].node() else fail Refusal.desk_is_down
   if @ids_by_title.get(title) is some(id) and node.has_heard_of(id) { fail Refusal.already_here }
@@ -263,6 +306,14 @@ spec fn Network.can_book(self, at: Size, title: Str, after: Text?) -> Bool {
     and every request in @accepted { request.is_cancellation() or request.title() != title }
 }
 
+// Whether each request that the machine has heard of has priority over the last to be accepted.
+spec fn Network.puts_newest_behind(self, machine: Machine) -> Bool {
+  newest = @accepted.last() else return false
+  every first: RequestId {
+    if machine.saved.knows(first) { @priorities.has(Priority { first, second: newest.id }) }
+  }
+}
+
 // Whether `now` has one request more than `before`, and that's the one that the teacher asked for.
 pub spec fn adds_request(
   before: [Request],
@@ -305,6 +356,10 @@ fn Network.take_in(edit self, at: Size, take news: News, made: [Request]) -> Boo
 
   proved require news.agrees_with(official(@machines)) and leaves_no_gap(news, @machines[at].saved)
   proved require are_among(news.tentative, @accepted + made)
+  proved require every pair in @priorities { pair.travels_with(news, @machines[at].saved) }
+
+  spec added = priorities_over(made, (old @machines)[at].saved)
+  claim @priorities == if result { old @priorities + added } else { old @priorities }
   claim @accepted == if result { old @accepted + made } else { old @accepted }
   claim if old @faults.crash == 0 { result }
   claim if not result { have_saved_nothing(old @machines, @machines) }
@@ -319,6 +374,9 @@ fn Network.take_in(edit self, at: Size, take news: News, made: [Request]) -> Boo
     spec heard = news
     @machines[at].save(news)
     proof soundness.saving_keeps_prerequisites(before, at, heard, @machines)
+    proof priority.saving_keeps(@priorities + added, before, at, heard, @machines)
+    proof packets_still_keep(@in_flight, @priorities, added, before, @accepted, @machines)
+    @priorities = proof_only(@priorities + added)
     @accepted = proof_only(@accepted + made)
     if made is [request] and not request.is_cancellation() {
       @ids_by_title[request.title()] = request.id
@@ -345,11 +403,13 @@ pub fn Network.tick(edit self) {
   packets = replace(edit @in_flight, [])
   for packet in packets {
     invariant every waiting in packets { waiting.is_sound(@machines, @accepted) }
+    invariant every waiting in packets { waiting.keeps(@priorities, @machines) }
 
     if packet.ticks_left == 0 {
       spec before = @machines
       @deliver(packet)
       proof packets_stay_sound(packets, before, @accepted, @machines, @accepted)
+      proof packets_still_keep(packets, @priorities, [], before, @accepted, @machines)
     } else {
       @in_flight.push(Packet { ..packet, ticks_left: packet.ticks_left - 1 })
     }
@@ -393,6 +453,7 @@ fn Network.is_settled(self) -> Bool {
 
 fn Network.send(edit self, from: Size, to: Size, message: Message) {
   proved require Packet { from, to, message, ticks_left: 0 }.is_sound(@machines, @accepted)
+  proved require Packet { from, to, message, ticks_left: 0 }.keeps(@priorities, @machines)
   claim @in_flight.last() is some(sent)
     and sent.from == from
     and sent.to == to
@@ -407,7 +468,7 @@ fn Network.send(edit self, from: Size, to: Size, message: Message) {
 }
 
 fn Network.deliver(edit self, packet: Packet) {
-  proved require packet.is_sound(@machines, @accepted)
+  proved require packet.is_sound(@machines, @accepted), packet.keeps(@priorities, @machines)
 
   // Unless there's a fault, a node answers in full, and takes in the whole of an answer.
   claim if (old self).must_deliver(packet) {
@@ -423,6 +484,14 @@ fn Network.deliver(edit self, packet: Packet) {
       :ask(summary) => {
         news = node.log.news_for(summary)
         proof soundness.answer_leaves_no_gap(
+          news,
+          node.log,
+          @machines[packet.from].saved,
+          summary,
+          official(@machines),
+        )
+        proof priority.answer_keeps(
+          @priorities,
           news,
           node.log,
           @machines[packet.from].saved,

@@ -89,6 +89,11 @@ pub fn Node.draft(self, wish: Wish) -> Request {
   }
 
   claim if succeeds and wish.after is some(id) { id < result.id }
+  claim if succeeds {
+    every id: RequestId {
+      if @log.knows(id) { id < result.id }
+    }
+  }
 
   if wish.after is some(id) and not @has_heard_of(id) { fail UnknownBooking {} }
   Request { id: @log.next_id(@name), action: :book(wish, @schedule.first_fit(wish)) }
@@ -99,6 +104,11 @@ pub fn Node.draft_cancellation(self, id: RequestId, title: Str) -> Request {
   claim fails == not @log.knows(id)
   claim if succeeds { result.id.desk == @name and not @log.knows(result.id) }
   claim if succeeds { result.action == :cancel(id, title) and id < result.id }
+  claim if succeeds {
+    every other: RequestId {
+      if @log.knows(other) { other < result.id }
+    }
+  }
 
   if not @has_heard_of(id) { fail UnknownBooking {} }
   Request { id: @log.next_id(@name), action: :cancel(id, title) }

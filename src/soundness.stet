@@ -58,6 +58,9 @@ pub spec fn is_new_at(machine: Machine, request: Request) -> Bool {
   request.id.desk == machine.name
     and not machine.saved.knows(request.id)
     and sorts_after_prerequisite(request)
+    and every id: RequestId {
+      if machine.saved.knows(id) { id < request.id }
+    }
 }
 
 pub spec fn sorts_after_prerequisite(request: Request) -> Bool {

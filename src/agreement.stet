@@ -77,7 +77,6 @@ proof fn confirmed_entry_stays(was: Node, node: Node, at: Size) {
   claim if was.is_confirmed(entry) { has_kept(node, entry) }
 
   if was.is_confirmed(entry) {
-    prove at < count
     histories.grant_was_first_fit(node.schedule.entries, at)
     histories.canceled_on_request(node.schedule.entries, at)
   }

@@ -60,6 +60,7 @@ pub proof fn answer_keeps(
   require every priority in priorities { priority.is_known_to(sender) }
   claim every priority in priorities { priority.travels_with(news, asker) }
 
+  // All that the sender knows of is in the answer, or else the asker has it.
   prove every id: RequestId {
     if sender.knows(id) {
       asker.knows(id) or has_id(news.confirmed, id) or has_id(news.tentative, id)

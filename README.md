@@ -4,8 +4,8 @@ Teachers at a meditation center book rooms at desks that are rarely online. Each
 rooms and times that would do, and may follow another booking. A desk answers at once, passes
 requests on when it meets a neighbor, and reruns them in a common order. The office makes that order
 permanent as requests reach it. A booking can be canceled at any desk, and its room goes to whoever
-is waiting. This program has the rules for those nodes, and plays them on a simulated network with
-faulty links and crashes.
+is waiting. A teacher who was turned away can ask again at any desk. This program has the rules for
+those nodes, and plays them on a simulated network with faulty links and crashes.
 
     stet build                                    # writes tmp/main
     tmp/main play examples/morning.txt            # prints examples/morning.out
@@ -39,6 +39,7 @@ and links start out down.
 | `rooms NAME...`, `desks NAME...` | Declares them, before they're used. `heal` uses every desk, so none can be declared after it. |
 | `book NODE TITLE: CHOICE, CHOICE...` | Makes a request, best choice first. A choice is `hall 2027-03-01 09:00 to 10:00`, or `hut 2027-03-01 18:00 to 2027-03-03 08:00`. |
 | `book NODE TITLE after TITLE: CHOICE...` | The same, but it can't start until that other booking is over. |
+| `retry NODE TITLE` | Asks again for the booking that an earlier `book` line describes. If it was refused, NODE takes it as it would take that line now, and becomes its desk. It can be refused for the same reasons, or because NODE already has it, or because another desk has accepted it. |
 | `cancel NODE TITLE` | Cancels a booking that an earlier line made, and then tries the unplaced ones again, in order. It's `done`, or else `blocked by` a booking that follows that one and has a place. |
 | `link NODE NODE`, `cut NODE NODE` | Brings a link up or down. |
 | `faults loss 20 duplicate 10 delay 3 crash 5` | Sets the percentage of messages that are lost or sent twice, the most extra ticks that one takes, and the percentage of saves at which a node crashes. Any that's left out is 0. |
@@ -65,11 +66,16 @@ delayed or cut off, and whatever crashes. The numbers are those of the rules in 
    accepted cancellation names the booking with the title that the teacher gave. Each has an id that
    no other has. Its desk runs it, unchanged, whenever that desk is up, and so does any node that has
    run it once. No node runs one twice, or one that wasn't accepted. A crash and a restart change
-   nothing in a node's schedule, whether confirmed or tentative.
+   nothing in a node's schedule, whether confirmed or tentative. No title is accepted twice, however
+   often it's retried, and wherever.
 6. Two desks that have heard of the same requests, cancellations and confirmations have the same
    schedule. The office confirms those that arrive in one message in the common order. A node that
    takes in a neighbor's answer then knows of all that the neighbor had. When `heal` ends, every node
    is up, and has confirmed every accepted request and cancellation.
+7. A retry that's accepted has the title, the choices, in order, and the booking to follow that were
+   read from its `book` line. It's a request of the desk that took it.
+8. No node ever runs a retry ahead of a request or a cancellation that its desk had heard of, or
+   without it.
 
 It's also proved that:
 - A cancellation is blocked just when a booking that follows has a place, and then it names the first
@@ -77,7 +83,9 @@ It's also proved that:
   again changes nothing.
 - A row counts as confirmed just when its request is, and so is any cancellation that canceled it or
   gave it its place.
-- A desk that's up, with random crashes off, accepts any booking that follows no other.
+- A desk that's up, with random crashes off, accepts any booking or retry that follows no other,
+  unless its title has already been accepted.
+- A refused retry changes nothing that any node has saved.
 - When a node makes a notice, it gives the place or the outcome that's in its schedule, and says
   "confirmed" only of one that's confirmed.
 - When a message is delivered to a node that's up, over a link that's up, with loss and random crashes
@@ -88,8 +96,9 @@ It's also proved that:
 - Putting a node's schedule into words never panics.
 
 The proofs are about calls that return, so they suppose that memory doesn't run out, and the last is
-the only one that rules out a panic. They start where a script's command is handed to the network, and
-stop at the schedules that the nodes hold, before those are printed.
+the only one that rules out a panic. They start where a script's command is handed to the network, or
+for a retry where its title is looked up, and stop at the schedules that the nodes hold, before those
+are printed.
 
 ## What's only tested
 - That messages are sent and come due, so that news gets through: it crosses a good link in three
@@ -101,7 +110,7 @@ stop at the schedules that the nodes hold, before those are printed.
 
 src/whole_system.tests checks the rules and the notices after every tick under random faults, and
 compares each schedule with a plain model, and with the words that are printed for it.
-test/large.sh and test/canceling.sh check the printed text of large runs.
+test/large.sh, test/canceling.sh and test/retrying.sh check the printed text of large runs.
 
 Two things are checked at run time: a slot ends after it starts, and a request's first offer is one
 of its choices.
@@ -119,5 +128,6 @@ The nodes' rules are in src/requests.stet, entries.stet, placing.stet, schedules
 order), logs.stet (order and gossip) and nodes.stet. There, a cancellation is a kind of request.
 machines.stet and networks.stet are the simulation. steps.stet says what running each request has to
 do, and histories.stet proves rules 1 to 3 from that. soundness.stet defines what always holds of a
-network, and agreement.stet proves rules 3 to 6 from that. The rest is the command.
-NOTES.md has the rules.
+network, priority.stet adds what rule 8 needs, and agreement.stet proves rules 3 to 6 and 8 from those.
+The rest is the command. In schedules and their proofs, a "retry" is the new try that a cancellation
+gives an unplaced booking, and not the command. NOTES.md has the rules.

@@ -50,32 +50,36 @@ and links start out down.
 
 ## What's proved
 These hold on the network that `play` runs, with any number of desks, whatever is lost, repeated,
-delayed or cut off, and whatever crashes. The numbers are those of the rules in NOTES.md.
+delayed or cut off, and whatever crashes. The numbers are those of the rules in NOTES.md. Here a
+*node* is a desk or the office, and a *request* is a booking or a cancellation.
 
 1. No schedule ever has two bookings in one room at the same moment.
 2. Each booking gets its first choice that fits at its place in the node's order. Straight after a
-   booking is canceled, each that's unplaced gets its first choice that then fits, in order, and ahead
-   of any later request. No other moves, and none is left unplaced while one of its choices fits.
-3. A booking that follows another has a place only if that one has, and is over in time. Neither it
-   nor a cancellation ever reaches a node ahead of the booking that it names, or is run before it.
+   booking is canceled, the unplaced ones are tried again, in order, and ahead of any later request. A
+   booking that has a place isn't moved by that. None is left unplaced while one of its choices fits.
+3. If one booking follows another, as a talk follows a sitting, the talk has a place only if the
+   sitting has one that ends by the time the talk starts. No request reaches a node, or is run, ahead
+   of the booking that it follows or cancels.
 4. A place that a node has confirmed stays confirmed there, in the same room and at the same time,
-   unless the node has a cancellation of that very booking. A booking that it has confirmed as
-   canceled stays so, and a confirmed cancellation keeps its outcome. The same goes for any other node
-   that has confirmed as much, and no node ever confirms another place for the booking.
-5. An accepted booking has the title, the choices and the prerequisite that the teacher gave, and an
-   accepted cancellation names the booking with the title that the teacher gave. Each has an id that
-   no other has. Its desk runs it, unchanged, whenever that desk is up, and so does any node that has
-   run it once. No node runs one twice, or one that wasn't accepted. A crash and a restart change
-   nothing in a node's schedule, whether confirmed or tentative. No title is accepted twice, however
-   often it's retried, and wherever.
-6. Two desks that have heard of the same requests, cancellations and confirmations have the same
-   schedule. The office confirms those that arrive in one message in the common order. A node that
-   takes in a neighbor's answer then knows of all that the neighbor had. When `heal` ends, every node
-   is up, and has confirmed every accepted request and cancellation.
+   unless that very booking is canceled, even tentatively. A booking that's confirmed as canceled stays
+   so, and a confirmed cancellation keeps its outcome. The same holds at any other node that has heard
+   all the confirmations that this one had. No node ever confirms another place for the booking.
+5. An accepted request is never lost or changed. It has just what the teacher asked for: the title, the
+   choices and the booking to follow, or else the booking to cancel. Its desk has it whenever that desk
+   is up, and so does any node that has had it once. No node runs a request twice, or runs one that
+   wasn't accepted. A crash and a restart change nothing in a node's schedule.
+
+   No title is accepted twice, however often it's retried. **But that rests on the simulator, and not
+   on the nodes' rules.** It keeps one list of the titles that any desk has accepted, and refuses a
+   retry by that list. A real disconnected desk would have no such list, and could book the teacher
+   twice, or bring back a canceled booking. See the open question in NOTES.md.
+6. Two desks that have heard of the same requests and confirmations have the same schedule. Requests
+   that reach the office in one message are confirmed in the common order. A node that takes in a
+   neighbor's answer then knows of all that the neighbor had. When `heal` ends, every node is up, and
+   has confirmed every accepted request.
 7. A retry that's accepted has the title, the choices, in order, and the booking to follow that were
-   read from its `book` line. It's a request of the desk that took it.
-8. No node ever runs a retry ahead of a request or a cancellation that its desk had heard of, or
-   without it.
+   read from its `book` line. The desk that took it becomes its desk.
+8. No node ever runs a retry ahead of a request that its desk had heard of, or without that request.
 
 It's also proved that:
 - A cancellation is blocked just when a booking that follows has a place, and then it names the first
@@ -84,29 +88,35 @@ It's also proved that:
 - A row counts as confirmed just when its request is, and so is any cancellation that canceled it or
   gave it its place.
 - A desk that's up, with random crashes off, accepts any booking or retry that follows no other,
-  unless its title has already been accepted.
-- A refused retry changes nothing that any node has saved.
-- When a node makes a notice, it gives the place or the outcome that's in its schedule, and says
-  "confirmed" only of one that's confirmed.
-- When a message is delivered to a node that's up, over a link that's up, with loss and random crashes
-  off, the node answers it with all that the asker lacks, or takes in the whole of it.
-- A desk drafts a request with the first choice that fits there as its first offer. A booking that
-  isn't canceled counts as displaced just when the teacher ranked its first offer ahead of what it has
-  now. That the saved offer is the place that the teacher was told is only tested.
+  unless some desk has already accepted its title.
+- A retry that isn't accepted changes nothing that any node has saved.
+- The new place or outcome in a notice is the one in the node's schedule, and a notice says
+  "confirmed" only if that's so.
+- With loss and random crashes off, a message that comes due at a node that's up, over a link that's
+  up, is dealt with in full. A question is answered with all that the asker lacks, and an answer is
+  taken in whole.
+- A booking's first offer is its first choice that fits at its desk when it's made. Unless it's
+  canceled, it counts as displaced just when the teacher ranked that offer ahead of what it has now.
 - Putting a node's schedule into words never panics.
 
-The proofs are about calls that return, so they suppose that memory doesn't run out, and the last is
-the only one that rules out a panic. They start where a script's command is handed to the network, or
-for a retry where its title is looked up, and stop at the schedules that the nodes hold, before those
-are printed.
+All of these have the same limits:
+- They start where a command is handed to a node, and stop at the schedules and notices that the nodes
+  hold, before those are printed. Only rule 7 reaches back further, to finding a retry's `book` line.
+- They suppose that no message is corrupted, no saved record is torn, no disk is lost and no node lies.
+  The simulation has none of those faults.
+- They don't rule out running out of memory, or a panic anywhere but in putting a schedule into words.
 
 ## What's only tested
+- That each line of a script is read rightly, and that its command, even a `retry`, is handed to the
+  node that it names.
 - That messages are sent and come due, so that news gets through: it crosses a good link in three
   ticks, `heal` ends within five, and requests also cross bad links.
-- That teachers get each notice, once and in order, even across a crash. That a refusal gives the true
-  reason, and that a desk accepts a request to follow or cancel a booking that it has heard of.
+- That teachers get each notice, once and in order, even across a crash, and that its `(was ...)` is
+  right. That the first offer that's saved is the place that the teacher was told.
+- That a refusal is given only for what wasn't accepted, and gives the true reason. That a desk accepts
+  a request to follow or cancel a booking that it has heard of.
 - That the `not` lines give the reasons at a booking's last try.
-- Reading scripts, the words that are printed, and `invent`.
+- The words that are printed, and `invent`.
 
 src/whole_system.tests checks the rules and the notices after every tick under random faults, and
 compares each schedule with a plain model, and with the words that are printed for it.
@@ -114,8 +124,6 @@ test/large.sh, test/canceling.sh and test/retrying.sh check the printed text of 
 
 Two things are checked at run time: a slot ends after it starts, and a request's first offer is one
 of its choices.
-
-The simulation doesn't corrupt messages, tear a saved record or lose a disk, and no node lies.
 
 A node searches its whole schedule to place a request, and places them all again when it restarts.
 So 8,000 invented requests play in about a second with no crashes. At the default rate, 2,000 take half

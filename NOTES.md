@@ -1,13 +1,7 @@
 # Notes
 
 ## Open questions
-1. What should `retry` do with a booking that another desk accepted, at a desk that hasn't heard of
-   it yet? The ticket covers only a request that was refused, and a desk that has the row. Taking it
-   would book one teacher twice, or bring back a canceled booking, against rules 4 and 5. So for now
-   it says `retry talk is refused: another desk has already accepted it`. The desk can't know that
-   by itself, so this supposes that a teacher who asks again can show that their last try was turned
-   away. If desks should take it anyway and merge the two later, we need to know which copy wins, and
-   what its teacher is told.
+None.
 
 ## Rules that must always hold
 1. No desk ever shows two bookings in one room at the same time.
@@ -19,13 +13,17 @@
    lose it only if that very booking is canceled. A booking that's confirmed as canceled never comes
    back. That's so whatever arrives late and whatever crashes.
 5. A request or a cancellation that a desk has accepted is never lost, and never counted twice,
-   however often it's retried, and wherever.
+   however often it's retried, and wherever. A retry of a booking that another desk has accepted is
+   refused, even at a desk that hasn't heard of it.
 6. Desks that have heard the same news show the same schedule, and once the links work, every
    request and cancellation is confirmed everywhere.
 7. A retried request has the very choices, in the same order, and the same booking to follow, that its
    `book` line gave.
 8. Having been refused earns no priority: a retry never goes ahead of a request that its desk had
    already heard of.
+9. If I'm told that my booking can never be placed, no desk ever confirms a place for it. If I'm left
+   unplaced behind a booking that's confirmed as canceled, I'm told so exactly once, whatever crashes.
+10. Only what a node had saved survives a crash, and a restart changes nothing in its schedule.
 
 ## Other rules
 - A booking may start at the very minute that another ends.
@@ -66,10 +64,15 @@
   of news, the cancellations' notices come first, in order, and then the bookings'.
 - "is confirmed" is announced whenever a row turns confirmed, or changes its place and is still
   confirmed.
+- A desk says `talk can never be placed: sitting is canceled` as soon as it has the talk as unplaced,
+  and has a booking that the talk follows, directly or through a chain, confirmed as canceled. That may
+  be when the talk is accepted. It names the nearest such booking, and comes straight after any other
+  notices about the talk for the same news. A talk that's itself canceled, even tentatively, gets none.
 - Crashing a node that's already down replaces its outage, so `crash lodge 10` and then
   `crash lodge 1` bring it back after one tick.
 - Names are the same if they differ only in how an accent was typed, or in invisible characters, which
-  are dropped. Any kind of space ends a word. Capitals count, so `Hall` isn't `hall`.
+  are dropped from the whole line. Those include the direction marks, but no other control character.
+  Any kind of space ends a word. Capitals count, so `Hall` isn't `hall`.
 - If a `faults` line gives the same fault twice, the last one counts.
 - A script that has a mistake isn't played at all.
 - A message is lost if its link or its receiver is down when it's due.

@@ -72,7 +72,9 @@ delayed or cut off, and whatever crashes. The numbers are those of the rules in 
    No title is accepted twice, however often it's retried. **But that rests on the simulator, and not
    on the nodes' rules.** It keeps one list of the titles that any desk has accepted, and refuses a
    retry by that list. A real disconnected desk would have no such list, and could book the teacher
-   twice, or bring back a canceled booking. See the open question in NOTES.md.
+   twice, or bring back a canceled booking. In its place, a real center would need teachers who ask
+   again only when they know that they were turned away. Hearing nothing isn't enough: a teacher whose
+   desk crashed just after saving hasn't been told either way.
 6. Two desks that have heard of the same requests and confirmations have the same schedule. Requests
    that reach the office in one message are confirmed in the common order. A node that takes in a
    neighbor's answer then knows of all that the neighbor had. When `heal` ends, every node is up, and

@@ -30,9 +30,12 @@ The exit code is 1 for a mistake in the script, 2 for a wrong option or an unrea
 the output can't be written. A closed pipe ends it quietly, with 141.
 
 ## Scripts
-A script has one command on each line, which ends with LF or CR LF, and `#` starts a comment. Names
-and titles are single words, and no two bookings share a title. There's always a node called `office`,
-and links start out down.
+A script has one command on each line, and `#` starts a comment. Names and titles are single words,
+and no two bookings share a title. There's always a node called `office`, and links start out down.
+
+A line ends with LF or CR LF, but the last is played even if it has neither. So a script that was cut
+short can't always be told from a whole one: `cancel office sitting-12`, without its last character,
+cancels `sitting-1` if there's such a booking.
 
 | Command | What it does |
 |-|-|

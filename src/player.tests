@@ -57,3 +57,24 @@ test "crashing a node that's already down replaces its outage" {
   expect transcript("crash office 1\ncrash office 10\nwait 10")
     .contains("tick 10  office: restarts\n")
 }
+
+test "a last line with no line ending is played" {
+  script = """
+    rooms hall
+    book office sitting-1: hall 2027-03-01 09:00 to 10:00
+    book office sitting-12: hall 2027-03-02 09:00 to 10:00
+    cancel office sitting-12
+    """
+  expect transcript(script) == """
+    tick 0  office: sitting-1 is accepted: hall 2027-03-01 09:00 to 10:00
+    tick 0  office: sitting-1 is confirmed: hall 2027-03-01 09:00 to 10:00
+    tick 0  office: sitting-12 is accepted: hall 2027-03-02 09:00 to 10:00
+    tick 0  office: sitting-12 is confirmed: hall 2027-03-02 09:00 to 10:00
+    tick 0  office: cancel sitting-12 is accepted: done
+    tick 0  office: cancel sitting-12 is confirmed: done
+    tick 0  office: sitting-12 is canceled (was hall 2027-03-02 09:00 to 10:00)
+    tick 0  office: sitting-12 is confirmed: canceled
+    0 ticks, 0 messages, 0 duplicated, 0 lost
+
+    """
+}

@@ -254,3 +254,28 @@ test "a retry that meets a crash is refused until one is saved, and then the des
       " tea is confirmed: hall 2027-03-01 09:00 to 10:00",
     ] + List.filled(9 - crashes, " retry tea is refused: the desk already has it")
 }
+
+test "a retry is refused even while the desk that accepted the booking is down" {
+  script = """
+    rooms hall
+    desks lodge garden
+    book lodge sitting: hall 2027-03-01 09:00 to 10:00
+    crash lodge 1000
+    retry garden sitting
+    heal
+    show
+    """
+  expect transcript(script) == """
+    tick 0  lodge: sitting is accepted: hall 2027-03-01 09:00 to 10:00
+    tick 0  lodge: crashes
+    tick 0  garden: retry sitting is refused: another desk has already accepted it
+    tick 0  lodge: restarts
+    tick 4  lodge: sitting is confirmed: hall 2027-03-01 09:00 to 10:00
+
+    At tick 4, office, lodge, garden:
+      confirmed  sitting  hall 2027-03-01 09:00 to 10:00
+
+    4 ticks, 22 messages, 0 duplicated, 0 lost
+
+    """
+}

@@ -78,3 +78,24 @@ test "a last line with no line ending is played" {
 
     """
 }
+
+test "pasted direction marks are dropped, and never printed" {
+  script = """
+    rooms hall\u{200e}
+    book office \u{5d9}\u{5d5}\u{5d2}\u{5d4}\u{200f}: hall \u{200e}2027-03-01 09:00 to 10:00
+    book office \u{2067}talk\u{2069} after \u{202b}\u{5d9}\u{5d5}\u{5d2}\u{5d4}\u{202c}: \u{61c}hall 2027-03-01 10:00 to 11:00
+    cancel office ta\u{202e}lk
+    """
+  expect transcript(script) == """
+    tick 0  office: \u{5d9}\u{5d5}\u{5d2}\u{5d4} is accepted: hall 2027-03-01 09:00 to 10:00
+    tick 0  office: \u{5d9}\u{5d5}\u{5d2}\u{5d4} is confirmed: hall 2027-03-01 09:00 to 10:00
+    tick 0  office: talk is accepted: hall 2027-03-01 10:00 to 11:00
+    tick 0  office: talk is confirmed: hall 2027-03-01 10:00 to 11:00
+    tick 0  office: cancel talk is accepted: done
+    tick 0  office: cancel talk is confirmed: done
+    tick 0  office: talk is canceled (was hall 2027-03-01 10:00 to 11:00)
+    tick 0  office: talk is confirmed: canceled
+    0 ticks, 0 messages, 0 duplicated, 0 lost
+
+    """
+}

@@ -150,3 +150,33 @@ test "a script that looks the same is read the same" {
   (script, expected) = (parse(lines.join("\n")), parse(every_name))
   expect script.desks == expected.desks and script.steps == expected.steps
 }
+
+fn chars_where(is_wanted: fn(Char) -> Bool) -> List<Char> {
+  var found = List<Char>()
+  for code in 0..0x110000 {
+    if Char.of(u32(code)) is some(c) and is_wanted(c) { found.push(c) }
+  }
+
+  found
+}
+
+test "no invisible character changes how a script is read, wherever it is" {
+  expected = parse(every_command)
+  for invisible in chars_where(c => unicode.is_default_ignorable(c)) {
+    var disguised = "{invisible}"
+    for c in every_command.chars { disguised.add("{c}{invisible}") }
+    script = parse(disguised)
+    expect script.desks == expected.desks and script.steps == expected.steps
+  }
+}
+
+test "no name has a character that's unsafe to print" {
+  for unsafe in chars_where(c => c.is_unsafe_to_print()) {
+    script = parse("desks no{unsafe}rth") catch _ { continue }
+
+    // It was dropped, or it ended the word.
+    expect script.desks
+      == if unicode.is_default_ignorable(unsafe) { ["north"] } else { ["no", "rth"] }
+    expect unicode.is_default_ignorable(unsafe) or unsafe.is_space()
+  }
+}

@@ -90,17 +90,13 @@ fn command_on(line: Str) -> Str {
 }
 
 // Gives one spelling to text that only a computer could tell apart, or else one room could go by
-// two names. What's unsafe to print is left in, to be refused.
+// two names. What's invisible is dropped, even a direction mark. Anything else that's unsafe to
+// print is left in, to be refused.
 fn as_it_looks(text: Str) -> Text {
   var visible = ""
   for c in text.chars {
-    if c.is_unsafe_to_print() {
-      visible.push_char(c)
-    } else if c.is_space() {
-      visible.push(' ')
-    } else if not unicode.is_default_ignorable(c) {
-      visible.push_char(c)
-    }
+    if unicode.is_default_ignorable(c) { continue }
+    visible.push_char(if c.is_space() and not c.is_unsafe_to_print() { ' ' } else { c })
   }
 
   unicode.nfc(visible)

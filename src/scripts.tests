@@ -59,7 +59,7 @@ test "each mistake is reported with its line" {
   expect complaint("desks office") == "the name `office` is already in use"
   expect complaint("desks south south") == "the name `south` is already in use"
   expect complaint("rooms a, b") == "a name can't have a comma or a control character"
-  expect complaint("rooms \u{202e}llah") == "a name can't have a comma or a control character"
+  expect complaint("rooms \u{1b}[1mhall") == "a name can't have a comma or a control character"
   expect complaint("book north sitting: {ten}") == "the name `sitting` is already in use"
   expect complaint("book north talk after talk: {ten}") == "no earlier line books `talk`"
   expect complaint("cancel north talk") == "no earlier line books `talk`"

@@ -30,6 +30,17 @@ queue() {
   }'
 }
 
+# Links that come and go, links that stay up, and an office that's cut off until the end.
+for left_out in '^$' '^cut' '^link.*office'; do
+  for options in '--crash 5' '--crash 5 --cancel 30' '--crash 30 --cancel 30'; do
+    "$PROGRAM" invent --requests 2000 --desks 5 $options | grep -v "$left_out" > script
+    keeps_pace "$options, without $left_out"
+  done
+done
+
+queue 500 lodge > script
+keeps_pace "a queue at a desk"
+
 # The checksums are of what the program printed when each restart reran every request.
 "$PROGRAM" invent --requests 4000 --desks 10 | grep -v '^cut' > script
 keeps_pace "buildings that stay online"

@@ -5,20 +5,25 @@ import ./requests { Request }
 
 type Power = on(Node, unannounced: List<Notice>) | off(ticks_left: Size)
 
-// A record is added to the journal whole, or not at all.
+// A record is added to the journal whole, or not at all, and the same goes for a new checkpoint.
 data Disk {
   journal: List<News> = [],
   announced: Size = 0,  // Teachers have had the notices from this many records.
+  checkpoint: Node,  // A restart begins from this, so that it needn't place every request again.
+  checkpointed: Size = 0,  // The checkpoint has learned this many records.
 }
 
 pub type Machine {
   pub readonly name: Text,
   pub readonly saved: ProofOnly<Log>,  // What the journal amounts to, even while the power is off.
   role: Role,
-  disk: Disk = Disk {},
+  disk: Disk,
   power: Power,
 }
-  claim @disk.announced <= @disk.journal.size
+  claim @disk.checkpointed <= @disk.announced <= @disk.journal.size
+  // The checkpoint has nothing that isn't in the journal.
+  claim @disk.checkpoint.name == @name and @disk.checkpoint.log.role == @role
+  claim @disk.checkpoint.log.is_replay_of(@disk.journal[..@disk.checkpointed])
   // What a running node knows is just what a restart would rebuild from the disk.
   claim @saved.role == @role and @saved.is_replay_of(@disk.journal)
   claim if @power is :on(node, _) { node.name == @name and identical(node.log, @saved) }
@@ -55,8 +60,14 @@ pub fn Machine.new(name: Str, role: Role) -> Machine {
   claim result.name == name and result.saved.role == role
   claim result.saved.confirmed.is_empty() and result.saved.tentative.is_empty()
 
-  node = Node.recover(name, role, [])
-  Machine { name, saved: proof_only(node.log), role, power: :on(node, []) }
+  node = Node.new(name, role)
+  Machine {
+    name,
+    saved: proof_only(node.log),
+    role,
+    disk: Disk { checkpoint: node },
+    power: :on(node, []),
+  }
 }
 
 // Returns none while the machine is down.
@@ -102,12 +113,15 @@ pub fn Machine.count_down(edit self) -> Bool {
   false
 }
 
-// Returns the notices that the crash kept from going out.
+// Brings the checkpoint up to date, and starts the node from it. Returns the notices that the crash
+// kept from going out.
 pub fn Machine.restart(edit self) -> List<Notice> {
   claim @node() is not none
 
-  var node = Node.recover(@name, @role, @disk.journal[..@disk.announced])
-  var unannounced = List<Notice>()
+  @disk.checkpoint.catch_up(@disk.journal[..@disk.announced], @disk.checkpointed)
+  @disk.checkpointed = @disk.announced
+
+  var node = copy @disk.checkpoint, unannounced = List<Notice>()
   for at in @disk.announced..@disk.journal.size {
     invariant node.log.role == @role and node.log.is_replay_of(@disk.journal[..at])
 

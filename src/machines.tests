@@ -37,3 +37,26 @@ test "a request that's saved just before a crash stands, and is announced once, 
   machine.crash(1)
   expect machine.restart() == []
 }
+
+type Fate = no_crash | crash_before_telling | crash_after_telling
+
+test "a machine that keeps crashing shows and says what one that never crashes does" (
+  fates: List<Fate>,
+) {
+  var steady = Machine.new("south", :desk), shaky = Machine.new("south", :desk)
+  for number, fate in fates {
+    // Each request goes ahead of all the others, and takes the hall.
+    news = News { tentative: [request(id(fates.size - number, "south"), [slot("hall", 9, 10)])] }
+    steady.save(news)
+    shaky.save(news)
+    var told = List<Notice>()
+    if fate is not :crash_before_telling { told = shaky.take_notices() }
+    if fate is not :no_crash {
+      shaky.crash(1)
+      told.append(shaky.restart())
+    }
+
+    expect told == steady.take_notices()
+    expect shaky.node()?.schedule.entries == steady.node()?.schedule.entries
+  }
+}

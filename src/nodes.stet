@@ -66,16 +66,23 @@ spec fn Notice.is_true_of(self, node: Node) -> Bool {
 
 pub data UnknownBooking {}
 
-// Starts a node from what it had saved. A new node's journal is empty.
-pub fn Node.recover(name: Str, role: Role, journal: [News]) -> Node {
+pub fn Node.new(name: Str, role: Role) -> Node {
   claim result.name == name
-  claim result.log.role == role and result.log.is_replay_of(journal)
+  claim result.log.role == role and result.log.is_replay_of([])
 
-  var log = Log.new(role), schedule = Schedule.new()
-  for news in journal { log.learn(news) }
+  Node { name, log: Log.new(role), schedule: Schedule.new() }
+}
 
-  _ = schedule.rerun(0, log.confirmed + log.tentative)
-  Node { name, log, schedule }
+// Learns the journal's records from position `from` on, with just one rerun and no notices.
+pub fn Node.catch_up(edit self, journal: [News], from: Size) {
+  proved require from <= journal.size and @log.is_replay_of(journal[..from])
+  claim @name == old @name and @log.role == old @log.role
+  claim @log.is_replay_of(journal)
+
+  settled = @log.confirmed.size
+  for at in from..journal.size { @log.learn(journal[at]) }
+
+  _ = @schedule.rerun(settled, @log.confirmed[settled..] + @log.tentative)
 }
 
 // Turns a wish into a request, which is accepted once it's been saved and learned like other news.

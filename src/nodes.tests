@@ -14,12 +14,12 @@ fn Node.hear_from(edit self, other: Node) -> List<Notice> {
   @learn(other.log.news_for(@log.summary()))
 }
 
-fn desk(name: Str) -> Node { Node.recover(name, :desk, []) }
+fn desk(name: Str) -> Node { Node.new(name, :desk) }
 
 fn hall_or_hut(title: Str) -> Wish { wish(title, [slot("hall", 9, 10), slot("hut", 9, 10)]) }
 
 test "news displaces a tentative booking, and the office's order can bring it back" {
-  var north = desk("north"), south = desk("south"), office = Node.recover("office", :office, [])
+  var north = desk("north"), south = desk("south"), office = Node.new("office", :office)
   expect north.book(hall_or_hut("sitting")) is [:accepted(_)]
   expect south.book(hall_or_hut("yoga")) is [:accepted(_)]
   expect office.hear_from(south) == []
@@ -34,7 +34,7 @@ test "news displaces a tentative booking, and the office's order can bring it ba
 }
 
 test "a confirmed booking doesn't yield to an older request that arrives late" {
-  var north = desk("north"), office = Node.recover("office", :office, [])
+  var north = desk("north"), office = Node.new("office", :office)
   _ = north.book(hall_or_hut("sitting"))
   expect office.book(hall_or_hut("yoga")) is [:accepted(_), :confirmed(_)]
   _ = office.hear_from(north)
@@ -66,7 +66,7 @@ fn gist(notices: [Notice]) -> List<(Text, Text, Standing)> {
 }
 
 test "late news blocks a tentative cancellation, and undoes what came of it" {
-  var north = desk("north"), office = Node.recover("office", :office, [])
+  var north = desk("north"), office = Node.new("office", :office)
   nine = slot("hall", 9, 10)
   for title in ["sitting", "yoga"] { _ = north.book(wish(title, [nine])) }
   _ = office.hear_from(north)
@@ -103,7 +103,11 @@ test "a node recovers its schedule from its journal, and doesn't reuse an id" {
     _ = north.learn(news)
   }
 
-  recovered = Node.recover("north", :desk, journal)
+  // It may have been checkpointed at any record.
+  checkpointed = each(0..=3)
+  var recovered = desk("north")
+  recovered.catch_up(journal[..checkpointed], 0)
+  recovered.catch_up(journal, checkpointed)
   expect recovered.schedule.entries == north.schedule.entries
   expect recovered.draft(hall_or_hut("talk")).id == id(4, "north")
 }
@@ -115,7 +119,7 @@ test "desks that hear the same news in different orders show the same schedule" 
   seed: u8,
 ) {
   // Each request is made apart from the others, and the office hears of some.
-  var office = Node.recover("office", :office, []), all_news = List<News>()
+  var office = Node.new("office", :office), all_news = List<News>()
   for number, (small, source) in steps {
     news = News { tentative: [desk("desk {number}").draft(small.wish("request {number}", []))] }
     if source is :desk | :both { all_news.push(news) }
@@ -161,7 +165,7 @@ fn notices_due(was: Node, node: Node) -> List<(Text, Text, Standing)> {
 }
 
 test "each piece of news gives just the notices that are due, in order" (seed: u16) {
-  var nodes: List<Node> = [Node.recover("office", :office, []), desk("north"), desk("south")]
+  var nodes: List<Node> = [Node.new("office", :office), desk("north"), desk("south")]
   var rng = random.new(seed)
   for number in 0..80 {
     (at, other) = (rng.below(3), copy nodes[rng.below(3)])

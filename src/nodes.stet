@@ -103,14 +103,14 @@ pub fn Node.draft(self, wish: Wish) -> Request {
   }
 
   if wish.after is some(id) and not @has_heard_of(id) { fail UnknownBooking {} }
-  Request { id: @log.next_id(@name), action: :book(wish, @schedule.first_fit(wish)) }
+  Request { id: @log.next_id(@name), action: Frozen.of(:book(wish, @schedule.first_fit(wish))) }
 }
 
 // The same, for canceling the booking with this id and title.
 pub fn Node.draft_cancellation(self, id: RequestId, title: Str) -> Request {
   claim fails == not @log.knows(id)
   claim if succeeds { result.id.desk == @name and not @log.knows(result.id) }
-  claim if succeeds { result.action == :cancel(id, title) and id < result.id }
+  claim if succeeds { result.action.value == :cancel(id, title) and id < result.id }
   claim if succeeds {
     every other: RequestId {
       if @log.knows(other) { other < result.id }
@@ -118,7 +118,7 @@ pub fn Node.draft_cancellation(self, id: RequestId, title: Str) -> Request {
   }
 
   if not @has_heard_of(id) { fail UnknownBooking {} }
-  Request { id: @log.next_id(@name), action: :cancel(id, title) }
+  Request { id: @log.next_id(@name), action: Frozen.of(:cancel(id, title)) }
 }
 
 pub fn Node.has_heard_of(self, id: RequestId) -> Bool {

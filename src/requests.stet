@@ -27,7 +27,8 @@ pub type Action =
   | cancel(booking: RequestId, title: Text)
 
 // A cancellation is a request too, so it's saved, passed on, ordered and confirmed like any other.
-pub data Request { id: RequestId, action: Action }
+// Its copies share one action, which makes a whole node quick to copy when it restarts.
+pub data Request { id: RequestId, action: Frozen<Action> }
   where if action is :book(wish, some(offer)) { wish.choices.has(offer) }
 
 pub fn Request.is_cancellation(self) -> Bool { @action is :cancel(_, _) }

@@ -47,11 +47,11 @@ pub fn id(stamp: Int, desk: Str = "north") -> RequestId { RequestId { stamp, des
 
 pub fn request(id_: RequestId, choices: [Slot], after: RequestId? = none) -> Request {
   wish = Wish { title: "{id_.desk}{id_.stamp}", choices: copy choices, after }
-  Request { id: id_, action: :book(wish, none) }
+  Request { id: id_, action: Frozen.of(:book(wish, none)) }
 }
 
 pub fn cancellation(id_: RequestId, of: Request) -> Request {
-  Request { id: id_, action: :cancel(of.id, of.title()) }
+  Request { id: id_, action: Frozen.of(:cancel(of.id, of.title())) }
 }
 
 pub fn wish_of(booking: Request) -> Wish {

@@ -88,7 +88,8 @@ fn check_against_model(changes: [Change]) {
     bookings = order.filter(each => not each.is_cancellation())
     match change {
       :book(small) => {
-        order.push(Request { id: id(stamp), action: :book(small.wish("{stamp}", bookings), none) })
+        wish = small.wish("{stamp}", bookings)
+        order.push(Request { id: id(stamp), action: Frozen.of(:book(wish, none)) })
       }
       :cancel(pick) => if bookings.size > 0 {
         order.push(cancellation(id(stamp), bookings[Int(pick) % bookings.size]))

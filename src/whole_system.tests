@@ -322,7 +322,7 @@ fn Witness.check_what_lasts(edit self, node: Str, rows: [Row], count: Size) {
     id = row.request.id
     if view.lasting.get(id) is some(was) and was != row.standing {
       expect was is :placed(_) and row.standing is :canceled
-      expect rows.any(other => other.request.action == :cancel(id, row.request.title()))
+      expect rows.any(other => other.request.action.value == :cancel(id, row.request.title()))
     }
 
     if not row.is_confirmed(count) or row.standing is :unplaced { continue }

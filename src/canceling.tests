@@ -107,10 +107,12 @@ test "followers block a cancellation until they're canceled, and a second one ch
     tick 0  office: cancel sitting is confirmed: done
     tick 0  office: sitting is canceled (was hall 2027-03-01 09:00 to 10:00)
     tick 0  office: sitting is confirmed: canceled
+    tick 0  office: tea can never be placed: sitting is canceled
     tick 0  office: cancel sitting is accepted: done
     tick 0  office: cancel sitting is confirmed: done
     tick 0  office: questions is accepted: unplaced
     tick 0  office: questions is confirmed: unplaced
+    tick 0  office: questions can never be placed: sitting is canceled
 
     At tick 0, office:
       confirmed  sitting    canceled
@@ -199,6 +201,7 @@ test "late news unblocks a tentative cancellation" {
     tick 5  lodge: talk is displaced: unplaced (was annex 2027-03-01 10:00 to 11:00)
     tick 6  lodge: cancel sitting is confirmed: done
     tick 6  lodge: talk is confirmed: unplaced
+    tick 6  lodge: talk can never be placed: sitting is canceled
 
     At tick 6, office, lodge:
       confirmed  sitting   canceled

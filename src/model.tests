@@ -102,3 +102,19 @@ pub fn run(order: [Request]) -> List<Row> {
 
   wall.rows
 }
+
+// If the row is unplaced, the title of the nearest booking that it follows, directly or through a
+// chain, and that's confirmed as canceled.
+pub fn Row.dead_end(self, rows: [Row], confirmed: Size) -> Text? {
+  if @standing is not :unplaced { return none }
+  var after = wish_of(@request).after
+  while rows.first_where(row => row.request.id == after) is some(followed) {
+    if followed.standing is :canceled and followed.is_confirmed(confirmed) {
+      return Text(followed.request.title())
+    }
+
+    after = wish_of(followed.request).after
+  }
+
+  none
+}

@@ -40,6 +40,7 @@ type Witness {
   accepted: List<Request> = [],
   told: Map<RequestId, Standing> = Map(),  // What each teacher last heard.
   told_confirmed: Set<RequestId> = Set(),  // Those who have heard that that's confirmed.
+  told_hopeless: Set<RequestId> = Set(),   // Those who have heard that they can never be placed.
   confirmed: List<Request> = [],           // All that any node has ever confirmed.
   confirmed_places: Map<RequestId, Slot> = Map(),
   shown: Map<Text, View> = Map(),  // What each node showed last time.
@@ -201,6 +202,13 @@ fn Witness.read_notice(edit self, node: Str, notice: Notice, line: Str) {
   }
 
   expect request.id.desk == node
+  if line.contains(": {subject} can never be placed: ") {
+    expect not @told_hopeless.has(request.id) and @told[request.id] is :unplaced
+    @told_hopeless.add(request.id)
+    @verbs.increment("can never be placed")
+    return
+  }
+
   match notice {
     :accepted(_) => {
       expect not @told.has(request.id)
@@ -283,8 +291,16 @@ fn Witness.check(edit self) {
       id = row.request.id
       if id.desk != node.name { continue }
       expect @told[id] == row.standing and @told_confirmed.has(id) == row.is_confirmed(count)
+
+      // Rule 9: they've been told if their wait can't end. That stays so, unless they cancel.
+      if row.standing is not :canceled {
+        expect @told_hopeless.has(id) == (row.dead_end(rows, count) is not none)
+      }
     }
   }
+
+  // Rule 9: no desk has ever confirmed a place for anyone who was told to give up.
+  expect not @told_hopeless.any(id => @confirmed_places.has(id))
 }
 
 fn clash(a: Slot, b: Slot) -> Bool {
@@ -477,6 +493,7 @@ test "the rules hold through long, busy runs with cancellations" {
   verbs = busy_runs(canceling: 0.3)
   expect verbs["is canceled"] > 200 and verbs["moves up"] > 100
   expect verbs["is restored"] > 0 and verbs["changes"] > 0
+  expect verbs["can never be placed"] > 50
 }
 
 test "the rules hold through long, busy runs with retries" {

@@ -54,12 +54,16 @@ pub fn Node.is_confirmed(self, entry: Entry) -> Bool {
 }
 
 // What a desk has to tell a teacher who booked or canceled there.
-pub type Notice = accepted(Entry) | changed(Entry, from: Standing) | confirmed(Entry)
+pub type Notice =
+  | accepted(Entry)
+  | changed(Entry, from: Standing)
+  | confirmed(Entry)
+  | hopeless(Entry, canceled: Entry)  // It can never be placed, since that booking is canceled.
 
 // Whether the notice says what the node's schedule does.
 spec fn Notice.is_true_of(self, node: Node) -> Bool {
   match self {
-    :accepted(entry) | :changed(entry, _) => node.schedule.entries.has(entry)
+    :accepted(entry) | :changed(entry, _) | :hopeless(entry, _) => node.schedule.entries.has(entry)
     :confirmed(entry) => node.schedule.entries.has(entry) and node.is_confirmed(entry)
   }
 }
@@ -150,6 +154,7 @@ fn Node.notices(self, settled: Size, rerun: Rerun) -> List<Notice> {
   claim every notice in result { notice.is_true_of(self) }
 
   undone = Map.of(rerun.undone, entry => (entry.request.id, (entry.standing(), entry.decided_at())))
+  stranded = @schedule.newly_stranded(settled, @log.confirmed.size)
   var of_cancellations = List<Notice>(), of_bookings = List<Notice>()
   for at in @schedule.reach_of(settled)..@schedule.entries.size {
     entry = @schedule.entries[at]
@@ -157,17 +162,26 @@ fn Node.notices(self, settled: Size, rerun: Rerun) -> List<Notice> {
     edit notices = if entry.request.is_cancellation() { of_cancellations } else { of_bookings }
 
     // Whether the teacher has already been told that this standing is confirmed.
-    var is_told = entry.decided_at() < settled
+    var is_told = entry.decided_at() < settled, is_new = false
     if undone.get(entry.request.id) is some((from, decided_at)) {
       is_told = decided_at < settled and from == entry.standing()
       if from != entry.standing() { notices.push(:changed(entry, from)) }
     } else if at >= rerun.kept {
+      is_new = true
       notices.push(:accepted(entry))
     } else if entry.decided_at() >= rerun.kept {
       notices.push(:changed(entry, entry.as_of(rerun.kept).standing()))
     }
 
     if @is_confirmed(entry) and not is_told { notices.push(:confirmed(entry)) }
+
+    // Nothing behind a confirmed cancellation is ever placed or restored. So a booking that was
+    // already behind one was unplaced then too, and its teacher has been told.
+    if (is_new or stranded.has(entry.request.id))
+        and entry.standing() is :unplaced
+        and @schedule.dead_end(at, @log.confirmed.size) is some(end) {
+      notices.push(:hopeless(entry, @schedule.entries[end]))
+    }
   }
 
   of_cancellations + of_bookings

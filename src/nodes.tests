@@ -62,6 +62,8 @@ fn gist(notices: [Notice]) -> List<(Text, Text, Standing)> {
     :accepted(entry) => (Text("accepted"), Text(entry.request.title()), entry.standing())
     :changed(entry, _) => (Text("changed"), Text(entry.request.title()), entry.standing())
     :confirmed(entry) => (Text("confirmed"), Text(entry.request.title()), entry.standing())
+    :hopeless(entry, canceled) =>
+      ("behind {canceled.request.title()}", Text(entry.request.title()), entry.standing())
   })
 }
 
@@ -144,8 +146,8 @@ test "desks that hear the same news in different orders show the same schedule" 
 // The notices that NOTES.md calls for, from the model's rows before and after a piece of news.
 fn notices_due(was: Node, node: Node) -> List<(Text, Text, Standing)> {
   before = model.run(was.log.confirmed + was.log.tentative)
-  own = model.run(node.log.confirmed + node.log.tentative)
-    .filter(row => row.request.id.desk == node.name)
+  rows = model.run(node.log.confirmed + node.log.tentative)
+  own = rows.filter(row => row.request.id.desk == node.name)
   var due = List<(Text, Text, Standing)>()
   for row in own.sorted_by(each => not each.request.is_cancellation()) {
     title = row.request.title()
@@ -158,6 +160,12 @@ fn notices_due(was: Node, node: Node) -> List<(Text, Text, Standing)> {
     was_confirmed = earlier is some(other) and other.is_confirmed(was.log.confirmed.size)
     if row.is_confirmed(node.log.confirmed.size) and (has_changed or not was_confirmed) {
       due.push(("confirmed", title, row.standing))
+    }
+
+    was_hopeless =
+      earlier is some(other) and other.dead_end(before, was.log.confirmed.size) is not none
+    if row.dead_end(rows, node.log.confirmed.size) is some(canceled) and not was_hopeless {
+      due.push(("behind {canceled}", title, row.standing))
     }
   }
 

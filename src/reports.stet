@@ -36,6 +36,8 @@ fn notice_text(notice: Notice) -> Text {
     :accepted(entry) => "{subject(entry.request)} is accepted: {standing_text(entry.standing())}"
     :confirmed(entry) => "{subject(entry.request)} is confirmed: {standing_text(entry.standing())}"
     :changed(entry, from) => "{subject(entry.request)} {change_text(entry, from)}"
+    :hopeless(entry, canceled) =>
+      "{entry.request.title()} can never be placed: {canceled.request.title()} is canceled"
   }
 }
 

@@ -39,6 +39,11 @@ pub fn Request.follows(self, id: RequestId) -> Bool {
   @action is :book(wish, _) and wish.after == id
 }
 
+pub fn Request.followed(self) -> read RequestId? {
+  :book(wish, _) = @action else return none
+  wish.after
+}
+
 // The title of the booking that it makes or cancels.
 pub fn Request.title(self) -> Str {
   match @action {

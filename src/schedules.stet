@@ -73,6 +73,34 @@ pub fn Schedule.last_retry(self) -> Size {
   last
 }
 
+// The position of the nearest booking that the one at `at` follows, directly or through a chain,
+// and that the first `count` steps canceled.
+pub fn Schedule.dead_end(self, at: Size, count: Size) -> Size? {
+  var reached = at
+  loop {
+    id = try @entries[reached].request.followed()
+    reached = try @entries[..reached].find_last_where(entry => entry.request.id == id)
+    if @entries[reached].canceled_at is some(step) and step < count { return reached }
+  }
+}
+
+// The bookings that the first `count` steps leave at or behind a dead end, and that the first
+// `before` didn't. This takes one pass, where asking for each one's `dead_end` could take many.
+pub fn Schedule.newly_stranded(self, before: Size, count: Size) -> Set<RequestId> {
+  var found = Set<RequestId>()
+  for at in @reach_of(before)..@entries.size {
+    entry = @entries[at]
+    is_stranded = match entry.canceled_at {
+      some(step) if step < count => step >= before and @dead_end(at, before) is none
+      else => not found.is_empty() and entry.request.followed() is some(id) and found.has(id)
+    }
+
+    if is_stranded { found.add(entry.request.id) }
+  }
+
+  found
+}
+
 fn Schedule.add(edit self, take request: Request) {
   claim @entries.size == (old @entries).size + 1
   claim agree_up_to(old @entries, @entries, (old @entries).size)

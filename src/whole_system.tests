@@ -191,7 +191,7 @@ fn Witness.read_notices(edit self) {
 // Each notice has to follow from the last one about that request.
 fn Witness.read_notice(edit self, node: Str, notice: Notice, line: Str) {
   entry = match notice {
-    :accepted(about) | :changed(about, _) | :confirmed(about) => about
+    :accepted(about) | :changed(about, _) | :confirmed(about) | :hopeless(about, _) => about
   }
 
   (request, standing) = (entry.request, entry.standing())
@@ -202,13 +202,6 @@ fn Witness.read_notice(edit self, node: Str, notice: Notice, line: Str) {
   }
 
   expect request.id.desk == node
-  if line.contains(": {subject} can never be placed: ") {
-    expect not @told_hopeless.has(request.id) and @told[request.id] is :unplaced
-    @told_hopeless.add(request.id)
-    @verbs.increment("can never be placed")
-    return
-  }
-
   match notice {
     :accepted(_) => {
       expect not @told.has(request.id)
@@ -239,6 +232,15 @@ fn Witness.read_notice(edit self, node: Str, notice: Notice, line: Str) {
       expect @told[request.id] == standing and not @told_confirmed.has(request.id)
       expect line.ends_with(": {subject} is confirmed: {words(standing)}\n")
       @told_confirmed.add(request.id)
+    }
+    :hopeless(_, canceled) => {
+      expect @told[request.id] is :unplaced and standing is :unplaced
+      expect not @told_hopeless.has(request.id)
+      expect line.ends_with(
+        ": {subject} can never be placed: {canceled.request.title()} is canceled\n"
+      )
+      @told_hopeless.add(request.id)
+      @verbs.increment("can never be placed")
     }
   }
 

@@ -5,9 +5,10 @@ import ./histories { same_order_same_steps }
 import ./logs { Log, Summary, has_id, has_no_repeats, has_prerequisites_first }
 import ./machines { Machine }
 import ./networks { Network }
-import ./nodes { Node }
+import ./nodes { Node, Notice }
 import ./priority { Priority }
-import ./requests { Request }
+import ./requests { Request, RequestId }
+import ./schedules { is_behind }
 import ./soundness { official }
 import ./steps { agree_up_to }
 
@@ -258,6 +259,74 @@ pub proof fn priority_is_kept(
   prove priority.is_kept_by(now.machines)
   prove priority.is_kept_in(log.confirmed)
   prove priority.is_kept_in(log.confirmed + log.tentative)
+}
+
+// Rule 9. If node `a` tells a teacher that their booking can never be placed, no node `b` confirms
+// a place for it, whether that's earlier or later. `now` is any time after both.
+pub proof fn hopeless_is_never_placed(
+  told_at: Network,
+  here: Size,
+  a: Node,
+  notice: Notice,
+  seen_at: Network,
+  there: Size,
+  b: Node,
+  now: Network,
+) {
+  require now.comes_after(told_at), told_at.runs(here, a), notice.is_true_of(a)
+  require now.comes_after(seen_at), seen_at.runs(there, b)
+  claim if notice is :hopeless(told, _) {
+    every entry in b.schedule.entries {
+      if entry.request.id == told.request.id and b.is_confirmed(entry) { entry.slot() is none }
+    }
+  }
+
+  each_is_booked_once(told_at, here, a)
+  each_is_booked_once(seen_at, there, b)
+  prove a.log.confirmed.is_prefix_of(official(now.machines))
+  prove b.log.confirmed.is_prefix_of(official(now.machines))
+
+  if notice is :hopeless(told, canceled) {
+    if b.log.confirmed.size <= a.log.confirmed.size {
+      // `a` would have that place too.
+      confirmed_steps_agree(b, a)
+    } else {
+      // `b` has the cancellation too.
+      confirmed_steps_agree(a, b)
+      prove not has_a_place(b, canceled.request.id)
+      none_is_placed_behind(a, b, told.position, canceled.position)
+    }
+  }
+}
+
+spec fn has_a_place(node: Node, id: RequestId) -> Bool {
+  any entry in node.schedule.entries { entry.request.id == id and entry.slot() is not none }
+}
+
+// `at` and `ahead` are positions at node `a`.
+proof fn none_is_placed_behind(a: Node, b: Node, at: Size, ahead: Size) {
+  spec entries = a.schedule.entries
+
+  require is_behind(entries, at, ahead), not has_a_place(b, entries[ahead].request.id)
+  require every first in entries {
+    every second in b.schedule.entries {
+      first.request.id != second.request.id or first.request == second.request
+    }
+  }
+
+  claim not has_a_place(b, entries[at].request.id)
+
+  decreases at - ahead
+
+  prove every next in ahead + 1..=at {
+    if entries[next].request.follows(entries[ahead].request.id)
+        and (next == at or is_behind(entries, at, next)) {
+      not has_a_place(b, entries[at].request.id)
+    }
+  } by {
+    prove not has_a_place(b, entries[next].request.id)
+    if next != at { none_is_placed_behind(a, b, at, next) }
+  }
 }
 
 // A desk that has only confirmed what the office has stays that way, whatever it hears from a node

@@ -61,10 +61,15 @@ pub type Notice =
   | hopeless(Entry, canceled: Entry)  // It can never be placed, since that booking is canceled.
 
 // Whether the notice says what the node's schedule does.
-spec fn Notice.is_true_of(self, node: Node) -> Bool {
+pub spec fn Notice.is_true_of(self, node: Node) -> Bool {
   match self {
-    :accepted(entry) | :changed(entry, _) | :hopeless(entry, _) => node.schedule.entries.has(entry)
+    :accepted(entry) | :changed(entry, _) => node.schedule.entries.has(entry)
     :confirmed(entry) => node.schedule.entries.has(entry) and node.is_confirmed(entry)
+    :hopeless(entry, canceled) => node.schedule.entries.has(entry)
+      and entry.standing() is :unplaced
+      and node.schedule.entries.has(canceled)
+      and steps.was_canceled(canceled, node.log.confirmed.size)
+      and schedules.is_behind(node.schedule.entries, entry.position, canceled.position)
   }
 }
 

@@ -73,11 +73,27 @@ pub fn Schedule.last_retry(self) -> Size {
   last
 }
 
+// Whether the booking at `at` follows the one at `ahead`, directly or through a chain.
+pub spec fn is_behind(entries: [Entry], at: Int, ahead: Int) -> Bool {
+  decreases max(at - ahead, 0)
+
+  0 <= ahead < at < entries.size and any next in ahead + 1..=at {
+    entries[next].request.follows(entries[ahead].request.id)
+      and (next == at or is_behind(entries, at, next))
+  }
+}
+
 // The position of the nearest booking that the one at `at` follows, directly or through a chain,
 // and that the first `count` steps canceled.
 pub fn Schedule.dead_end(self, at: Size, count: Size) -> Size? {
+  claim if result is some(end) {
+    is_behind(@entries, at, end) and steps.was_canceled(@entries[end], count)
+  }
+
   var reached = at
   loop {
+    invariant reached == at or is_behind(@entries, at, reached)
+
     id = try @entries[reached].request.followed()
     reached = try @entries[..reached].find_last_where(entry => entry.request.id == id)
     if @entries[reached].canceled_at is some(step) and step < count { return reached }

@@ -324,6 +324,7 @@ proof fn none_is_placed_behind(a: Node, b: Node, at: Size, ahead: Size) {
       not has_a_place(b, entries[at].request.id)
     }
   } by {
+    // By rule 3, the next in the chain has no place either.
     prove not has_a_place(b, entries[next].request.id)
     if next != at { none_is_placed_behind(a, b, at, next) }
   }

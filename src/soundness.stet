@@ -104,7 +104,6 @@ pub proof fn settled_is_complete(machines: [Machine], accepted: [Request]) {
   require hold_only(machines, accepted), keep_their_own(machines, accepted)
   claim every machine in machines { are_among(accepted, machine.saved.confirmed) }
 
-  prove every machine in machines { machine.saved.confirmed == official(machines) }
   prove are_among(accepted, official(machines))
 }
 

@@ -129,7 +129,7 @@ pub proof fn never_confirmed_elsewhere(
 
 // Rule 5. The desk that accepted a request shows it whenever it's up, just as it was accepted.
 pub proof fn accepted_is_shown(network: Network, at: Size, node: Node, request: Request) {
-  require network.runs(at, node), network.accepted.has(request), request.id.desk == node.name
+  require network.runs(at, node), network.accepted.has(request), request.id.desk.value == node.name
   claim node.shows(request)
 
   known_is_shown(network, at, node, request)

@@ -121,12 +121,12 @@ pub fn Log.next_id(self, desk: Str) -> RequestId {
   // It comes after every request that's known here, including any that it depends on.
   claim every request in @confirmed { request.id < result }
   claim every request in @tentative { request.id < result }
-  claim result.desk == desk
+  claim result.desk.value == desk
 
   var latest = 0
   for request in @confirmed { latest = max(latest, request.id.stamp) }
   for request in @tentative { latest = max(latest, request.id.stamp) }
-  RequestId { stamp: latest + 1, desk }
+  RequestId { stamp: latest + 1, desk: Frozen.of(Text(desk)) }
 }
 
 pub fn Log.summary(self) -> Summary {

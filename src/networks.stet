@@ -192,7 +192,7 @@ pub fn Network.book(edit self, at: Size, title: Str, choices: Choices, after: Te
     @events.last()?.what is some(:refused(refused, _)) and refused == title
   } else {
     adds_request(old @accepted, @accepted, title, choices, after)
-      and @accepted.last()?.id.desk == @machines[at].name
+      and @accepted.last()?.id.desk.value == @machines[at].name
   }
 
   // A desk that's up, and doesn't crash, refuses a new title only if it hasn't heard of the booking
@@ -210,7 +210,7 @@ pub fn Network.retry(edit self, at: Size, title: Str, choices: Choices, after: T
     @events.last()?.what is some(:refused_retry(refused, _)) and refused == title
   } else {
     adds_request(old @accepted, @accepted, title, choices, after)
-      and @accepted.last()?.id.desk == @machines[at].name
+      and @accepted.last()?.id.desk.value == @machines[at].name
   }
 
   // Having been refused before is no reason to refuse it again.
@@ -232,7 +232,7 @@ fn Network.try_booking(edit self, at: Size, title: Str, choices: Choices, after:
     @accepted == old @accepted
   } else {
     adds_request(old @accepted, @accepted, title, choices, after)
-      and @accepted.last()?.id.desk == @machines[at].name
+      and @accepted.last()?.id.desk.value == @machines[at].name
   }
 
   claim if (old self).can_book(at, title, after) { succeeds }
@@ -267,7 +267,7 @@ pub fn Network.cancel(edit self, at: Size, title: Str) {
     @events.last()?.what is some(:refused_to_cancel(refused, _)) and refused == title
   } else {
     adds_cancellation(old @accepted, @accepted, title)
-      and @accepted.last()?.id.desk == @machines[at].name
+      and @accepted.last()?.id.desk.value == @machines[at].name
   }
 
   // A desk that's up, and doesn't crash, refuses only if it hasn't heard of the booking.
@@ -281,7 +281,7 @@ fn Network.try_canceling(edit self, at: Size, title: Str) {
     @accepted == old @accepted
   } else {
     adds_cancellation(old @accepted, @accepted, title)
-      and @accepted.last()?.id.desk == @machines[at].name
+      and @accepted.last()?.id.desk.value == @machines[at].name
   }
 
   claim if (old self).can_accept(at, Text(title)) { succeeds }

@@ -97,7 +97,7 @@ pub fn Node.catch_up(edit self, journal: [News], from: Size) {
 // Turns a wish into a request, which is accepted once it's been saved and learned like other news.
 pub fn Node.draft(self, wish: Wish) -> Request {
   claim fails == (wish.after is some(id) and not @log.knows(id))
-  claim if succeeds { result.id.desk == @name and not @log.knows(result.id) }
+  claim if succeeds { result.id.desk.value == @name and not @log.knows(result.id) }
   claim if succeeds {
     result.action is :book(asked, first_offer)
       and asked == wish
@@ -118,7 +118,7 @@ pub fn Node.draft(self, wish: Wish) -> Request {
 // The same, for canceling the booking with this id and title.
 pub fn Node.draft_cancellation(self, id: RequestId, title: Str) -> Request {
   claim fails == not @log.knows(id)
-  claim if succeeds { result.id.desk == @name and not @log.knows(result.id) }
+  claim if succeeds { result.id.desk.value == @name and not @log.knows(result.id) }
   claim if succeeds { result.action.value == :cancel(id, title) and id < result.id }
   claim if succeeds {
     every other: RequestId {
@@ -163,7 +163,7 @@ fn Node.notices(self, settled: Size, rerun: Rerun) -> List<Notice> {
   var of_cancellations = List<Notice>(), of_bookings = List<Notice>()
   for at in @schedule.reach_of(settled)..@schedule.entries.size {
     entry = @schedule.entries[at]
-    if entry.request.id.desk != @name { continue }
+    if entry.request.id.desk.value != @name { continue }
     edit notices = if entry.request.is_cancellation() { of_cancellations } else { of_bookings }
 
     // Whether the teacher has already been told that this standing is confirmed.

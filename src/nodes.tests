@@ -147,7 +147,7 @@ test "desks that hear the same news in different orders show the same schedule" 
 fn notices_due(was: Node, node: Node) -> List<(Text, Text, Standing)> {
   before = model.run(was.log.confirmed + was.log.tentative)
   rows = model.run(node.log.confirmed + node.log.tentative)
-  own = rows.filter(row => row.request.id.desk == node.name)
+  own = rows.filter(row => row.request.id.desk.value == node.name)
   var due = List<(Text, Text, Standing)>()
   for row in own.sorted_by(each => not each.request.is_cancellation()) {
     title = row.request.title()

@@ -9,7 +9,7 @@ pub fn Slot.overlaps(self, other: Slot) -> Bool {
 
 // `stamp` is a logical clock: it's above the stamp of every request that the desk had heard of.
 // Ids are unique, and their order is the common order of tentative requests.
-pub data RequestId { stamp: Int, desk: Text }
+pub data RequestId { stamp: Int, desk: Frozen<Text> }
 
 pub RequestId is Ordered
 
@@ -27,7 +27,7 @@ pub type Action =
   | cancel(booking: RequestId, title: Text)
 
 // A cancellation is a request too, so it's saved, passed on, ordered and confirmed like any other.
-// Its copies share one action, which makes a whole node quick to copy when it restarts.
+// Its copies share their action and their desk's name, so that a restart copies a node quickly.
 pub data Request { id: RequestId, action: Frozen<Action> }
   where if action is :book(wish, some(offer)) { wish.choices.has(offer) }
 

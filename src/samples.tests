@@ -43,10 +43,12 @@ pub fn any_wish(edit rng: random.Rng) -> SmallWish {
   }
 }
 
-pub fn id(stamp: Int, desk: Str = "north") -> RequestId { RequestId { stamp, desk } }
+pub fn id(stamp: Int, desk: Str = "north") -> RequestId {
+  RequestId { stamp, desk: Frozen.of(Text(desk)) }
+}
 
 pub fn request(id_: RequestId, choices: [Slot], after: RequestId? = none) -> Request {
-  wish = Wish { title: "{id_.desk}{id_.stamp}", choices: copy choices, after }
+  wish = Wish { title: "{id_.desk.value}{id_.stamp}", choices: copy choices, after }
   Request { id: id_, action: Frozen.of(:book(wish, none)) }
 }
 

@@ -48,14 +48,14 @@ pub spec fn hold_only(machines: [Machine], accepted: [Request]) -> Bool {
 pub spec fn keep_their_own(machines: [Machine], accepted: [Request]) -> Bool {
   every request in accepted {
     any machine in machines {
-      machine.name == request.id.desk and machine.saved.knows(request.id)
+      machine.name == request.id.desk.value and machine.saved.knows(request.id)
     }
   }
 }
 
 // Whether this is a request that the machine has just drafted.
 pub spec fn is_new_at(machine: Machine, request: Request) -> Bool {
-  request.id.desk == machine.name
+  request.id.desk.value == machine.name
     and not machine.saved.knows(request.id)
     and sorts_after_prerequisite(request)
     and every id: RequestId {

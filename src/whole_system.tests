@@ -201,7 +201,7 @@ fn Witness.read_notice(edit self, node: Str, notice: Notice, line: Str) {
     request.title()
   }
 
-  expect request.id.desk == node
+  expect request.id.desk.value == node
   match notice {
     :accepted(_) => {
       expect not @told.has(request.id)
@@ -286,12 +286,12 @@ fn Witness.check(edit self) {
     expect order.all(request => @accepted.has(request))
 
     // Rule 6: tentative requests are in the common order.
-    expect order[count..].map(request => (request.id.stamp, request.id.desk)).is_sorted()
+    expect order[count..].map(request => (request.id.stamp, request.id.desk.value)).is_sorted()
 
     // A teacher who came here has been told what the schedule now says.
     for row in rows {
       id = row.request.id
-      if id.desk != node.name { continue }
+      if id.desk.value != node.name { continue }
       expect @told[id] == row.standing and @told_confirmed.has(id) == row.is_confirmed(count)
 
       // Rule 9: they've been told if their wait can't end. That stays so, unless they cancel.

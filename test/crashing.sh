@@ -5,8 +5,8 @@ set -eu
 
 now_ms() { echo $(($(date +%s%N) / 1000000)); }
 
-# Plays `script` without its crashes, and then with them, into `out`. The extra second is for a busy
-# machine.
+# Plays `script` without its crashes, and then with them, into `out`. The limit is rounded up to a
+# whole second.
 keeps_pace() {
   sed '/^faults/s/crash [0-9]*/crash 0/' script > calm
   start=$(now_ms)

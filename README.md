@@ -22,6 +22,11 @@ Rows are in the order that they're run. One is *displaced* if it's now worse off
 accepted it. A canceled booking keeps its row, with `canceled` as its place, and a cancellation has no
 row. The same script and seed always give the same output.
 
+A teacher who's left unplaced behind a booking that's confirmed as canceled is told so, once, and can
+then book again:
+
+    tick 8  lodge: talk can never be placed: sitting is canceled
+
 `invent` prints a random script with up to 100,000 desks, and `invent --help` lists its options.
 `--cancel N` adds `cancel` lines for about N percent of the requests, mostly at the desk that took the
 booking, and leaves the other lines as they'd be without it.
@@ -31,7 +36,8 @@ the output can't be written. A closed pipe ends it quietly, with 141.
 
 ## Scripts
 A script has one command on each line, and `#` starts a comment. Names and titles are single words,
-and no two bookings share a title. There's always a node called `office`, and links start out down.
+and no two bookings share a title. Invisible characters are dropped, including the direction marks that
+come with pasted Hebrew or Arabic. There's always a node called `office`, and links start out down.
 
 A line ends with LF or CR LF, but the last is played even if it has neither. So a script that was cut
 short can't always be told from a whole one: `cancel office sitting-12`, without its last character,
@@ -70,7 +76,7 @@ delayed or cut off, and whatever crashes. The numbers are those of the rules in 
 5. An accepted request is never lost or changed. It has just what the teacher asked for: the title, the
    choices and the booking to follow, or else the booking to cancel. Its desk has it whenever that desk
    is up, and so does any node that has had it once. No node runs a request twice, or runs one that
-   wasn't accepted. A crash and a restart change nothing in a node's schedule.
+   wasn't accepted.
 
    No title is accepted twice, however often it's retried. **But that rests on the simulator, and not
    on the nodes' rules.** It keeps one list of the titles that any desk has accepted, and refuses a
@@ -85,6 +91,11 @@ delayed or cut off, and whatever crashes. The numbers are those of the rules in 
 7. A retry that's accepted has the title, the choices, in order, and the booking to follow that were
    read from its `book` line. The desk that took it becomes its desk.
 8. No node ever runs a retry ahead of a request that its desk had heard of, or without that request.
+9. If a node gives notice that a booking can never be placed, no node confirms a place for it, earlier
+   or later. The booking that the notice names is confirmed as canceled, and this one follows it,
+   directly or through a chain. That the notice is given at all, and just once, is only tested.
+10. A running node has just the requests and confirmations that its saved journal gives, in that order.
+    A crash and a restart change nothing in its schedule.
 
 It's also proved that:
 - A cancellation is blocked just when a booking that follows has a place, and then it names the first
@@ -118,6 +129,8 @@ All of these have the same limits:
   ticks, `heal` ends within five, and requests also cross bad links.
 - That teachers get each notice, once and in order, even across a crash, and that its `(was ...)` is
   right. That the first offer that's saved is the place that the teacher was told.
+- That a teacher whose booking can never be placed is told as soon as their desk knows, and of the
+  nearest canceled booking.
 - That a refusal is given only for what wasn't accepted, and gives the true reason. That a desk accepts
   a request to follow or cancel a booking that it has heard of.
 - That the `not` lines give the reasons at a booking's last try.
@@ -125,22 +138,30 @@ All of these have the same limits:
 
 src/whole_system.tests checks the rules and the notices after every tick under random faults, and
 compares each schedule with a plain model, and with the words that are printed for it.
-test/large.sh, test/canceling.sh and test/retrying.sh check the printed text of large runs.
+test/large.sh, test/canceling.sh and test/retrying.sh check the printed text of large runs, and
+test/crashing.sh that random crashes make a run at most ten times as slow.
 
 Two things are checked at run time: a slot ends after it starts, and a request's first offer is one
 of its choices.
 
-A node searches its whole schedule to place a request, and places them all again when it restarts.
-So 8,000 invented requests play in about a second with no crashes. At the default rate, 2,000 take half
-a second and 8,000 take 15, and each doubling takes about six times as long. With `--cancel 10`,
-2,000 take under a second, and with `--cancel 100` about three. A long queue for one slot is slow:
-2,000 who all want it, and then cancel in turn, take about four seconds.
+A node searches its whole schedule to place a request, so each doubling of a large run takes about five
+times as long. A restart copies a checkpoint from the node's disk, and runs only what was saved since.
+
+| Script | With no crashes | With 5%, as `invent` has by default |
+|-|-|-|
+| 8,000 invented requests | 1 s | 2 s |
+| 4,000 at 10 desks, with the `cut` lines removed | 1.5 s | 5 s |
+| 12,000 of those | 23 s | 60 s |
+| 1,000 who want one slot, and each try three times to cancel | 2 s | 3.5 s |
+
+At the default rates, 2,000 invented requests take under a second, even with `--cancel 100`. A long
+queue for one slot is slow: 2,000 who all want it, and then cancel in turn, take about three seconds.
 
 ## The code
 The nodes' rules are in src/requests.stet, entries.stet, placing.stet, schedules.stet (running an
 order), logs.stet (order and gossip) and nodes.stet. There, a cancellation is a kind of request.
 machines.stet and networks.stet are the simulation. steps.stet says what running each request has to
 do, and histories.stet proves rules 1 to 3 from that. soundness.stet defines what always holds of a
-network, priority.stet adds what rule 8 needs, and agreement.stet proves rules 3 to 6 and 8 from those.
-The rest is the command. In schedules and their proofs, a "retry" is the new try that a cancellation
-gives an unplaced booking, and not the command. NOTES.md has the rules.
+network, priority.stet adds what rule 8 needs, and agreement.stet proves rules 3 to 6 and 8 to 10 from
+those. The rest is the command. In schedules and their proofs, a "retry" is the new try that a
+cancellation gives an unplaced booking, and not the command. NOTES.md has the rules.

@@ -1,12 +1,5 @@
 // Whole transcripts of scripts that cancel.
-import ./player
-import ./scripts
-
-fn transcript(script: Str) -> Text {
-  var text = ""
-  player.play(scripts.parse(script), 1, piece => text.add(piece))
-  text
-}
+import ./transcripts { transcript }
 
 test "a freed room goes to those who wait, in order, and `taken by` names the last to be placed" {
   script = """

@@ -1,12 +1,5 @@
 // Whole transcripts of scripts that leave a booking unplaced behind one that's canceled.
-import ./player
-import ./scripts
-
-fn transcript(script: Str) -> Text {
-  var text = ""
-  player.play(scripts.parse(script), 1, piece => text.add(piece))
-  text
-}
+import ./transcripts { transcript }
 
 test "a teacher is told once that their wait can't end" {
   script = """

@@ -1,10 +1,5 @@
 import ./scripts { BadLine }
-
-fn transcript(script: Str) -> Text {
-  var text = ""
-  play(scripts.parse(script), 1, piece => text.add(piece))
-  text
-}
+import ./transcripts { transcript }
 
 test "a desk isn't shown before it's declared" {
   expect transcript("desks north\nshow\ndesks south").contains("At tick 0, office, north:\n")

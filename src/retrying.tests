@@ -1,12 +1,5 @@
 // Whole transcripts of scripts that retry.
-import ./player
-import ./scripts
-
-fn transcript(script: Str) -> Text {
-  var text = ""
-  player.play(scripts.parse(script), 1, piece => text.add(piece))
-  text
-}
+import ./transcripts { transcript }
 
 test "a teacher comes back once the desk is up" {
   script = """

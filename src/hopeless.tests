@@ -237,3 +237,40 @@ test "a cancellation that ends up blocked makes nobody hopeless" {
 
     """
 }
+
+test "a retry can be hopeless when it's accepted, and a restart doesn't say so again" {
+  script = """
+    rooms hall
+    desks lodge
+    book office sitting: hall 2027-03-01 09:00 to 10:00
+    book lodge talk after sitting: hall 2027-03-01 10:00 to 11:00
+    cancel office sitting
+    heal
+    retry lodge talk
+    crash lodge 1
+    heal
+    show
+    """
+  expect transcript(script) == """
+    tick 0  office: sitting is accepted: hall 2027-03-01 09:00 to 10:00
+    tick 0  office: sitting is confirmed: hall 2027-03-01 09:00 to 10:00
+    tick 0  lodge: talk is refused: the desk hasn't heard of the booking that it follows
+    tick 0  office: cancel sitting is accepted: done
+    tick 0  office: cancel sitting is confirmed: done
+    tick 0  office: sitting is canceled (was hall 2027-03-01 09:00 to 10:00)
+    tick 0  office: sitting is confirmed: canceled
+    tick 3  lodge: talk is accepted: unplaced
+    tick 3  lodge: talk can never be placed: sitting is canceled
+    tick 3  lodge: crashes
+    tick 3  lodge: restarts
+    tick 6  lodge: talk is confirmed: unplaced
+
+    At tick 6, office, lodge:
+      confirmed  sitting  canceled
+      confirmed  talk     unplaced
+                            not hall 2027-03-01 10:00 to 11:00: sitting is canceled
+
+    6 ticks, 18 messages, 0 duplicated, 0 lost
+
+    """
+}

@@ -1,5 +1,5 @@
 // These tests run the real main on a simulated machine.
-import server/scenarios { CommandResult, run_command }
+import server/scenarios { CommandResult, run_command, write_file }
 
 const morning: [u8] = embed "../examples/morning.txt"
 const morning_transcript: [u8] = embed "../examples/morning.out"
@@ -86,5 +86,58 @@ test "invent takes its options, and play takes what it prints" with scenarios {
     expect run_command("invent --cancel 101").exit_code == 2
     expect run_command("invent --desks 0").exit_code == 2
     expect run_command("invent --loss 101").exit_code == 2
+  })
+}
+
+test "a file with comments and CR LF, and bookings that cross midnight and a leap day"
+    with scenarios {
+  script = """
+    # A retreat over the leap day.
+    rooms hut
+
+    book office retreat: hut 2028-02-28 18:00 to 2028-03-01 8:00  # three days
+    book office rest: hut 2028-02-29 12:00 to 13:00, hut 2028-03-01 07:59 to 09:00, hut 2028-03-01 08:00 to 09:00
+    book office vigil after retreat: hut 2028-02-28 17:00 to 18:00, hut 2028-03-01 23:00 to 2028-03-02 00:00
+    show
+
+    """
+  expected = """
+    tick 0  office: retreat is accepted: hut 2028-02-28 18:00 to 2028-03-01 08:00
+    tick 0  office: retreat is confirmed: hut 2028-02-28 18:00 to 2028-03-01 08:00
+    tick 0  office: rest is accepted: hut 2028-03-01 08:00 to 09:00
+    tick 0  office: rest is confirmed: hut 2028-03-01 08:00 to 09:00
+    tick 0  office: vigil is accepted: hut 2028-03-01 23:00 to 2028-03-02 00:00
+    tick 0  office: vigil is confirmed: hut 2028-03-01 23:00 to 2028-03-02 00:00
+
+    At tick 0, office:
+      confirmed  retreat  hut 2028-02-28 18:00 to 2028-03-01 08:00
+      confirmed  rest     hut 2028-03-01 08:00 to 09:00
+                            not hut 2028-02-29 12:00 to 13:00: taken by retreat
+                            not hut 2028-03-01 07:59 to 09:00: taken by retreat
+      confirmed  vigil    hut 2028-03-01 23:00 to 2028-03-02 00:00
+                            not hut 2028-02-28 17:00 to 18:00: retreat isn't over
+
+    0 ticks, 0 messages, 0 duplicated, 0 lost
+
+    """
+  with_tool(() => {
+    write_file("week.txt", script.replace("\n", "\r\n"))
+    expect run_command("play week.txt") == CommandResult { stdout: expected }
+  })
+}
+
+test "a desk that's declared after `heal` is a mistake, and nothing is played" with scenarios {
+  script = """
+    rooms hall
+    desks lodge
+    book lodge sitting: hall 2027-03-01 09:00 to 10:00
+    heal
+    desks garden
+    """
+  with_tool(() => {
+    expect run_command("play", input: script) == CommandResult {
+      exit_code: 1,
+      stderr: "bookings: line 5: desks have to be declared before `heal`\n",
+    }
   })
 }

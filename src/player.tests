@@ -94,3 +94,85 @@ test "pasted direction marks are dropped, and never printed" {
 
     """
 }
+
+test "a node that's down is shown as down, and loses the messages that come due" {
+  script = """
+    rooms hall
+    desks lodge
+    book office sitting: hall 2027-03-01 09:00 to 10:00
+    link office lodge
+    crash lodge 10
+    wait 2
+    show
+    crash lodge 1
+    wait 3
+    show lodge office
+    """
+  expect transcript(script) == """
+    tick 0  office: sitting is accepted: hall 2027-03-01 09:00 to 10:00
+    tick 0  office: sitting is confirmed: hall 2027-03-01 09:00 to 10:00
+    tick 0  lodge: crashes
+
+    At tick 2, office:
+      confirmed  sitting  hall 2027-03-01 09:00 to 10:00
+
+    At tick 2, lodge:
+      down
+
+    tick 2  lodge: crashes
+    tick 3  lodge: restarts
+
+    At tick 5, lodge, office:
+      confirmed  sitting  hall 2027-03-01 09:00 to 10:00
+
+    5 ticks, 10 messages, 0 duplicated, 1 lost
+
+    """
+}
+
+test "if a `faults` line gives the same fault twice, the last one counts" {
+  script = """
+    rooms hall
+    desks lodge
+    faults loss 0 loss 100
+    book lodge sitting: hall 2027-03-01 09:00 to 10:00
+    link lodge office
+    wait 4
+    show
+    """
+  expect transcript(script) == """
+    tick 0  lodge: sitting is accepted: hall 2027-03-01 09:00 to 10:00
+
+    At tick 4, office:
+      no bookings
+
+    At tick 4, lodge:
+      tentative  sitting  hall 2027-03-01 09:00 to 10:00
+
+    4 ticks, 8 messages, 0 duplicated, 6 lost
+
+    """
+}
+
+test "capitals make another room, and the way that an accent is typed doesn't" {
+  script = """
+    rooms caf\u{e9} Caf\u{e9}
+    book office tea: caf\u{e9} 2027-03-01 15:00 to 16:00
+    book office th\u{e9}: cafe\u{301} 2027-03-01 15:00 to 16:00, Caf\u{e9} 2027-03-01 15:00 to 16:00
+    show
+    """
+  expect transcript(script) == """
+    tick 0  office: tea is accepted: caf\u{e9} 2027-03-01 15:00 to 16:00
+    tick 0  office: tea is confirmed: caf\u{e9} 2027-03-01 15:00 to 16:00
+    tick 0  office: th\u{e9} is accepted: Caf\u{e9} 2027-03-01 15:00 to 16:00
+    tick 0  office: th\u{e9} is confirmed: Caf\u{e9} 2027-03-01 15:00 to 16:00
+
+    At tick 0, office:
+      confirmed  tea  caf\u{e9} 2027-03-01 15:00 to 16:00
+      confirmed  th\u{e9}  Caf\u{e9} 2027-03-01 15:00 to 16:00
+                        not caf\u{e9} 2027-03-01 15:00 to 16:00: taken by tea
+
+    0 ticks, 0 messages, 0 duplicated, 0 lost
+
+    """
+}

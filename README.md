@@ -163,5 +163,4 @@ order), logs.stet (order and gossip) and nodes.stet. There, a cancellation is a 
 machines.stet and networks.stet are the simulation. steps.stet says what running each request has to
 do, and histories.stet proves rules 1 to 3 from that. soundness.stet defines what always holds of a
 network, priority.stet adds what rule 8 needs, and agreement.stet proves rules 3 to 6 and 8 to 10 from
-those. The rest is the command. In schedules and their proofs, a "retry" is the new try that a
-cancellation gives an unplaced booking, and not the command. NOTES.md has the rules.
+those. The rest is the command. NOTES.md has the rules.

@@ -349,7 +349,12 @@ pub fn stays_in_step(
 
 // One answer brings a node up to date: it then knows of every request that the sender did. That's
 // so even if it has heard other news since it gave its summary.
-pub fn catches_up(take log: Log, sender: Log, summary: Summary, office: Log) -> ProofOnly<Bool> {
+pub fn one_answer_is_enough(
+  take log: Log,
+  sender: Log,
+  summary: Summary,
+  office: Log,
+) -> ProofOnly<Bool> {
   proved require log.covers(summary)
   proved require log.confirmed.is_prefix_of(office.confirmed)
   proved require sender.confirmed.is_prefix_of(office.confirmed)
@@ -363,12 +368,12 @@ pub fn catches_up(take log: Log, sender: Log, summary: Summary, office: Log) -> 
   )
 }
 
-// At a desk that's in step with the office, each confirmed request did just what it did there.
-pub proof fn confirmed_steps_agree(desk: Node, office: Node) {
-  require desk.log.confirmed.is_prefix_of(office.log.confirmed)
-  claim agree_up_to(desk.schedule.entries, office.schedule.entries, desk.log.confirmed.size)
+// If `b` has confirmed all that `a` has, each of those requests did just the same at both.
+pub proof fn confirmed_steps_agree(a: Node, b: Node) {
+  require a.log.confirmed.is_prefix_of(b.log.confirmed)
+  claim agree_up_to(a.schedule.entries, b.schedule.entries, a.log.confirmed.size)
 
-  same_order_same_steps(desk.schedule.entries, office.schedule.entries, desk.log.confirmed.size)
+  same_order_same_steps(a.schedule.entries, b.schedule.entries, a.log.confirmed.size)
 }
 
 // A crash and a restart change nothing that a node shows. It has every booking that it had, whether

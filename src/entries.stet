@@ -40,9 +40,9 @@ pub fn Entry.placed_at(self) -> Size { @grant?.step else @position }
 // The step that gave it its standing.
 pub fn Entry.decided_at(self) -> Size { @canceled_at else @placed_at() }
 
-// When a booking that isn't canceled was last tried. `last_retry` is its schedule's.
-pub fn Entry.last_try(self, last_retry: Size) -> Turn {
-  Turn { step: @grant?.step else max(@position, last_retry), row: @position }
+// When a booking that isn't canceled was last tried. `last_cancellation` is its schedule's.
+pub fn Entry.last_try(self, last_cancellation: Size) -> Turn {
+  Turn { step: @grant?.step else max(@position, last_cancellation), row: @position }
 }
 
 // The entry as it was when `count` steps had been run.

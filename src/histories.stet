@@ -107,31 +107,32 @@ pub proof fn done_is_canceled(entries: [Entry], step: Size, id: RequestId) {
   }
 }
 
-pub spec fn is_last_retry(entries: [Entry], last: Size) -> Bool {
+// Whether `last` is the latest step that canceled a booking, or 0 if none has.
+pub spec fn is_last_cancellation(entries: [Entry], last: Size) -> Bool {
   (last == 0 or cancels_one(entries, last)) and every entry in entries {
     if entry.canceled_at is some(step) { step <= last }
   }
 }
 
-pub proof fn none_is_placed_since(entries: [Entry], last_retry: Size) {
-  require is_history(entries), is_last_retry(entries, last_retry)
+pub proof fn none_is_placed_since(entries: [Entry], last_cancellation: Size) {
+  require is_history(entries), is_last_cancellation(entries, last_cancellation)
   claim every at, entry in entries {
-    if entry.grant is some(grant) { at <= grant.step <= max(at, last_retry) }
+    if entry.grant is some(grant) { at <= grant.step <= max(at, last_cancellation) }
   }
 
   prove every at, entry in entries {
-    if entry.grant is some(grant) { at <= grant.step <= max(at, last_retry) }
+    if entry.grant is some(grant) { at <= grant.step <= max(at, last_cancellation) }
   } by {
     grant_was_first_fit(entries, entry.position)
   }
 }
 
 // A booking that isn't canceled has what it was given at its last try.
-pub proof fn last_try_stands(entries: [Entry], at: Size, last_retry: Size) {
-  require is_history(entries), is_last_retry(entries, last_retry), at < entries.size
+pub proof fn last_try_stands(entries: [Entry], at: Size, last_cancellation: Size) {
+  require is_history(entries), is_last_cancellation(entries, last_cancellation), at < entries.size
   require entries[at].canceled_at is none
 
-  spec turn = entries[at].last_try(last_retry)
+  spec turn = entries[at].last_try(last_cancellation)
   claim at <= turn.step < entries.size
   claim if entries[at].request.action is :book(wish, _) {
     is_first_fit(entries[..turn.step], turn, wish, entries[at].slot())
@@ -140,11 +141,11 @@ pub proof fn last_try_stands(entries: [Entry], at: Size, last_retry: Size) {
   prove is_run(entries, entries[turn.step])
 }
 
-spec fn last_retry_of(entries: [Entry]) -> Size {
-  claim is_last_retry(entries, result)
+spec fn last_cancellation_of(entries: [Entry]) -> Size {
+  claim is_last_cancellation(entries, result)
 
   last = entries.last() else return 0
-  max(last_retry_of(entries[..entries.size - 1]), last.canceled_at else 0)
+  max(last_cancellation_of(entries[..entries.size - 1]), last.canceled_at else 0)
 }
 
 // Whether every booking with a place that follows another has that one placed, and over in time.
@@ -186,10 +187,10 @@ proof fn is_not_overlooked(entries: [Entry], at: Size) {
   claim not is_overlooked(entries, entries[at])
 
   if entries[at].request.action is :book(wish, _) and entries[at].standing() is :unplaced {
-    last_retry = last_retry_of(entries)
-    last_try_stands(entries, at, last_retry)
-    none_is_placed_since(entries, last_retry)
-    turn = entries[at].last_try(last_retry)
+    last_cancellation = last_cancellation_of(entries)
+    last_try_stands(entries, at, last_cancellation)
+    none_is_placed_since(entries, last_cancellation)
+    turn = entries[at].last_try(last_cancellation)
 
     // Since that try, no room has been freed and no earlier booking has been placed.
     prove every other in entries {
@@ -295,7 +296,7 @@ pub proof fn bookings_change_no_other(entries: [Entry], count: Size) {
 
 // Whether the next step has canceled a booking and has yet to place any, and only a choice that
 // wants the freed slot can fit.
-pub spec fn awaits_retry(entries: [Entry], step: Size, freed: Slot?) -> Bool {
+pub spec fn awaits_new_tries(entries: [Entry], step: Size, freed: Slot?) -> Bool {
   entries.size == step and every at, entry in entries {
     entry.position == at
       and (if entry.grant is some(grant) { grant.step < step })
@@ -320,7 +321,7 @@ pub proof fn only_the_freed_slot_is_new(
   require before[target].canceled_at is none
   require entries[target] == Entry { ..before[target], canceled_at: step }
   require every at in 0..step { at == target or entries[at] == before[at] }
-  claim awaits_retry(entries, step, before[target].slot())
+  claim awaits_new_tries(entries, step, before[target].slot())
 
   does_no_harm(before)
   prove every at in 0..step {
@@ -337,7 +338,8 @@ pub spec fn is_placed_at(was: Entry, entry: Entry, step: Size) -> Bool {
     and given_at(entry, step) is not none
 }
 
-pub spec fn is_retried(entries: [Entry], entry: Entry, step: Size) -> Bool {
+// Whether the step tried the booking again if it was waiting, and otherwise gave it nothing.
+pub spec fn has_had_new_try(entries: [Entry], entry: Entry, step: Size) -> Bool {
   if is_waiting(entry, step) {
     is_tried(entries, entry, step)
   } else {
@@ -354,7 +356,7 @@ pub proof fn has_no_chance(
   row: Size,
   wish: Wish,
 ) {
-  require awaits_retry(before, step, freed), entries.size == step, row < step
+  require awaits_new_tries(before, step, freed), entries.size == step, row < step
   require is_waiting(before[row], step),
     before[row].request.action is :book(asked, _) and asked == wish
   require every at in 0..step {
@@ -376,6 +378,6 @@ pub proof fn tries_stand(before: [Entry], entries: [Entry], step: Size, row: Siz
   }
 
   require is_placed_at(before[row], entries[row], step), is_waiting(entries[row], step)
-  require every at in 0..=row { is_retried(before, entries[at], step) }
-  claim every at in 0..=row { is_retried(entries, entries[at], step) }
+  require every at in 0..=row { has_had_new_try(before, entries[at], step) }
+  claim every at in 0..=row { has_had_new_try(entries, entries[at], step) }
 }

@@ -220,7 +220,7 @@ pub fn Log.having_learned(self, news: News) -> Log? {
 }
 
 // Whether this log is what `before` becomes when it learns the news.
-pub spec fn Log.follows(self, before: Log, news: News) -> Bool {
+pub spec fn Log.results_from(self, before: Log, news: News) -> Bool {
   before.having_learned(news) is some(log) and identical(log, self)
 }
 

@@ -81,7 +81,7 @@ pub fn Machine.node(self) -> read Node? {
 pub fn Machine.save(edit self, take news: News) {
   require @power is :on(_, _)
   proved require news.continues(@saved.confirmed)
-  claim @saved.follows(old @saved, news)
+  claim @saved.results_from(old @saved, news)
 
   :on(node, unannounced) = edit @power else never
   unannounced.append(node.learn(news))
@@ -92,7 +92,7 @@ pub fn Machine.save(edit self, take news: News) {
 
 proof fn stays_made_of(before: Log, journal: [News], news: News, after: Log) {
   require before.role is :desk, is_made_of(before, journal)
-  require news.continues(before.confirmed), after.follows(before, news)
+  require news.continues(before.confirmed), after.results_from(before, news)
   claim is_made_of(after, journal + [news])
 }
 

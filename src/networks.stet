@@ -364,7 +364,7 @@ fn Network.take_in(edit self, at: Size, take news: News, made: [Request]) -> Boo
   claim if old @faults.crash == 0 { result }
   claim if not result { have_saved_nothing(old @machines, @machines) }
   claim if result {
-    @machines[at].saved.follows((old @machines)[at].saved, old news)
+    @machines[at].saved.results_from((old @machines)[at].saved, old news)
   }
 
   crashes = @happens(@faults.crash)
@@ -474,7 +474,7 @@ fn Network.deliver(edit self, packet: Packet) {
   claim if (old self).must_deliver(packet) {
     match packet.message {
       :ask(summary) => @has_answered(packet, summary)
-      :tell(news) => @machines[packet.to].saved.follows((old @machines)[packet.to].saved, news)
+      :tell(news) => @machines[packet.to].saved.results_from((old @machines)[packet.to].saved, news)
     }
   }
 

@@ -138,7 +138,7 @@ pub fn Node.has_heard_of(self, id: RequestId) -> Bool {
 
 // Takes in news, and reruns the requests that weren't yet confirmed.
 pub fn Node.learn(edit self, news: News) -> List<Notice> {
-  claim @log.follows(old @log, news)
+  claim @log.results_from(old @log, news)
   claim @name == old @name and @log.role == old @log.role
 
   // No request is dropped, whether it was already here or has just arrived.

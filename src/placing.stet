@@ -58,16 +58,16 @@ pub type Obstacle =
   | taken(by: Size)       // Of the bookings that have the room, the one here was placed last.
   | not_after(RequestId)  // That booking has no place, or isn't over in time.
 
-// `last_retry` is the latest step that may have placed a booking other than its own.
+// `last_cancellation` is the latest step that may have placed a booking other than its own.
 pub fn obstacle(
   earlier: [Entry],
   turn: Turn,
   wish: Wish,
   slot: Slot,
-  last_retry: Size,
+  last_cancellation: Size,
 ) -> Obstacle? {
   proved require every at, entry in earlier {
-    if entry.grant is some(grant) { at <= grant.step <= max(at, last_retry) }
+    if entry.grant is some(grant) { at <= grant.step <= max(at, last_cancellation) }
   }
 
   claim (result is none) == fits(earlier, turn, wish, slot)
@@ -86,7 +86,7 @@ pub fn obstacle(
 
   if unmet(earlier, turn, wish, slot) is some(id) { return :not_after(id) }
   last = try last_holder(earlier, turn, slot)
-  if last >= last_retry { return :taken(last) }
+  if last >= last_cancellation { return :taken(last) }
 
   var by = last
   for at in reverse 0..last {

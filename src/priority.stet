@@ -78,7 +78,7 @@ pub proof fn saving_keeps(
 ) {
   require 0 <= at < before.size and after.size == before.size
   require every other in 0..before.size { other == at or identical(after[other], before[other]) }
-  require after[at].saved.follows(before[at].saved, news), are_in_step(before)
+  require after[at].saved.results_from(before[at].saved, news), are_in_step(before)
   require news.agrees_with(official(before)), news.from <= before[at].saved.confirmed.size
   require every priority in priorities {
     priority.is_kept_by(before) and priority.travels_with(news, before[at].saved)
@@ -94,7 +94,7 @@ pub proof fn saving_keeps(
 // The office confirms what arrives together in the common order. `order` is the office's, before
 // the news.
 proof fn learning_keeps(priority: Priority, before: Log, news: News, after: Log, order: [Request]) {
-  require after.follows(before, news), news.from <= before.confirmed.size
+  require after.results_from(before, news), news.from <= before.confirmed.size
   require before.confirmed.is_prefix_of(order), news.agrees_with(order)
   require if before.role is :office { before.confirmed == order }
   require priority.first < priority.second, priority.is_kept_in(order)

@@ -97,13 +97,13 @@ fn schedule_text(node: Node) -> Text {
   width =
     entries.map(entry => entry.request.title().char_count()).max() else return "  no bookings\n"
 
-  last_retry = node.schedule.last_retry()
-  proof histories.none_is_placed_since(entries, last_retry)
+  last_cancellation = node.schedule.last_cancellation()
+  proof histories.none_is_placed_since(entries, last_cancellation)
   var text = ""
   for entry in entries {
     :book(wish, _) = entry.request.action else continue
     proof if entry.canceled_at is none {
-      histories.last_try_stands(entries, entry.position, last_retry)
+      histories.last_try_stands(entries, entry.position, last_cancellation)
     }
 
     status = if node.is_confirmed(entry) { "confirmed" } else { "tentative" }
@@ -111,10 +111,10 @@ fn schedule_text(node: Node) -> Text {
     text += "  {status}  {wish.title.pad_end(width)}  {standing_text(entry.standing())}{mark}\n"
     if entry.canceled_at is not none { continue }
 
-    turn = entry.last_try(last_retry)
+    turn = entry.last_try(last_cancellation)
     earlier = entries[..turn.step]
     for choice in wish.choices[..rank_of(wish, entry.slot())] {
-      obstacle = placing.obstacle(earlier, turn, wish, choice, last_retry)
+      obstacle = placing.obstacle(earlier, turn, wish, choice, last_cancellation)
         else panic("a better choice would have been given")
       reason = obstacle_text(obstacle, earlier, turn)
       text += "{" ".repeat(width + 17)}not {slot_text.format(choice)}: {reason}\n"

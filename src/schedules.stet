@@ -62,8 +62,8 @@ pub fn Schedule.first_fit(self, wish: Wish) -> Slot? {
 }
 
 // The latest step that canceled a booking, and so tried every unplaced one again, or else 0.
-pub fn Schedule.last_retry(self) -> Size {
-  claim histories.is_last_retry(@entries, result)
+pub fn Schedule.last_cancellation(self) -> Size {
+  claim histories.is_last_cancellation(@entries, result)
 
   var last: Size = 0
   for entry in @entries {
@@ -187,14 +187,14 @@ spec fn is_changed_only_at(was: Entry, entry: Entry, step: Size) -> Bool {
 // there's only a need to search for one that wants the freed slot, or follows one that's just been
 // placed.
 fn try_again(edit entries: List<Entry>, freed: Slot) {
-  proved require histories.awaits_retry(entries, entries.size, freed)
+  proved require histories.awaits_new_tries(entries, entries.size, freed)
   claim entries.size == (old entries).size
   claim every at, entry in entries {
     is_changed_only_at((old entries)[at], entry, entries.size)
       and entry.canceled_at == (old entries)[at].canceled_at
   }
 
-  claim every entry in entries { histories.is_retried(entries, entry, entries.size) }
+  claim every entry in entries { histories.has_had_new_try(entries, entry, entries.size) }
 
   step = entries.size
   var just_placed = List<RequestId>()
@@ -206,7 +206,7 @@ fn try_again(edit entries: List<Entry>, freed: Slot) {
           and just_placed.has(entries[at].request.id))
     }
 
-    invariant every at in 0..row { histories.is_retried(entries, entries[at], step) }
+    invariant every at in 0..row { histories.has_had_new_try(entries, entries[at], step) }
 
     entry = entries[row]
     if entry.grant is not none or entry.canceled_at is not none { continue }

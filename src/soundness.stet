@@ -133,7 +133,7 @@ pub proof fn answer_leaves_no_gap(
 pub proof fn saving_keeps_prerequisites(before: [Machine], at: Int, news: News, after: [Machine]) {
   require 0 <= at < before.size and after.size == before.size
   require every other in 0..before.size { other == at or identical(after[other], before[other]) }
-  require after[at].name == before[at].name, after[at].saved.follows(before[at].saved, news)
+  require after[at].name == before[at].name, after[at].saved.results_from(before[at].saved, news)
   require are_in_step(before), have_prerequisites(before)
   require news.agrees_with(official(before)), leaves_no_gap(news, before[at].saved)
   require every request in news.tentative { sorts_after_prerequisite(request) }
@@ -145,7 +145,7 @@ pub proof fn saving_keeps_prerequisites(before: [Machine], at: Int, news: News, 
 // The office confirms what arrives together in the order of its ids, which puts a sitting before
 // its talk. `order` is the office's, before the news.
 proof fn learning_keeps_prerequisites(before: Log, news: News, after: Log, order: [Request]) {
-  require after.follows(before, news), leaves_no_gap(news, before), knows_prerequisites(before)
+  require after.results_from(before, news), leaves_no_gap(news, before), knows_prerequisites(before)
   require before.confirmed.is_prefix_of(order),
     news.agrees_with(order),
     has_prerequisites_first(order)

@@ -1,5 +1,6 @@
 // The rules in NOTES.md that compare one node with another, or with itself at another time. They
-// follow from the claims on `Network`, so they hold after any faults. Nothing here is run.
+// follow from the claims on `Network`, so they hold after any faults. They're in the order of their
+// numbers, each with its own helpers after it. Nothing here is run.
 import ./entries { Entry }
 import ./histories { same_order_same_steps }
 import ./logs { Log, Summary, has_id, has_no_repeats, has_prerequisites_first }
@@ -240,6 +241,27 @@ proof fn has_all_that_it_heard(network: Network, here: Size, a: Node, there: Siz
   prove every request in a.log.tentative { b.log.knows(request.id) }
 }
 
+// Rule 6. One answer brings a node up to date: it then knows of every request that the sender did.
+// That's so even if it has heard other news since it gave its summary.
+pub fn one_answer_is_enough(
+  take log: Log,
+  sender: Log,
+  summary: Summary,
+  office: Log,
+) -> ProofOnly<Bool> {
+  proved require log.covers(summary)
+  proved require log.confirmed.is_prefix_of(office.confirmed)
+  proved require sender.confirmed.is_prefix_of(office.confirmed)
+  proved require if log.role is :office { log.confirmed == office.confirmed }
+  claim result
+
+  log.learn(sender.news_for(summary))
+  proof_only(
+    sender.confirmed.is_prefix_of(log.confirmed)
+      and every request in sender.tentative { log.knows(request.id) },
+  )
+}
+
 // Rule 8. No node ever runs a request ahead of one that its desk had heard of, or without it.
 pub proof fn priority_is_kept(
   then: Network,
@@ -330,54 +352,8 @@ proof fn none_is_placed_behind(a: Node, b: Node, at: Size, ahead: Size) {
   }
 }
 
-// A desk that has only confirmed what the office has stays that way, whatever it hears from a node
-// that's also in step with the office. `summary` may be stale, or meant for someone else.
-pub fn stays_in_step(
-  take desk: Log,
-  sender: Log,
-  summary: Summary,
-  office: Log,
-) -> ProofOnly<Bool> {
-  proved require desk.role is :desk
-  proved require desk.confirmed.is_prefix_of(office.confirmed)
-  proved require sender.confirmed.is_prefix_of(office.confirmed)
-  claim result
-
-  desk.learn(sender.news_for(summary))
-  proof_only(desk.confirmed.is_prefix_of(office.confirmed))
-}
-
-// One answer brings a node up to date: it then knows of every request that the sender did. That's
-// so even if it has heard other news since it gave its summary.
-pub fn one_answer_is_enough(
-  take log: Log,
-  sender: Log,
-  summary: Summary,
-  office: Log,
-) -> ProofOnly<Bool> {
-  proved require log.covers(summary)
-  proved require log.confirmed.is_prefix_of(office.confirmed)
-  proved require sender.confirmed.is_prefix_of(office.confirmed)
-  proved require if log.role is :office { log.confirmed == office.confirmed }
-  claim result
-
-  log.learn(sender.news_for(summary))
-  proof_only(
-    sender.confirmed.is_prefix_of(log.confirmed)
-      and every request in sender.tentative { log.knows(request.id) },
-  )
-}
-
-// If `b` has confirmed all that `a` has, each of those requests did just the same at both.
-pub proof fn confirmed_steps_agree(a: Node, b: Node) {
-  require a.log.confirmed.is_prefix_of(b.log.confirmed)
-  claim agree_up_to(a.schedule.entries, b.schedule.entries, a.log.confirmed.size)
-
-  same_order_same_steps(a.schedule.entries, b.schedule.entries, a.log.confirmed.size)
-}
-
-// A crash and a restart change nothing that a node shows. It has every booking that it had, whether
-// confirmed or tentative, in the same place and with the same standing.
+// Rule 10. A crash and a restart change nothing that a node shows. It has every booking that it
+// had, whether confirmed or tentative, in the same place and with the same standing.
 pub fn survives_crash(take machine: Machine, ticks: Size) -> ProofOnly<Bool> {
   claim result
 
@@ -387,6 +363,16 @@ pub fn survives_crash(take machine: Machine, ticks: Size) -> ProofOnly<Bool> {
   after = machine.node() else return proof_only(false)
   proof same_log_same_schedule(before, after)
   proof_only(identical(before.log, after.log) and before.schedule.entries == after.schedule.entries)
+}
+
+// The rest are helpers that several of the rules share.
+
+// If `b` has confirmed all that `a` has, each of those requests did just the same at both.
+pub proof fn confirmed_steps_agree(a: Node, b: Node) {
+  require a.log.confirmed.is_prefix_of(b.log.confirmed)
+  claim agree_up_to(a.schedule.entries, b.schedule.entries, a.log.confirmed.size)
+
+  same_order_same_steps(a.schedule.entries, b.schedule.entries, a.log.confirmed.size)
 }
 
 pub proof fn same_log_same_schedule(a: Node, b: Node) {

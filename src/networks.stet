@@ -2,11 +2,12 @@
 // every node sends its summary to each neighbor, who answers with whatever that node lacks. Nothing
 // is acknowledged: if either message is lost, the next tick asks again.
 import random
+import ./errands { Errand, Refusal, adds_request, is_title_of }
 import ./logs { News, Summary, has_id, has_no_repeats }
 import ./machines { Machine }
 import ./nodes { Node, Notice }
 import ./priority { Priority, priorities_over }
-import ./requests { Choices, Request, RequestId, Slot, Wish }
+import ./requests { Request, RequestId }
 import ./soundness {
   are_among, are_in_step, have_grown, hold_only, is_new_at, keep_their_own, official,
   have_prerequisites, have_saved_nothing, leaves_no_gap, sorts_after_prerequisite,
@@ -31,20 +32,7 @@ pub data Faults {
 type Message = ask(Summary) | tell(News)
 data Packet { from: Size, to: Size, message: Message, ticks_left: Size }
 
-pub type Refusal =
-  | desk_is_down
-  | crashed_before_saving
-  | unknown_booking
-  | already_here
-  | accepted_elsewhere
-
-pub type Happening =
-  | notice(Notice)
-  | refused(title: Text, Refusal)
-  | refused_retry(title: Text, Refusal)
-  | refused_to_cancel(title: Text, Refusal)
-  | crashed
-  | restarted
+pub type Happening = notice(Notice) | refused(Errand, Refusal) | crashed | restarted
 
 pub data Event { tick: Int, node: Text, what: Happening }
 
@@ -54,7 +42,7 @@ pub type Network {
   pub readonly machines: List<Machine>,
   pub readonly now: Int = 0,
   pub readonly traffic: Traffic = Traffic {},
-  // All that `book`, `retry` and `cancel` have accepted.
+  // All that `serve` has accepted.
   pub readonly accepted: ProofOnly<List<Request>> = proof_only([]),
   // For each of those, all that its desk had heard of.
   pub readonly priorities: ProofOnly<List<Priority>> = proof_only([]),
@@ -62,7 +50,10 @@ pub type Network {
   rng: random.Rng,
   links: Set<(Size, Size)> = Set(),  // Each link is here in both directions.
   in_flight: List<Packet> = [],
-  ids_by_title: Map<Text, RequestId> = Map(),  // How teachers name each other's bookings.
+  // Every booking that any desk has accepted. This list is all that keeps a title from being
+  // accepted twice, and a real disconnected desk wouldn't have it. It's also how a teacher names
+  // the booking to follow or cancel.
+  ids_by_title: Map<Text, RequestId> = Map(),
   events: List<Event> = [],
 }
   claim @machines.all_distinct(machine => machine.name)
@@ -89,11 +80,11 @@ pub type Network {
   claim every packet in @in_flight { packet.keeps(@priorities, @machines) }
   // No node ever takes back a confirmation or forgets a request.
   claim every method { have_grown(old @machines, @machines) }
-  // Requests only come from `book`, `retry` and `cancel`, and stay accepted.
+  // Requests only come from `serve`, and stay accepted.
   claim every method {
     (old @accepted).is_prefix_of(@accepted) and (old @priorities).is_prefix_of(@priorities)
   }
-  claim every method except [book, retry, try_booking, cancel, try_canceling, take_in] {
+  claim every method except [serve, take_in] {
     @accepted == old @accepted and @priorities == old @priorities
   }
 
@@ -185,125 +176,50 @@ pub fn Network.crash(edit self, at: Size, ticks: Size) {
   @record(at, :crashed)
 }
 
-// A teacher comes to a desk. `after` is the title of the booking that this one has to follow.
-pub fn Network.book(edit self, at: Size, title: Str, choices: Choices, after: Text?) {
-  // Either the teacher is refused, or this one request is accepted, as this desk's own.
+// A teacher comes to a desk.
+pub fn Network.serve(edit self, at: Size, errand: Errand) {
+  // Either the teacher is refused, and no node saves anything, or this one request is accepted, as
+  // this desk's own. Even if it's a retry, it goes behind all that the desk has heard of.
   claim if @accepted == old @accepted {
-    @events.last()?.what is some(:refused(refused, _)) and refused == title
+    @events.last()?.what is some(:refused(refused, _))
+      and refused == errand
+      and have_saved_nothing(old @machines, @machines)
   } else {
-    adds_request(old @accepted, @accepted, title, choices, after)
+    adds_request(old @accepted, @accepted, errand)
       and @accepted.last()?.id.desk.value == @machines[at].name
+      and @puts_newest_behind((old @machines)[at])
   }
 
-  // A desk that's up, and doesn't crash, refuses a new title only if it hasn't heard of the booking
-  // to follow.
-  claim if (old self).can_book(at, title, after) { @accepted != old @accepted }
+  // Nobody is refused without a reason, and having been refused before isn't one.
+  claim if (old self).must_accept(at, errand) { @accepted != old @accepted }
 
-  @try_booking(at, title, choices, after) catch refusal { @record(at, :refused(title, refusal)) }
-}
-
-// A teacher comes to a desk, to ask again for a booking. One that was turned away is taken like any
-// other, and one that wasn't is refused.
-pub fn Network.retry(edit self, at: Size, title: Str, choices: Choices, after: Text?) {
-  // Either the teacher is refused, or this one request is accepted, as this desk's own.
-  claim if @accepted == old @accepted {
-    @events.last()?.what is some(:refused_retry(refused, _)) and refused == title
-  } else {
-    adds_request(old @accepted, @accepted, title, choices, after)
-      and @accepted.last()?.id.desk.value == @machines[at].name
+  node = @machines[at].node() else return @record(at, :refused(errand, :desk_is_down))
+  request = errand.draft(node, @ids_by_title) catch refusal {
+    return @record(at, :refused(errand, refusal))
   }
 
-  // Having been refused before is no reason to refuse it again.
-  claim if (old self).can_book(at, title, after) { @accepted != old @accepted }
-
-  // It earns no priority, either: it goes behind all that the desk has heard of.
-  claim if @accepted != old @accepted { @puts_newest_behind((old @machines)[at]) }
-
-  // A refused retry changes nothing that any node has saved.
-  claim if @accepted == old @accepted { have_saved_nothing(old @machines, @machines) }
-
-  @try_booking(at, title, choices, after) catch refusal {
-    @record(at, :refused_retry(title, refusal))
-  }
-}
-
-fn Network.try_booking(edit self, at: Size, title: Str, choices: Choices, after: Text?) {
-  claim if fails {
-    @accepted == old @accepted
-  } else {
-    adds_request(old @accepted, @accepted, title, choices, after)
-      and @accepted.last()?.id.desk.value == @machines[at].name
-  }
-
-  claim if (old self).can_book(at, title, after) { succeeds }
-  claim if fails {
-    have_saved_nothing(old @machines, @machines)
-  } else {
-    @puts_newest_behind((old @machines)[at])
-  }
-
-  node = @machines[at].node() else fail Refusal.desk_is_down
-  if @ids_by_title.get(title) is some(id) and node.has_heard_of(id) { fail Refusal.already_here }
-
-  var wish = Wish { title, choices }
-  if after is some(other) {
-    wish.after = @ids_by_title.get(other) else fail Refusal.unknown_booking
-  }
-
-  request = node.draft(wish) catch _ { fail Refusal.unknown_booking }
-
-  // The desk would take it, and the teacher would end up with two bookings. Only the teacher knows
-  // that they weren't turned away.
-  if @ids_by_title.has(title) { fail Refusal.accepted_elsewhere }
   if not @take_in(at, News { tentative: [request] }, [request]) {
-    fail Refusal.crashed_before_saving
+    @record(at, :refused(errand, :crashed_before_saving))
   }
 }
 
-// A teacher comes to a desk, to cancel the booking with this title.
-pub fn Network.cancel(edit self, at: Size, title: Str) {
-  // Either the teacher is refused, or this one cancellation is accepted, as this desk's own.
-  claim if @accepted == old @accepted {
-    @events.last()?.what is some(:refused_to_cancel(refused, _)) and refused == title
-  } else {
-    adds_cancellation(old @accepted, @accepted, title)
-      and @accepted.last()?.id.desk.value == @machines[at].name
-  }
-
-  // A desk that's up, and doesn't crash, refuses only if it hasn't heard of the booking.
-  claim if (old self).can_accept(at, Text(title)) { @accepted != old @accepted }
-
-  @try_canceling(at, title) catch refusal { @record(at, :refused_to_cancel(title, refusal)) }
-}
-
-fn Network.try_canceling(edit self, at: Size, title: Str) {
-  claim if fails {
-    @accepted == old @accepted
-  } else {
-    adds_cancellation(old @accepted, @accepted, title)
-      and @accepted.last()?.id.desk.value == @machines[at].name
-  }
-
-  claim if (old self).can_accept(at, Text(title)) { succeeds }
-
-  node = @machines[at].node() else fail Refusal.desk_is_down
-  id = @ids_by_title.get(title) else fail Refusal.unknown_booking
-  request = node.draft_cancellation(id, title) catch _ { fail Refusal.unknown_booking }
-  if not @take_in(at, News { tentative: [request] }, [request]) {
-    fail Refusal.crashed_before_saving
-  }
-}
-
-// `named` is the title of the booking that the request follows or cancels.
-spec fn Network.can_accept(self, at: Size, named: Text?) -> Bool {
+// Whether the desk is up and won't crash, it has heard of any booking to follow or cancel, and no
+// desk has accepted the title that's to be booked.
+spec fn Network.must_accept(self, at: Size, errand: Errand) -> Bool {
   node = @machines.get(at)?.node() else return false
-  @faults.crash == 0
-    and if named is some(other) { @ids_by_title.get(other) is some(id) and node.log.knows(id) }
+  @faults.crash == 0 and match errand {
+    :book(booking) | :retry(booking) => {
+      (if booking.after is some(other) { @is_known_at(node, other) })
+        and every request in @accepted {
+          request.is_cancellation() or request.title() != booking.title
+        }
+    }
+    :cancel(title) => @is_known_at(node, title)
+  }
 }
 
-spec fn Network.can_book(self, at: Size, title: Str, after: Text?) -> Bool {
-  @can_accept(at, after)
-    and every request in @accepted { request.is_cancellation() or request.title() != title }
+spec fn Network.is_known_at(self, node: Node, title: Str) -> Bool {
+  @ids_by_title.get(title) is some(id) and node.log.knows(id)
 }
 
 // Whether each request that the machine has heard of has priority over the last to be accepted.
@@ -311,36 +227,6 @@ spec fn Network.puts_newest_behind(self, machine: Machine) -> Bool {
   newest = @accepted.last() else return false
   every first: RequestId {
     if machine.saved.knows(first) { @priorities.has(Priority { first, second: newest.id }) }
-  }
-}
-
-// Whether `now` has one request more than `before`, and that's the one that the teacher asked for.
-pub spec fn adds_request(
-  before: [Request],
-  now: [Request],
-  title: Str,
-  choices: [Slot],
-  after: Text?,
-) -> Bool {
-  if now.size != before.size + 1 { return false }
-  :book(wish, _) = now[before.size].action else return false
-  wish.title == title and wish.choices == choices and match after {
-    none => wish.after is none
-    some(other) => wish.after is some(id) and is_title_of(other, id, before)
-  }
-}
-
-// Whether `now` has one request more than `before`, and that cancels the booking with this title.
-spec fn adds_cancellation(before: [Request], now: [Request], title: Str) -> Bool {
-  now.size == before.size + 1
-    and now[before.size].action is :cancel(id, named)
-    and named == title
-    and is_title_of(title, id, before)
-}
-
-spec fn is_title_of(title: Str, id: RequestId, requests: [Request]) -> Bool {
-  any request in requests {
-    request.id == id and request.action is :book(wish, _) and wish.title == title
   }
 }
 

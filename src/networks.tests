@@ -1,7 +1,13 @@
+import ./errands { Booking }
 import ./samples { slot }
 
 const north = 1
 const south = 2
+
+const sitting = Booking { title: "sitting", choices: [slot("hall", 9, 10)] }
+const yoga = Booking { title: "yoga", choices: [slot("hall", 9, 10)] }
+const talk = Booking { title: "talk", choices: [slot("hall", 10, 11)], after: "sitting" }
+const tea = Booking { title: "tea", choices: [slot("hall", 10, 11)], after: "yoga" }
 
 fn two_desks() -> Network { Network.new(["north", "south"], 1) }
 
@@ -17,7 +23,7 @@ fn Network.counts(self, at: Size) -> (Int, Int) {
 
 test "a desk that never meets the office gets its confirmation through another" {
   var network = two_desks()
-  network.book(south, "yoga", [slot("hall", 9, 10)], none)
+  network.serve(south, :book(yoga))
   for (a, b) in [(north, south), (north, office), (north, south)] {
     expect network.counts(south) == (0, 1)
     network.link(a, b)
@@ -30,7 +36,7 @@ test "a desk that never meets the office gets its confirmation through another" 
 
 test "nothing crosses a link that's cut or loses everything" (is_cut: Bool) {
   var network = two_desks()
-  network.book(south, "yoga", [slot("hall", 9, 10)], none)
+  network.serve(south, :book(yoga))
   network.link(north, south)
   network.wait(2)
   if is_cut { network.cut(north, south) } else { network.faults.loss = 100 }
@@ -42,7 +48,7 @@ test "requests get through bad links in the end, without healing" (seed: u8) {
   var network = two_desks()
   network.rng = random.new(seed)
   for at in [north, south] {
-    network.book(at, "sitting {at}", [slot("hall", 9, 10)], none)
+    network.serve(at, :book(Booking { ..sitting, title: "sitting {at}" }))
     network.link(at - 1, at)
   }
 
@@ -53,62 +59,61 @@ test "requests get through bad links in the end, without healing" (seed: u8) {
 
 test "a teacher is told why a booking is refused" {
   var network = two_desks()
-  network.book(south, "sitting", [slot("hall", 9, 10)], none)
+  network.serve(south, :book(sitting))
   network.crash(south, 5)
   _ = network.take_events()
-  network.book(south, "yoga", [slot("hall", 9, 10)], none)
-  network.book(north, "talk", [slot("hall", 10, 11)], "sitting")
-  network.book(north, "tea", [slot("hall", 10, 11)], "yoga")
+  network.serve(south, :book(yoga))
+  network.serve(north, :book(talk))
+  network.serve(north, :book(tea))
   expect network.take_events().map(event => event.what) == [
-    :refused("yoga", :desk_is_down),
-    :refused("talk", :unknown_booking),
-    :refused("tea", :unknown_booking),
+    :refused(:book(yoga), :desk_is_down),
+    :refused(:book(talk), :unknown_to_follow),
+    :refused(:book(tea), :unknown_to_follow),
   ]
 }
 
 test "a teacher is told why a cancellation is refused" {
   var network = two_desks()
-  network.book(south, "sitting", [slot("hall", 9, 10)], none)
+  network.serve(south, :book(sitting))
   network.crash(south, 5)
-  network.book(south, "yoga", [slot("hall", 9, 10)], none)
+  network.serve(south, :book(yoga))
   _ = network.take_events()
-  network.cancel(south, "sitting")
-  network.cancel(north, "sitting")
-  network.cancel(north, "yoga")
+  network.serve(south, :cancel("sitting"))
+  network.serve(north, :cancel("sitting"))
+  network.serve(north, :cancel("yoga"))
   expect network.take_events().map(event => event.what) == [
-    :refused_to_cancel("sitting", :desk_is_down),
-    :refused_to_cancel("sitting", :unknown_booking),
-    :refused_to_cancel("yoga", :unknown_booking),
+    :refused(:cancel("sitting"), :desk_is_down),
+    :refused(:cancel("sitting"), :unknown_to_cancel),
+    :refused(:cancel("yoga"), :unknown_to_cancel),
   ]
 }
 
 test "a cancellation that meets a crash is either refused or kept" (seed: u8) {
   var network = Network.new(["north", "south"], seed)
-  network.book(south, "sitting", [slot("hall", 9, 10)], none)
+  network.serve(south, :book(sitting))
   network.faults.crash = 100
-  network.cancel(south, "sitting")
+  network.serve(south, :cancel("sitting"))
   is_refused = network.take_events()
-    .any(event => event.what == :refused_to_cancel("sitting", :crashed_before_saving))
+    .any(event => event.what == :refused(:cancel("sitting"), :crashed_before_saving))
   network.heal()
   expect network.counts(north) == (if is_refused { 1 } else { 2 }, 0)
 }
 
 test "a teacher is told why a retry is refused" {
   var network = two_desks()
-  (nine, ten) = ([slot("hall", 9, 10)], [slot("hall", 10, 11)])
-  network.book(south, "sitting", nine, none)
-  network.book(south, "talk", ten, "sitting")
+  network.serve(south, :book(sitting))
+  network.serve(south, :book(talk))
   network.crash(office, 5)
   _ = network.take_events()
-  network.retry(office, "sitting", nine, none)
-  network.retry(south, "sitting", nine, none)
-  network.retry(north, "talk", ten, "sitting")
-  network.retry(north, "sitting", nine, none)
+  network.serve(office, :retry(sitting))
+  network.serve(south, :retry(sitting))
+  network.serve(north, :retry(talk))
+  network.serve(north, :retry(sitting))
   expect network.take_events().map(event => event.what) == [
-    :refused_retry("sitting", :desk_is_down),
-    :refused_retry("sitting", :already_here),
-    :refused_retry("talk", :unknown_booking),
-    :refused_retry("sitting", :accepted_elsewhere),
+    :refused(:retry(sitting), :desk_is_down),
+    :refused(:retry(sitting), :already_here),
+    :refused(:retry(talk), :unknown_to_follow),
+    :refused(:retry(sitting), :accepted_elsewhere),
   ]
 
   expect network.counts(north) == (0, 0) and network.counts(south) == (0, 2)
@@ -116,19 +121,18 @@ test "a teacher is told why a retry is refused" {
 
 test "a booking that meets a crash, and is retried at another desk, is kept just once" {
   var network = Network.new(["north", "south"], each(0..16))
-  nine = [slot("hall", 9, 10)]
   network.faults.crash = 100
-  network.book(south, "sitting", nine, none)
-  was_refused =
-    network.take_events().any(event => event.what == :refused("sitting", :crashed_before_saving))
+  network.serve(south, :book(sitting))
+  was_refused = network.take_events()
+    .any(event => event.what == :refused(:book(sitting), :crashed_before_saving))
 
   network.faults.crash = 0
-  network.retry(north, "sitting", nine, none)
+  network.serve(north, :retry(sitting))
   [answer] = network.take_events() else panic("a retry gets one answer")
   if was_refused {
     expect answer.what is :notice(:accepted(_))
   } else {
-    expect answer.what == :refused_retry("sitting", :accepted_elsewhere)
+    expect answer.what == :refused(:retry(sitting), :accepted_elsewhere)
   }
 
   network.heal()

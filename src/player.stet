@@ -1,4 +1,5 @@
 // Plays a script on a simulated network.
+import ./errands { Booking, adds_request }
 import ./networks { Network }
 import ./reports
 import ./scripts { Script, Step }
@@ -21,16 +22,20 @@ fn perform<E>(edit network: Network, script: Script, step: Step, print: fn(Str) 
   // A retry is refused, or else accepted with just what its `book` step gave.
   claim if step is :retry(_, booking) and network.accepted != old network.accepted {
     script.steps.get(booking) is some(:book(_, title, choices, after))
-      and networks.adds_request(old network.accepted, network.accepted, title, choices, after)
+      and adds_request(old network.accepted, network.accepted, :retry(Booking {
+        title,
+        choices,
+        after,
+      }))
   }
 
   match step {
-    :book(at, title, choices, after) => network.book(at, title, choices, after)
+    :book(at, title, choices, after) => network.serve(at, :book(Booking { title, choices, after }))
     :retry(at, booking) => {
       :book(_, title, choices, after) = script.steps[booking] else panic("a retry names a booking")
-      network.retry(at, title, choices, after)
+      network.serve(at, :retry(Booking { title, choices, after }))
     }
-    :cancel(at, title) => network.cancel(at, title)
+    :cancel(at, title) => network.serve(at, :cancel(title))
     :link(a, b) => network.link(a, b)
     :cut(a, b) => network.cut(a, b)
     :crash(at, ticks) => network.crash(at, ticks)

@@ -1,8 +1,9 @@
 // Puts events and schedules into words.
 import ./agreement
 import ./entries { Entry, Standing, Turn, rank_of }
+import ./errands { Errand, Refusal }
 import ./histories
-import ./networks { Event, Network, Refusal }
+import ./networks { Event, Network }
 import ./nodes { Node, Notice }
 import ./placing { Obstacle }
 import ./requests { Request }
@@ -11,11 +12,7 @@ import ./slot_text
 pub fn event_line(event: Event) -> Text {
   what = match event.what {
     :notice(notice) => notice_text(notice)
-    :refused(title, refusal) => "{title} is refused: {refusal_text(refusal)}"
-    :refused_retry(title, refusal) => "retry {title} is refused: {refusal_text(refusal)}"
-    :refused_to_cancel(title, :unknown_booking) =>
-      "cancel {title} is refused: the desk hasn't heard of it"
-    :refused_to_cancel(title, refusal) => "cancel {title} is refused: {refusal_text(refusal)}"
+    :refused(errand, refusal) => "{errand_text(errand)} is refused: {refusal_text(refusal)}"
     :crashed => "crashes"
     :restarted => "restarts"
   }
@@ -23,12 +20,21 @@ pub fn event_line(event: Event) -> Text {
   "tick {event.tick}  {event.node}: {what}\n"
 }
 
+fn errand_text(errand: Errand) -> Text {
+  match errand {
+    :book(booking) => booking.title
+    :retry(booking) => "retry {booking.title}"
+    :cancel(title) => "cancel {title}"
+  }
+}
+
 table refusal_text(refusal: Refusal) -> Str {
   :desk_is_down          => "the desk is down"
-  :crashed_before_saving => "the desk crashed before saving it"
-  :unknown_booking       => "the desk hasn't heard of the booking that it follows"
   :already_here          => "the desk already has it"
+  :unknown_to_follow     => "the desk hasn't heard of the booking that it follows"
+  :unknown_to_cancel     => "the desk hasn't heard of it"
   :accepted_elsewhere    => "another desk has already accepted it"
+  :crashed_before_saving => "the desk crashed before saving it"
 }
 
 fn notice_text(notice: Notice) -> Text {

@@ -2,11 +2,12 @@
 // only at what a teacher could see: each desk's schedule, the notices, and the words for both.
 import random
 import ./entries { Entry, Standing }
+import ./errands { Booking, Errand, Refusal }
 import ./model { Row }
-import ./networks { Faults, Network, Refusal }
+import ./networks { Faults, Network }
 import ./nodes { Node, Notice }
 import ./reports
-import ./requests { Choices, Request, RequestId, Slot, Wish }
+import ./requests { Request, RequestId, Slot, Wish }
 import ./samples { SmallWish, any_wish, first_offer, wish_of }
 import ./slot_text
 
@@ -25,15 +26,12 @@ type Step =
   | faults(loss: Chance, duplicate: Chance, delay: Ticks, crash: Chance)
   | wait(Ticks)
 
-// What a teacher came for. A booking's title is its own, but several may cancel the same one.
-data Errand { node: Text, title: Text, wish: Wish? }
-
-// What a `book` line says.
-data Booking { title: Text, choices: Choices, after: Text? }
+// A teacher who has come to a desk. `wish` is what the desk has to make of a booking.
+data Visit { node: Text, errand: Errand, wish: Wish? }
 
 type Witness {
   network: Network,
-  unanswered: List<Errand> = [],  // Those that have been neither refused nor accepted.
+  unanswered: List<Visit> = [],  // Those that have been neither refused nor accepted.
   refusal: Refusal? = none,  // The last errand's, if it was refused.
   asked: List<Booking> = [],  // Every booking that's been asked for, even if it was refused.
   retried: Map<Text, Set<RequestId>> = Map(),  // For each retry that was taken, what its desk had.
@@ -74,9 +72,7 @@ fn Witness.perform(edit self, step: Step) {
     :retry(at, pick) => if @asked.size > 0 { @retry(at, @picked(pick)) }
     :cancel(at, pick) => if @asked.size > 0 {
       title = @picked(pick).title
-      excuse = @excuse(at, title)
-      @network.cancel(at, title)
-      @await_answer(at, title, none, excuse)
+      @visit(at, :cancel(title), none)
     }
     :link(a, b) => if a != b { @network.link(a, b) }
     :cut(a, b) => @network.cut(a, b)
@@ -106,16 +102,12 @@ fn Witness.wish_for(self, booking: Booking) -> Wish {
 
 fn Witness.book(edit self, at: Place, booking: Booking) {
   @asked.push(booking)
-  excuse = @excuse(at, booking.after)
-  @network.book(at, booking.title, booking.choices, booking.after)
-  @await_answer(at, booking.title, @wish_for(booking), excuse)
+  @visit(at, :book(booking), @wish_for(booking))
 }
 
 fn Witness.retry(edit self, at: Place, booking: Booking) {
-  excuse = @excuse_for_retry(at, booking)
   before = @schedules()
-  @network.retry(at, booking.title, booking.choices, booking.after)
-  @await_answer(at, booking.title, @wish_for(booking), excuse)
+  @visit(at, :retry(booking), @wish_for(booking))
   if @refusal is some(refusal) {
     @verbs.increment(refusal.name)
     for node, entries in @schedules() { expect entries == before[node] }
@@ -135,28 +127,38 @@ fn Witness.schedules(self) -> Map<Int, List<Entry>> {
   found
 }
 
-fn Witness.excuse_for_retry(self, at: Place, booking: Booking) -> Refusal? {
+// Why this desk has to refuse the errand, if it has to.
+fn Witness.excuse(self, at: Place, errand: Errand) -> Refusal? {
   node = @network.machines[at].node() else return :desk_is_down
-  title = booking.title
-  if node.schedule.entries.any(entry => entry.request.title() == title) { return :already_here }
-  if @excuse(at, booking.after) is some(excuse) { return excuse }
+  booking = match errand {
+    :book(asked) | :retry(asked) => asked
+    :cancel(title) => return if has_row(node, title) { none } else { :unknown_to_cancel }
+  }
+
+  if has_row(node, booking.title) { return :already_here }
+  if booking.after is some(other) and not has_row(node, other) { return :unknown_to_follow }
 
   // A teacher who is still waiting for an answer wasn't turned away.
-  is_accepted = @accepted.any(request => request.title() == title)
-    or @unanswered.any(errand => errand.title == title)
+  is_accepted = @accepted.any(request => request.title() == booking.title)
+    or @unanswered.any(visit => title_of(visit.errand) == booking.title)
   if is_accepted { :accepted_elsewhere } else { none }
 }
 
-// Why this desk has to refuse a request that follows or cancels `named`, if it has to.
-fn Witness.excuse(self, at: Place, named: Text?) -> Refusal? {
-  node = @network.machines[at].node() else return :desk_is_down
-  title = try named
-  if node.schedule.entries.any(entry => entry.request.title() == title) { return none }
-  :unknown_booking
+fn has_row(node: Node, title: Str) -> Bool {
+  node.schedule.entries.any(entry => entry.request.title() == title)
 }
 
-fn Witness.await_answer(edit self, at: Place, title: Str, wish: Wish?, excuse: Refusal?) {
-  @unanswered.push(Errand { node: @network.machines[at].name, title, wish })
+fn title_of(errand: Errand) -> Str {
+  match errand {
+    :book(booking) | :retry(booking) => booking.title
+    :cancel(title) => title
+  }
+}
+
+fn Witness.visit(edit self, at: Place, errand: Errand, wish: Wish?) {
+  excuse = @excuse(at, errand)
+  @network.serve(at, errand)
+  @unanswered.push(Visit { node: @network.machines[at].name, errand, wish })
   @refusal = none
   @read_notices()
   match @refusal {
@@ -166,21 +168,22 @@ fn Witness.await_answer(edit self, at: Place, title: Str, wish: Wish?, excuse: R
   }
 }
 
-// Each errand is answered once, and by its own desk.
-fn Witness.answer(edit self, errand: Errand) {
-  _ = @unanswered.remove(@unanswered.find(errand) else panic("nobody is waiting for this answer"))
+// Each visit is answered once, and by its own desk.
+fn Witness.answer(edit self, node: Str, title: Str, wish: Wish?) {
+  at = @unanswered.find_where(visit => {
+    visit.node == node and title_of(visit.errand) == title and visit.wish == wish
+  })
+
+  _ = @unanswered.remove(at else panic("nobody is waiting for this answer"))
 }
 
 fn Witness.read_notices(edit self) {
   for event in @network.take_events() {
     match event.what {
       :notice(notice) => @read_notice(event.node, notice, reports.event_line(event))
-      :refused(title, refusal)
-          | :refused_retry(title, refusal)
-          | :refused_to_cancel(title, refusal) => {
-        errand = @unanswered.pop() else panic("nobody is waiting for this answer")
-        expect errand.node == event.node and errand.title == title
-        expect (errand.wish is none) == (event.what is :refused_to_cancel(_, _))
+      :refused(errand, refusal) => {
+        visit = @unanswered.pop() else panic("nobody is waiting for this answer")
+        expect visit.node == event.node and visit.errand == errand
         @refusal = refusal
       }
       :crashed | :restarted => {}
@@ -207,7 +210,7 @@ fn Witness.read_notice(edit self, node: Str, notice: Notice, line: Str) {
       expect not @told.has(request.id)
       expect line.ends_with(": {subject} is accepted: {words(standing)}\n")
       wish = if request.is_cancellation() { none } else { some(wish_of(request)) }
-      @answer(Errand { node, title: request.title(), wish })
+      @answer(node, request.title(), wish)
       if wish is not none { expect entry.slot() == first_offer(request) }
       @accepted.push(request)
     }
@@ -502,5 +505,7 @@ test "the rules hold through long, busy runs with retries" {
   set_time_limit(120s)
   verbs = busy_runs(canceling: 0.1, retrying: 0.6)
   expect verbs["retried"] > 200
-  for refusal in Refusal.all { expect verbs[refusal.name] > 20 }
+  for refusal in Refusal.all {
+    if refusal is not :unknown_to_cancel { expect verbs[refusal.name] > 20 }
+  }
 }

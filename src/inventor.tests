@@ -25,7 +25,7 @@ test "an invented script has what was asked for, and plays to an agreed end" (
 ) {
   script = scripts.parse(invented(desks, count, canceling, faults, seed))
   expect script.desks.size == desks and script.steps[0] == :faults(faults)
-  expect script.steps.count(step => step is :book(_, _, _, _)) == count
+  expect script.steps.count(step => step is :book(_, _)) == count
 
   var last_view = ""
   player.play(script, seed, piece => {

@@ -1,5 +1,5 @@
 // Plays a script on a simulated network.
-import ./errands { Booking, adds_request }
+import ./errands { adds_request }
 import ./networks { Network }
 import ./reports
 import ./scripts { Script, Step }
@@ -20,20 +20,16 @@ fn perform<E>(edit network: Network, script: Script, step: Step, print: fn(Str) 
   claim network.comes_after(old network)
 
   // A retry is refused, or else accepted with just what its `book` step gave.
-  claim if step is :retry(_, booking) and network.accepted != old network.accepted {
-    script.steps.get(booking) is some(:book(_, title, choices, after))
-      and adds_request(old network.accepted, network.accepted, :retry(Booking {
-        title,
-        choices,
-        after,
-      }))
+  claim if step is :retry(_, position) and network.accepted != old network.accepted {
+    script.steps.get(position) is some(:book(_, booking))
+      and adds_request(old network.accepted, network.accepted, :retry(booking))
   }
 
   match step {
-    :book(at, title, choices, after) => network.serve(at, :book(Booking { title, choices, after }))
-    :retry(at, booking) => {
-      :book(_, title, choices, after) = script.steps[booking] else panic("a retry names a booking")
-      network.serve(at, :retry(Booking { title, choices, after }))
+    :book(at, booking) => network.serve(at, :book(booking))
+    :retry(at, position) => {
+      :book(_, booking) = script.steps[position] else panic("a retry names a booking")
+      network.serve(at, :retry(booking))
     }
     :cancel(at, title) => network.serve(at, :cancel(title))
     :link(a, b) => network.link(a, b)

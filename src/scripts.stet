@@ -1,13 +1,14 @@
 // Reads a script, which says what teachers ask for and what happens to the network. README.md has
 // the format. The whole script is checked before any of it is played.
 import unicode
+import ./errands { Booking }
 import ./networks { Faults, Percent }
-import ./requests { Choices, Slot }
+import ./requests { Slot }
 import ./slot_text
 
 // Nodes are numbered as they are in a Network: the office, and then the desks.
 pub type Step =
-  | book(at: Size, title: Text, choices: Choices, after: Text?)
+  | book(at: Size, Booking)
   | retry(at: Size, booking: Size)  // `booking` is the position of a `book` step.
   | cancel(at: Size, title: Text)
   | link(Size, Size)
@@ -24,12 +25,12 @@ pub type Script { pub readonly desks: List<Text>, pub readonly steps: List<Step>
 
 spec fn retries_name_bookings(steps: [Step]) -> Bool {
   every at, step in steps {
-    if step is :retry(_, booking) { booking < at and steps[booking] is :book(_, _, _, _) }
+    if step is :retry(_, booking) { booking < at and steps[booking] is :book(_, _) }
   }
 }
 
 spec fn books(steps: [Step], position: Int, title: Str) -> Bool {
-  steps.get(position) is some(:book(_, booked, _, _)) and booked == title
+  steps.get(position) is some(:book(_, booking)) and booking.title == title
 }
 
 pub data BadLine { number: Int, message: Text }
@@ -65,7 +66,7 @@ type Reader {
   // Each title leads to the one step that books it.
   claim every title, position in @bookings { books(@steps, position, title) }
   claim every position, step in @steps {
-    if step is :book(_, title, _, _) { @bookings.get(title) == position }
+    if step is :book(_, booking) { @bookings.get(booking.title) == position }
   }
 
 pub fn parse(text: Str) -> Script {
@@ -168,7 +169,8 @@ fn Reader.step(self, command: Command, words: [Str], choices: Str) -> Step {
 fn Reader.booking(self, at: Str, title: Str, choices: Str, after: Text?) -> Step {
   check_new_name(title, @bookings.has(title))
   if after is some(other) { _ = @find_booking(other) }
-  :book(@node(at), title, choices.split(',').map(choice => @slot(choice)), after)
+  node = @node(at)
+  :book(node, Booking { title, choices: choices.split(',').map(choice => @slot(choice)), after })
 }
 
 fn Reader.find_booking(self, title: Str) -> Size {

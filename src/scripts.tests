@@ -25,8 +25,8 @@ test "every command is read" {
   script = parse(every_command)
   expect script.desks == ["north", "south"]
   expect script.steps == [
-    :book(1, "sitting", [first], none),
-    :book(0, "talk", [second, first], "sitting"),
+    :book(1, Booking { title: "sitting", choices: [first] }),
+    :book(0, Booking { title: "talk", choices: [second, first], after: "sitting" }),
     :cancel(2, "sitting"),
     :retry(2, 1),
     :link(1, 2),

@@ -7,10 +7,10 @@ import ./logs { Log, Summary, has_id, has_no_repeats, has_prerequisites_first }
 import ./machines { Machine }
 import ./networks { Network }
 import ./nodes { Node, Notice }
-import ./priority { Priority }
+import ./priority { Priority, each_order_keeps }
 import ./requests { Request, RequestId }
 import ./schedules { is_behind }
-import ./soundness { official }
+import ./soundness { are_among, official }
 import ./steps { agree_up_to }
 
 pub proof fn time_adds_up(first: Network, second: Network, third: Network) {
@@ -23,14 +23,21 @@ pub proof fn prerequisites_come_first(network: Network, at: Size, node: Node) {
   require network.runs(at, node)
   claim node.lists_prerequisites_first()
 
-  log = node.log
-  order = log.confirmed + log.tentative
-  prove has_prerequisites_first(log.confirmed)
+  prerequisites_are_saved_first(network, at)
+}
 
-  // A tentative request's prerequisite is known here, and is confirmed or has a smaller id.
-  prove every row in log.confirmed.size..order.size {
-    if order[row].prerequisite() is some(id) { has_id(order[..row], id) }
+// Rule 3. That's so of what each machine has saved, even while it's down.
+pub proof fn prerequisites_are_saved_first(network: Network, at: Size) {
+  require at < network.machines.size
+
+  spec order = network.machines[at].saved.confirmed + network.machines[at].saved.tentative
+  claim has_prerequisites_first(order)
+
+  prove every pair in network.priorities { pair.is_kept_in(order) } by {
+    each_order_keeps(pair, network.machines, at)
   }
+
+  prove are_among(order, network.accepted)
 }
 
 // Rule 4. A place that a node has confirmed never moves there, and is lost only to a cancellation
@@ -277,10 +284,7 @@ pub proof fn priority_is_kept(
     }
   }
 
-  log = node.log
-  prove priority.is_kept_by(now.machines)
-  prove priority.is_kept_in(log.confirmed)
-  prove priority.is_kept_in(log.confirmed + log.tentative)
+  each_order_keeps(priority, now.machines, at)
 }
 
 // Rule 9. If node `a` tells a teacher that their booking can never be placed, no node `b` confirms

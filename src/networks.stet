@@ -6,11 +6,11 @@ import ./errands { Errand, Refusal, adds_request, is_title_of }
 import ./logs { News, Summary, has_id, has_no_repeats }
 import ./machines { Machine }
 import ./nodes { Node, Notice }
-import ./priority { Priority, priorities_over }
+import ./priority { Priority, cover_prerequisites, priorities_over }
 import ./requests { Request, RequestId }
 import ./soundness {
   are_among, are_in_step, have_grown, hold_only, is_new_at, keep_their_own, official,
-  have_prerequisites, have_saved_nothing, leaves_no_gap, sorts_after_prerequisite,
+  have_saved_nothing,
 }
 
 // Nodes are numbered by their position in `Network.machines`.
@@ -68,16 +68,13 @@ pub type Network {
   claim every request in @accepted {
     request.is_cancellation() or @ids_by_title.get(request.title()) == request.id
   }
-  // A request never reaches a node ahead of the one that it follows or cancels, or is run before
-  // it.
-  claim have_prerequisites(@machines)
-  claim every request in @accepted { sorts_after_prerequisite(request) }
-  claim every packet in @in_flight { packet.is_sound(@machines, @accepted) }
-  // Nor does it ever go ahead of any other that its desk had heard of.
+  // A request never reaches a node, or is run, ahead of one that its desk had heard of. Those
+  // include the booking that it follows or cancels.
   claim every pair in @priorities {
     pair.is_kept_by(@machines) and has_id(@accepted, pair.second)
   }
-  claim every packet in @in_flight { packet.keeps(@priorities, @machines) }
+  claim cover_prerequisites(@priorities, @accepted)
+  claim every packet in @in_flight { packet.is_sound(@machines, @accepted, @priorities) }
   // No node ever takes back a confirmation or forgets a request.
   claim every method { have_grown(old @machines, @machines) }
   // Requests only come from `serve`, and stay accepted.
@@ -89,50 +86,49 @@ pub type Network {
   }
 
 // However late a message arrives, it says nothing that isn't so.
-spec fn Packet.is_sound(self, machines: [Machine], accepted: [Request]) -> Bool {
+spec fn Packet.is_sound(
+  self,
+  machines: [Machine],
+  accepted: [Request],
+  priorities: [Priority],
+) -> Bool {
   match @message {
     :ask(summary) => @from < machines.size and machines[@from].saved.covers(summary)
-    :tell(news) => news.agrees_with(official(machines))
-      and are_among(news.tentative, accepted)
-      and @to < machines.size
-      and leaves_no_gap(news, machines[@to].saved)
+    :tell(news) => can_take_in(machines, @to, news, accepted, priorities)
   }
 }
 
-spec fn Packet.keeps(self, priorities: [Priority], machines: [Machine]) -> Bool {
-  if @message is :tell(news) {
-    @to < machines.size
-      and every pair in priorities { pair.travels_with(news, machines[@to].saved) }
-  }
-}
-
-// `added` has the priorities over a request that's too new to be in any of the packets.
-proof fn packets_still_keep(
-  packets: [Packet],
-  priorities: [Priority],
-  added: [Priority],
-  before: [Machine],
-  accepted: [Request],
+// Whether the news is true, and joins on to what the machine at `at` has saved. It leaves no gap in
+// the office's order, and brings no request ahead of one that has priority.
+spec fn can_take_in(
   machines: [Machine],
-) {
-  require have_grown(before, machines), every pair in added { not has_id(accepted, pair.second) }
-  require every packet in packets {
-    packet.is_sound(before, accepted) and packet.keeps(priorities, before)
-  }
-
-  claim every packet in packets { packet.keeps(priorities + added, machines) }
+  at: Size,
+  news: News,
+  accepted: [Request],
+  priorities: [Priority],
+) -> Bool {
+  at < machines.size
+    and news.agrees_with(official(machines))
+    and are_among(news.tentative, accepted)
+    and news.from <= machines[at].saved.confirmed.size
+    and every pair in priorities { pair.travels_with(news, machines[at].saved) }
 }
 
+// `made` has any requests that have been accepted since, and `added` the priorities over them.
 proof fn packets_stay_sound(
   packets: [Packet],
   before: [Machine],
-  accepted_before: [Request],
   machines: [Machine],
   accepted: [Request],
+  made: [Request],
+  priorities: [Priority],
+  added: [Priority],
 ) {
-  require have_grown(before, machines), accepted_before.is_prefix_of(accepted)
-  require every packet in packets { packet.is_sound(before, accepted_before) }
-  claim every packet in packets { packet.is_sound(machines, accepted) }
+  require have_grown(before, machines), every pair in added { not has_id(accepted, pair.second) }
+  require every packet in packets { packet.is_sound(before, accepted, priorities) }
+  claim every packet in packets {
+    packet.is_sound(machines, accepted + made, priorities + added)
+  }
 }
 
 // Whether this is the node that's now running on that machine.
@@ -240,9 +236,7 @@ fn Network.take_in(edit self, at: Size, take news: News, made: [Request]) -> Boo
       and (request.is_cancellation() or not @ids_by_title.has(request.title()))
   }
 
-  proved require news.agrees_with(official(@machines)) and leaves_no_gap(news, @machines[at].saved)
-  proved require are_among(news.tentative, @accepted + made)
-  proved require every pair in @priorities { pair.travels_with(news, @machines[at].saved) }
+  proved require can_take_in(@machines, at, news, @accepted + made, @priorities)
 
   spec added = priorities_over(made, (old @machines)[at].saved)
   claim @priorities == if result { old @priorities + added } else { old @priorities }
@@ -259,16 +253,13 @@ fn Network.take_in(edit self, at: Size, take news: News, made: [Request]) -> Boo
     spec before = @machines
     spec heard = news
     @machines[at].save(news)
-    proof soundness.saving_keeps_prerequisites(before, at, heard, @machines)
     proof priority.saving_keeps(@priorities + added, before, at, heard, @machines)
-    proof packets_still_keep(@in_flight, @priorities, added, before, @accepted, @machines)
+    proof packets_stay_sound(@in_flight, before, @machines, @accepted, made, @priorities, added)
     @priorities = proof_only(@priorities + added)
     @accepted = proof_only(@accepted + made)
     if made is [request] and not request.is_cancellation() {
       @ids_by_title[request.title()] = request.id
     }
-
-    proof packets_stay_sound(@in_flight, before, old @accepted, @machines, @accepted)
   }
 
   if crashes {
@@ -288,14 +279,12 @@ pub fn Network.tick(edit self) {
 
   packets = replace(edit @in_flight, [])
   for packet in packets {
-    invariant every waiting in packets { waiting.is_sound(@machines, @accepted) }
-    invariant every waiting in packets { waiting.keeps(@priorities, @machines) }
+    invariant every waiting in packets { waiting.is_sound(@machines, @accepted, @priorities) }
 
     if packet.ticks_left == 0 {
       spec before = @machines
       @deliver(packet)
-      proof packets_stay_sound(packets, before, @accepted, @machines, @accepted)
-      proof packets_still_keep(packets, @priorities, [], before, @accepted, @machines)
+      proof packets_stay_sound(packets, before, @machines, @accepted, [], @priorities, [])
     } else {
       @in_flight.push(Packet { ..packet, ticks_left: packet.ticks_left - 1 })
     }
@@ -338,8 +327,9 @@ fn Network.is_settled(self) -> Bool {
 }
 
 fn Network.send(edit self, from: Size, to: Size, message: Message) {
-  proved require Packet { from, to, message, ticks_left: 0 }.is_sound(@machines, @accepted)
-  proved require Packet { from, to, message, ticks_left: 0 }.keeps(@priorities, @machines)
+  proved require Packet { from, to, message, ticks_left: 0 }.is_sound(
+    @machines, @accepted, @priorities,
+  )
   claim @in_flight.last() is some(sent)
     and sent.from == from
     and sent.to == to
@@ -354,7 +344,7 @@ fn Network.send(edit self, from: Size, to: Size, message: Message) {
 }
 
 fn Network.deliver(edit self, packet: Packet) {
-  proved require packet.is_sound(@machines, @accepted), packet.keeps(@priorities, @machines)
+  proved require packet.is_sound(@machines, @accepted, @priorities)
 
   // Unless there's a fault, a node answers in full, and takes in the whole of an answer.
   claim if (old self).must_deliver(packet) {
@@ -369,13 +359,6 @@ fn Network.deliver(edit self, packet: Packet) {
     match packet.message {
       :ask(summary) => {
         news = node.log.news_for(summary)
-        proof soundness.answer_leaves_no_gap(
-          news,
-          node.log,
-          @machines[packet.from].saved,
-          summary,
-          official(@machines),
-        )
         proof priority.answer_keeps(
           @priorities,
           news,

@@ -1,9 +1,10 @@
-// Why a request never goes ahead of one that its desk had heard of. `Network` claims this of its
-// machines and messages, and agreement.stet draws rule 8 in NOTES.md from it. Nothing here is run.
+// Why a request never goes ahead of one that its desk had heard of. That's rule 8 in NOTES.md. Part
+// of rule 3 is a case of it, since a desk has always heard of the booking that a request follows or
+// cancels. `Network` claims this of its machines and messages. Nothing here is run.
 import ./logs { Log, News, Summary, has_id }
 import ./machines { Machine }
 import ./requests { Request, RequestId }
-import ./soundness { are_in_step, official }
+import ./soundness { are_in_step, have_grown, official }
 
 // The desk that accepted `second` had already heard of `first`.
 pub data Priority { first: RequestId, second: RequestId }
@@ -19,6 +20,15 @@ pub spec fn priorities_over(made: [Request], log: Log) -> [Priority] {
 
   [request] = made else return []
   (log.confirmed + log.tentative).map(known => Priority { first: known.id, second: request.id })
+}
+
+// Whether the booking that each request follows or cancels has priority over that request.
+pub spec fn cover_prerequisites(priorities: [Priority], requests: [Request]) -> Bool {
+  every request in requests {
+    if request.prerequisite() is some(first) {
+      priorities.has(Priority { first, second: request.id })
+    }
+  }
 }
 
 // Whether the second request comes after the first, if it's in this order at all.
@@ -47,6 +57,7 @@ pub spec fn Priority.travels_with(self, news: News, log: Log) -> Bool {
   }
 }
 
+// `order` is the office's.
 pub proof fn answer_keeps(
   priorities: [Priority],
   news: News,
@@ -78,12 +89,14 @@ pub proof fn saving_keeps(
 ) {
   require 0 <= at < before.size and after.size == before.size
   require every other in 0..before.size { other == at or identical(after[other], before[other]) }
-  require after[at].saved.results_from(before[at].saved, news), are_in_step(before)
+  require after[at].name == before[at].name, after[at].saved.results_from(before[at].saved, news)
+  require are_in_step(before)
   require news.agrees_with(official(before)), news.from <= before[at].saved.confirmed.size
   require every priority in priorities {
     priority.is_kept_by(before) and priority.travels_with(news, before[at].saved)
   }
 
+  claim have_grown(before, after)
   claim every priority in priorities { priority.is_kept_by(after) }
 
   prove every priority in priorities { priority.is_kept_by(after) } by {
@@ -101,4 +114,14 @@ proof fn learning_keeps(priority: Priority, before: Log, news: News, after: Log,
   require priority.is_known_to(before), priority.travels_with(news, before)
   claim priority.is_known_to(after)
   claim if before.role is :office { priority.is_kept_in(after.confirmed) }
+}
+
+// A node runs its confirmed requests and then its tentative ones, and that order keeps it too.
+pub proof fn each_order_keeps(priority: Priority, machines: [Machine], at: Size) {
+  require are_in_step(machines), priority.is_kept_by(machines), at < machines.size
+
+  spec log = machines[at].saved
+  claim priority.is_kept_in(log.confirmed + log.tentative)
+
+  prove priority.is_kept_in(log.confirmed)
 }

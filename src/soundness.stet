@@ -1,10 +1,7 @@
-// What always holds of the machines of a network and the messages between them, and why a save
-// keeps it so. `Network` claims these, and agreement.stet draws the rules in NOTES.md from them.
-// They're about what each machine has saved, so they cover those that are down. Nothing here is
-// run.
-import ./logs {
-  Log, News, Summary, has_id, has_no_repeats, has_prerequisites_first, is_in_common_order,
-}
+// What always holds of the machines of a network. `Network` claims these, and agreement.stet draws
+// the rules in NOTES.md from them. They're about what each machine has saved, so they cover those
+// that are down. Nothing here is run.
+import ./logs { has_no_repeats }
 import ./machines { Machine }
 import ./requests { Request, RequestId }
 
@@ -57,37 +54,10 @@ pub spec fn keep_their_own(machines: [Machine], accepted: [Request]) -> Bool {
 pub spec fn is_new_at(machine: Machine, request: Request) -> Bool {
   request.id.desk.value == machine.name
     and not machine.saved.knows(request.id)
-    and sorts_after_prerequisite(request)
+    and (if request.prerequisite() is some(id) { machine.saved.knows(id) })
     and every id: RequestId {
       if machine.saved.knows(id) { id < request.id }
     }
-}
-
-pub spec fn sorts_after_prerequisite(request: Request) -> Bool {
-  if request.prerequisite() is some(id) { id < request.id }
-}
-
-// Whether no machine has a request without the one that it follows or cancels. The office's order
-// covers the confirmed ones.
-pub spec fn have_prerequisites(machines: [Machine]) -> Bool {
-  has_prerequisites_first(official(machines))
-    and every machine in machines { knows_prerequisites(machine.saved) }
-}
-
-pub spec fn knows_prerequisites(log: Log) -> Bool {
-  every request in log.tentative {
-    if request.prerequisite() is some(id) { log.knows(id) }
-  }
-}
-
-// Whether the news joins on to what the log has. It leaves no gap in the office's order, and any
-// request that it needs and doesn't bring is already there.
-pub spec fn leaves_no_gap(news: News, log: Log) -> Bool {
-  news.from <= log.confirmed.size and every request in news.tentative {
-    if request.prerequisite() is some(id) {
-      log.knows(id) or has_id(news.confirmed, id) or has_id(news.tentative, id)
-    }
-  }
 }
 
 pub spec fn are_settled(machines: [Machine]) -> Bool {
@@ -105,52 +75,4 @@ pub proof fn settled_is_complete(machines: [Machine], accepted: [Request]) {
   claim every machine in machines { are_among(accepted, machine.saved.confirmed) }
 
   prove are_among(accepted, official(machines))
-}
-
-// An answer has whatever its requests follow or cancel, unless the summary shows that the asker has
-// that.
-pub proof fn answer_leaves_no_gap(
-  news: News,
-  sender: Log,
-  asker: Log,
-  summary: Summary,
-  order: [Request],
-) {
-  require sender.confirmed.is_prefix_of(order), asker.confirmed.is_prefix_of(order)
-  require knows_prerequisites(sender), asker.covers(summary)
-  require news.answers(summary, sender)
-  claim leaves_no_gap(news, asker)
-
-  // All that the sender knows of is in the answer, or else the asker has it.
-  prove every id: RequestId {
-    if sender.knows(id) {
-      asker.knows(id) or has_id(news.confirmed, id) or has_id(news.tentative, id)
-    }
-  }
-}
-
-// `after` is the machines once the one at `at` has saved the news.
-pub proof fn saving_keeps_prerequisites(before: [Machine], at: Int, news: News, after: [Machine]) {
-  require 0 <= at < before.size and after.size == before.size
-  require every other in 0..before.size { other == at or identical(after[other], before[other]) }
-  require after[at].name == before[at].name, after[at].saved.results_from(before[at].saved, news)
-  require are_in_step(before), have_prerequisites(before)
-  require news.agrees_with(official(before)), leaves_no_gap(news, before[at].saved)
-  require every request in news.tentative { sorts_after_prerequisite(request) }
-  claim have_grown(before, after), have_prerequisites(after)
-
-  learning_keeps_prerequisites(before[at].saved, news, after[at].saved, official(before))
-}
-
-// The office confirms what arrives together in the order of its ids, which puts a sitting before
-// its talk. `order` is the office's, before the news.
-proof fn learning_keeps_prerequisites(before: Log, news: News, after: Log, order: [Request]) {
-  require after.results_from(before, news), leaves_no_gap(news, before), knows_prerequisites(before)
-  require before.confirmed.is_prefix_of(order),
-    news.agrees_with(order),
-    has_prerequisites_first(order)
-  require if before.role is :office { before.confirmed == order }
-  require every request in news.tentative { sorts_after_prerequisite(request) }
-  claim knows_prerequisites(after)
-  claim if before.role is :office { has_prerequisites_first(after.confirmed) }
 }

@@ -29,6 +29,9 @@ pub data Faults {
   crash: Percent = 0,      // The chance that a machine crashes just before or after a save.
 }
 
+// Whether a machine crashes as it saves something.
+type Luck = no_crash | crash_before | crash_after
+
 type Message = ask(Summary) | tell(News)
 data Packet { from: Size, to: Size, message: Message, ticks_left: Size }
 
@@ -81,7 +84,7 @@ pub type Network {
   claim every method {
     (old @accepted).is_prefix_of(@accepted) and (old @priorities).is_prefix_of(@priorities)
   }
-  claim every method except [serve, take_in] {
+  claim every method except [serve, accept] {
     @accepted == old @accepted and @priorities == old @priorities
   }
 
@@ -114,20 +117,32 @@ spec fn can_take_in(
     and every pair in priorities { pair.travels_with(news, machines[at].saved) }
 }
 
-// `made` has any requests that have been accepted since, and `added` the priorities over them.
 proof fn packets_stay_sound(
   packets: [Packet],
   before: [Machine],
+  after: [Machine],
+  accepted: [Request],
+  priorities: [Priority],
+) {
+  require have_grown(before, after)
+  require every packet in packets { packet.is_sound(before, accepted, priorities) }
+  claim every packet in packets { packet.is_sound(after, accepted, priorities) }
+}
+
+// A request that's just been accepted is too new to be in any packet. `added` has the priorities
+// over it.
+proof fn accepting_leaves_packets_sound(
+  packets: [Packet],
   machines: [Machine],
   accepted: [Request],
-  made: [Request],
   priorities: [Priority],
+  request: Request,
   added: [Priority],
 ) {
-  require have_grown(before, machines), every pair in added { not has_id(accepted, pair.second) }
-  require every packet in packets { packet.is_sound(before, accepted, priorities) }
+  require not has_id(accepted, request.id), every pair in added { pair.second == request.id }
+  require every packet in packets { packet.is_sound(machines, accepted, priorities) }
   claim every packet in packets {
-    packet.is_sound(machines, accepted + made, priorities + added)
+    packet.is_sound(machines, accepted + [request], priorities + added)
   }
 }
 
@@ -194,9 +209,43 @@ pub fn Network.serve(edit self, at: Size, errand: Errand) {
     return @record(at, :refused(errand, refusal))
   }
 
-  if not @take_in(at, News { tentative: [request] }, [request]) {
-    @record(at, :refused(errand, :crashed_before_saving))
+  if not @accept(at, request) { @record(at, :refused(errand, :crashed_before_saving)) }
+}
+
+// A desk accepts a request by saving it. Returns true if it did, even if it then crashed.
+fn Network.accept(edit self, at: Size, request: Request) -> Bool {
+  proved require at < @machines.size and is_new_at(@machines[at], request)
+  proved require request.is_cancellation() or not @ids_by_title.has(request.title())
+  claim if result {
+    @accepted == old @accepted + [request] and @puts_newest_behind((old @machines)[at])
+  } else {
+    @accepted == old @accepted and have_saved_nothing(old @machines, @machines)
   }
+
+  claim if old @faults.crash == 0 { result }
+
+  luck = @draw_luck()
+  is_saved = luck is not :crash_before
+  if is_saved {
+    spec news = News { tentative: [request] }
+    spec before = @machines
+    spec added = priorities_over(request.id, before[at].saved)
+    prove not has_id(@accepted, request.id)
+    prove every pair in @priorities + added { pair.is_kept_by(before) }
+    prove every pair in @priorities + added { pair.travels_with(news, before[at].saved) }
+    @machines[at].save(News { tentative: [request] })
+    proof priority.saving_keeps(@priorities + added, before, at, news, @machines)
+    proof packets_stay_sound(@in_flight, before, @machines, @accepted, @priorities)
+    proof accepting_leaves_packets_sound(
+      @in_flight, @machines, @accepted, @priorities, request, added,
+    )
+    @priorities = proof_only(@priorities + added)
+    @accepted = proof_only(@accepted + [request])
+    if not request.is_cancellation() { @ids_by_title[request.title()] = request.id }
+  }
+
+  @crash_or_announce(at, luck)
+  is_saved
 }
 
 // Whether the desk is up and won't crash, it has heard of any booking to follow or cancel, and no
@@ -226,49 +275,37 @@ spec fn Network.puts_newest_behind(self, machine: Machine) -> Bool {
   }
 }
 
-// Returns true if the news was saved, even if the machine then crashed. `made` has the request that
-// the news is about if that's a new one, which is accepted by being saved.
-fn Network.take_in(edit self, at: Size, take news: News, made: [Request]) -> Bool {
-  proved require at < @machines.size and made.size <= 1
-  proved require every request in made {
-    is_new_at(@machines[at], request)
-      and news.tentative.has(request)
-      and (request.is_cancellation() or not @ids_by_title.has(request.title()))
-  }
-
-  proved require can_take_in(@machines, at, news, @accepted + made, @priorities)
-
-  spec added = priorities_over(made, (old @machines)[at].saved)
-  claim @priorities == if result { old @priorities + added } else { old @priorities }
-  claim @accepted == if result { old @accepted + made } else { old @accepted }
-  claim if old @faults.crash == 0 { result }
-  claim if not result { have_saved_nothing(old @machines, @machines) }
-  claim if result {
+// A node saves a neighbor's answer, unless it crashes first.
+fn Network.take_in(edit self, at: Size, take news: News) {
+  proved require can_take_in(@machines, at, news, @accepted, @priorities)
+  claim if old @faults.crash == 0 {
     @machines[at].saved.results_from((old @machines)[at].saved, old news)
   }
 
-  crashes = @happens(@faults.crash)
-  is_saved = not crashes or @happens(50)
-  if is_saved {
+  luck = @draw_luck()
+  if luck is not :crash_before {
     spec before = @machines
     spec heard = news
     @machines[at].save(news)
-    proof priority.saving_keeps(@priorities + added, before, at, heard, @machines)
-    proof packets_stay_sound(@in_flight, before, @machines, @accepted, made, @priorities, added)
-    @priorities = proof_only(@priorities + added)
-    @accepted = proof_only(@accepted + made)
-    if made is [request] and not request.is_cancellation() {
-      @ids_by_title[request.title()] = request.id
-    }
+    proof priority.saving_keeps(@priorities, before, at, heard, @machines)
+    proof packets_stay_sound(@in_flight, before, @machines, @accepted, @priorities)
   }
 
-  if crashes {
-    @crash(at, @rng.between(1, longest_outage))
-  } else {
+  @crash_or_announce(at, luck)
+}
+
+fn Network.draw_luck(edit self) -> Luck {
+  if not @happens(@faults.crash) { return :no_crash }
+  if @happens(50) { :crash_after } else { :crash_before }
+}
+
+// Ends a save. If the machine crashes, its teachers don't get their notices until it restarts.
+fn Network.crash_or_announce(edit self, at: Size, luck: Luck) {
+  if luck is :no_crash {
     @announce(at, @machines[at].take_notices())
+  } else {
+    @crash(at, @rng.between(1, longest_outage))
   }
-
-  is_saved
 }
 
 pub fn Network.tick(edit self) {
@@ -284,7 +321,7 @@ pub fn Network.tick(edit self) {
     if packet.ticks_left == 0 {
       spec before = @machines
       @deliver(packet)
-      proof packets_stay_sound(packets, before, @machines, @accepted, [], @priorities, [])
+      proof packets_stay_sound(packets, before, @machines, @accepted, @priorities)
     } else {
       @in_flight.push(Packet { ..packet, ticks_left: packet.ticks_left - 1 })
     }
@@ -369,7 +406,7 @@ fn Network.deliver(edit self, packet: Packet) {
         )
         if not news.is_empty() { @send(packet.to, packet.from, :tell(news)) }
       }
-      :tell(news) => _ = @take_in(packet.to, news, [])
+      :tell(news) => @take_in(packet.to, news)
     }
   } else {
     @traffic.lost += 1

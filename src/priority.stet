@@ -9,17 +9,14 @@ import ./soundness { are_in_step, have_grown, official }
 // The desk that accepted `second` had already heard of `first`.
 pub data Priority { first: RequestId, second: RequestId }
 
-// Each of these requests has priority over any that the desk with this log goes on to accept.
-pub spec fn priorities_over(made: [Request], log: Log) -> [Priority] {
-  claim every priority in result { log.knows(priority.first) and has_id(made, priority.second) }
-  claim if made is [request] {
-    every first: RequestId {
-      if log.knows(first) { result.has(Priority { first, second: request.id }) }
-    }
+// All that this log knows of has priority over the request `second`, which its desk is accepting.
+pub spec fn priorities_over(second: RequestId, log: Log) -> [Priority] {
+  claim every priority in result { log.knows(priority.first) and priority.second == second }
+  claim every first: RequestId {
+    if log.knows(first) { result.has(Priority { first, second }) }
   }
 
-  [request] = made else return []
-  (log.confirmed + log.tentative).map(known => Priority { first: known.id, second: request.id })
+  (log.confirmed + log.tentative).map(known => Priority { first: known.id, second })
 }
 
 // Whether the booking that each request follows or cancels has priority over that request.

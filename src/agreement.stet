@@ -6,7 +6,8 @@ import ./histories { same_order_same_steps }
 import ./logs { Log, Summary, has_id, has_no_repeats, has_prerequisites_first }
 import ./machines { Machine }
 import ./networks { Network }
-import ./nodes { Node, Notice }
+import ./nodes { Node }
+import ./notices { Notice }
 import ./priority { Priority, each_order_keeps }
 import ./requests { Request, RequestId }
 import ./schedules { is_behind }

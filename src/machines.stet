@@ -1,6 +1,7 @@
 // A simulated computer that runs one node. A crash loses the node, and leaves only the disk.
 import ./logs { Log, News, Role }
-import ./nodes { Node, Notice }
+import ./nodes { Node }
+import ./notices { Notice }
 import ./requests { Request }
 
 type Power = on(Node, unannounced: List<Notice>) | off(ticks_left: Size)

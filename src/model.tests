@@ -105,7 +105,7 @@ pub fn run(order: [Request]) -> List<Row> {
 
 // If the row is unplaced, the title of the nearest booking that it follows, directly or through a
 // chain, and that's confirmed as canceled.
-pub fn Row.dead_end(self, rows: [Row], confirmed: Size) -> Text? {
+pub fn Row.hopeless_cause(self, rows: [Row], confirmed: Size) -> Text? {
   if @standing is not :unplaced { return none }
   var after = wish_of(@request).after
   while rows.first_where(row => row.request.id == after) is some(followed) {

@@ -7,7 +7,8 @@ import random
 import ./errands { Errand, Refusal, adds_request, is_title_of }
 import ./logs { News, Summary, has_id, has_no_repeats }
 import ./machines { Machine }
-import ./nodes { Node, Notice }
+import ./nodes { Node }
+import ./notices { Notice }
 import ./packets {
   Message, Packet, accepting_leaves_packets_sound, can_take_in, packets_stay_sound,
 }

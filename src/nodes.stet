@@ -1,12 +1,13 @@
 // The rules that each desk, and the office, follows. A node does no input or output. Whoever runs
 // it has to add each piece of news that it learns to the node's journal, and never sends or
 // shows anything that isn't in the journal.
-import ./entries { Entry, Standing }
+import ./entries { Entry }
 import ./histories
 import ./logs { Log, News, Role }
+import ./notices { Notice }
 import ./placing
 import ./requests { Request, RequestId, Wish }
-import ./schedules { Rerun, Schedule }
+import ./schedules { Schedule }
 import ./steps { agree_up_to }
 
 pub type Node { pub readonly name: Text, pub readonly log: Log, pub readonly schedule: Schedule }
@@ -51,26 +52,6 @@ pub fn Node.is_confirmed(self, entry: Entry) -> Bool {
   }
 
   entry.decided_at() < @log.confirmed.size
-}
-
-// What a desk has to tell a teacher who booked or canceled there.
-pub type Notice =
-  | accepted(Entry)
-  | changed(Entry, from: Standing)
-  | confirmed(Entry)
-  | hopeless(Entry, canceled: Entry)  // It can never be placed, since that booking is canceled.
-
-// Whether the notice says what the node's schedule does.
-pub spec fn Notice.is_true_of(self, node: Node) -> Bool {
-  match self {
-    :accepted(entry) | :changed(entry, _) => node.schedule.entries.has(entry)
-    :confirmed(entry) => node.schedule.entries.has(entry) and node.is_confirmed(entry)
-    :hopeless(entry, canceled) => node.schedule.entries.has(entry)
-      and entry.standing() is :unplaced
-      and node.schedule.entries.has(canceled)
-      and steps.was_canceled(canceled, node.log.confirmed.size)
-      and schedules.is_behind(node.schedule.entries, entry.position, canceled.position)
-  }
 }
 
 pub data UnknownBooking {}
@@ -150,44 +131,5 @@ pub fn Node.learn(edit self, news: News) -> List<Notice> {
   settled = @log.confirmed.size
   @log.learn(news)
   rerun = @schedule.rerun(settled, @log.confirmed[settled..] + @log.tentative)
-  @notices(settled, rerun)
-}
-
-// Before the news, the first `settled` requests were confirmed. The notices about cancellations
-// come ahead of those about bookings.
-fn Node.notices(self, settled: Size, rerun: Rerun) -> List<Notice> {
-  claim every notice in result { notice.is_true_of(self) }
-
-  undone = Map.of(rerun.undone, entry => (entry.request.id, (entry.standing(), entry.decided_at())))
-  stranded = @schedule.newly_stranded(settled, @log.confirmed.size)
-  var of_cancellations = List<Notice>(), of_bookings = List<Notice>()
-  for at in @schedule.reach_of(settled)..@schedule.entries.size {
-    entry = @schedule.entries[at]
-    if entry.request.id.desk.value != @name { continue }
-    edit notices = if entry.request.is_cancellation() { of_cancellations } else { of_bookings }
-
-    // Whether the teacher has already been told that this standing is confirmed.
-    var is_told = entry.decided_at() < settled, is_new = false
-    if undone.get(entry.request.id) is some((from, decided_at)) {
-      is_told = decided_at < settled and from == entry.standing()
-      if from != entry.standing() { notices.push(:changed(entry, from)) }
-    } else if at >= rerun.kept {
-      is_new = true
-      notices.push(:accepted(entry))
-    } else if entry.decided_at() >= rerun.kept {
-      notices.push(:changed(entry, entry.as_of(rerun.kept).standing()))
-    }
-
-    if @is_confirmed(entry) and not is_told { notices.push(:confirmed(entry)) }
-
-    // Nothing behind a confirmed cancellation is ever placed or restored. So a booking that was
-    // already behind one was unplaced then too, and its teacher has been told.
-    if (is_new or stranded.has(entry.request.id))
-        and entry.standing() is :unplaced
-        and @schedule.dead_end(at, @log.confirmed.size) is some(end) {
-      notices.push(:hopeless(entry, @schedule.entries[end]))
-    }
-  }
-
-  of_cancellations + of_bookings
+  notices.due(self, settled, rerun)
 }

@@ -1,5 +1,5 @@
 import random
-import ./entries { Grant }
+import ./entries { Grant, Standing }
 import ./model
 import ./requests { Slot }
 import ./samples { SmallWish, any_wish, first_offer, id, slot }
@@ -163,8 +163,8 @@ fn notices_due(was: Node, node: Node) -> List<(Text, Text, Standing)> {
     }
 
     was_hopeless =
-      earlier is some(other) and other.dead_end(before, was.log.confirmed.size) is not none
-    if row.dead_end(rows, node.log.confirmed.size) is some(canceled) and not was_hopeless {
+      earlier is some(other) and other.hopeless_cause(before, was.log.confirmed.size) is not none
+    if row.hopeless_cause(rows, node.log.confirmed.size) is some(canceled) and not was_hopeless {
       due.push(("behind {canceled}", title, row.standing))
     }
   }

@@ -4,7 +4,8 @@ import ./entries { Entry, Standing, Turn, rank_of }
 import ./errands { Errand, Refusal }
 import ./histories
 import ./networks { Event, Network }
-import ./nodes { Node, Notice }
+import ./nodes { Node }
+import ./notices { Notice }
 import ./placing { Obstacle }
 import ./requests { Request }
 import ./slot_text

@@ -1,6 +1,6 @@
 // Runs requests in a given order. A booking gets the first of its choices that fits, and a
 // cancellation gives its booking's room to those who are waiting.
-import ./entries { Entry, Grant, Turn }
+import ./entries { Entry, Grant, Standing, Turn }
 import ./histories
 import ./placing { fits, is_first_fit }
 import ./requests { Request, RequestId, Slot, Wish }
@@ -83,11 +83,12 @@ pub spec fn is_behind(entries: [Entry], at: Int, ahead: Int) -> Bool {
   }
 }
 
-// The position of the nearest booking that the one at `at` follows, directly or through a chain,
-// and that the first `count` steps canceled.
-pub fn Schedule.dead_end(self, at: Size, count: Size) -> Size? {
-  claim if result is some(end) {
-    is_behind(@entries, at, end) and steps.was_canceled(@entries[end], count)
+// A booking is hopeless once a confirmed step has canceled it, or a booking that it follows,
+// directly or through a chain. This is the position of the nearest booking that the one at `at`
+// follows in that way, and that the first `count` steps canceled.
+pub fn Schedule.hopeless_cause(self, at: Size, count: Size) -> Size? {
+  claim if result is some(cause) {
+    is_behind(@entries, at, cause) and steps.was_canceled(@entries[cause], count)
   }
 
   var reached = at
@@ -100,18 +101,19 @@ pub fn Schedule.dead_end(self, at: Size, count: Size) -> Size? {
   }
 }
 
-// The bookings that the first `count` steps leave at or behind a dead end, and that the first
-// `before` didn't. This takes one pass, where asking for each one's `dead_end` could take many.
-pub fn Schedule.newly_stranded(self, before: Size, count: Size) -> Set<RequestId> {
+// The bookings that are hopeless with `count` steps confirmed, and weren't with `before`. This
+// takes one pass, where asking for each one's `hopeless_cause` could take many.
+pub fn Schedule.newly_hopeless(self, before: Size, count: Size) -> Set<RequestId> {
   var found = Set<RequestId>()
+  if count == before { return found }
   for at in @reach_of(before)..@entries.size {
     entry = @entries[at]
-    is_stranded = match entry.canceled_at {
-      some(step) if step < count => step >= before and @dead_end(at, before) is none
+    is_newly_hopeless = match entry.canceled_at {
+      some(step) if step < count => step >= before and @hopeless_cause(at, before) is none
       else => not found.is_empty() and entry.request.followed() is some(id) and found.has(id)
     }
 
-    if is_stranded { found.add(entry.request.id) }
+    if is_newly_hopeless { found.add(entry.request.id) }
   }
 
   found
@@ -264,9 +266,22 @@ fn Schedule.roll_back(edit self, count: Size) -> List<Entry> {
   undone
 }
 
-// A rerun left the first `kept` steps alone. `undone` has the entries that it took back, or that
-// the steps which it took back had changed, as they were before.
-pub data Rerun { kept: Size, undone: List<Entry> }
+// A rerun left the first `kept` steps alone. `undone` has the old standing of each entry that it
+// took back, or that the steps which it took back had changed.
+pub type Rerun { kept: Size, undone: Map<RequestId, Standing> }
+
+pub type EntryChange = added | changed(from: Standing) | unchanged
+
+// What the rerun did to one of the entries that it left in the schedule.
+pub fn Rerun.change_to(self, entry: Entry) -> EntryChange {
+  if @undone.get(entry.request.id) is some(from) {
+    return if from == entry.standing() { :unchanged } else { :changed(from) }
+  }
+
+  // Nothing about this entry was taken back, so it stood just as the kept steps leave it.
+  if entry.position >= @kept { return :added }
+  if entry.decided_at() < @kept { :unchanged } else { :changed(entry.as_of(@kept).standing()) }
+}
 
 // Makes `order` the requests from position `from` on. It only reruns them from the first one that
 // differs.
@@ -279,7 +294,7 @@ pub fn Schedule.rerun(edit self, from: Size, order: [Request]) -> Rerun {
   var same = 0
   while same < order.size and @entries.get(from + same)?.request == order[same] { same += 1 }
 
-  undone = @roll_back(from + same)
+  undone = Map.of(@roll_back(from + same), entry => (entry.request.id, entry.standing()))
   for request in order[same..] { @add(request) }
   Rerun { kept: from + same, undone }
 }

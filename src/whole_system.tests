@@ -5,7 +5,8 @@ import ./entries { Entry, Standing }
 import ./errands { Booking, Errand, Refusal }
 import ./model { Row }
 import ./networks { Faults, Network }
-import ./nodes { Node, Notice }
+import ./nodes { Node }
+import ./notices { Notice }
 import ./reports
 import ./requests { Request, RequestId, Slot, Wish }
 import ./samples { SmallWish, any_wish, first_offer, wish_of }
@@ -299,7 +300,7 @@ fn Witness.check(edit self) {
 
       // Rule 9: they've been told if their wait can't end. That stays so, unless they cancel.
       if row.standing is not :canceled {
-        expect @told_hopeless.has(id) == (row.dead_end(rows, count) is not none)
+        expect @told_hopeless.has(id) == (row.hopeless_cause(rows, count) is not none)
       }
     }
   }

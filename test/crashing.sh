@@ -41,7 +41,10 @@ done
 queue 500 lodge > script
 keeps_pace "a queue at a desk"
 
-# The checksums are of what the program printed when each restart reran every request.
+# The checksums guard against a restart that's quick but wrong: one that loses, repeats or reorders a
+# notice, or changes a schedule, anywhere in a long run. Any other change to the wording, or to the
+# random numbers that are drawn, breaks them too. Change them only if the output is meant to change,
+# after comparing it with the last version's.
 "$PROGRAM" invent --requests 4000 --desks 10 | grep -v '^cut' > script
 keeps_pace "buildings that stay online"
 [ "$(cksum < out)" = "1638608422 1745306" ]

@@ -2,6 +2,7 @@
 # Plays four months of a busy center where every teacher asks again, turned away or not, and checks
 # the last schedule from its printed text alone.
 set -eu
+. "$(dirname "$0")/schedules.sh"
 
 # Each booking is retried at once at the next desk, and later at the office, once all is confirmed.
 "$PROGRAM" invent --requests 2000 --cancel 10 | awk '
@@ -23,11 +24,9 @@ timeout 20 "$PROGRAM" play script > out
 grep -qF 'is refused: another desk has already accepted it' out
 
 # Every node shows the same schedule.
-awk '/^At tick/ { n = 0 } { line[n++] = $0 } END { for (i = 0; i < n; i++) print line[i] }' out > last
-head -n 1 last | grep -qF 'office, desk-1, desk-2, desk-3:'
-[ "$(grep -c '^  tentative ' last)" = 0 ]
+read_last_schedule 'office, desk-1, desk-2, desk-3'
 
 # Each title was accepted just once, and has just one row.
 awk '$1 == "book" { print $3 }' script | tr -d : | sort > titles
 sed -n 's/^tick [0-9]*  [^ ]* \([^ ]*\) is accepted: .*/\1/p' out | sort | diff - titles
-awk '$1 == "confirmed" { print $2 }' last | sort | diff - titles
+awk '{ print $2 }' rows | sort | diff - titles

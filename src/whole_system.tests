@@ -43,7 +43,15 @@ type Witness {
   confirmed: List<Request> = [],           // All that any node has ever confirmed.
   confirmed_places: Map<RequestId, Slot> = Map(),
   shown: Map<Text, View> = Map(),  // What each node showed last time.
-  verbs: Map<Text, Int> = Map(),  // How often each kind of change, or refused retry, was announced.
+  tally: Tally = Tally {},
+}
+
+// How often each thing has happened, so that a test can tell that its runs reached it.
+data Tally {
+  // The notices of changes and of hopeless bookings, by their words.
+  verbs: Map<Text, Int> = Map(),
+  accepted_retries: Int = 0,
+  refused_retries: Map<Refusal, Int> = Map(),
 }
 
 // `lasting` has the rows that the node has ever shown as confirmed, with a place or as canceled.
@@ -110,11 +118,11 @@ fn Witness.retry(edit self, at: Place, booking: Booking) {
   before = @schedules()
   @visit(at, :retry(booking), @wish_for(booking))
   if @refusal is some(refusal) {
-    @verbs.increment(refusal.name)
+    @tally.refused_retries.increment(refusal)
     for node, entries in @schedules() { expect entries == before[node] }
   } else {
     @retried[booking.title] = Set.of(before[at].map(entry => entry.request.id))
-    @verbs.increment("retried")
+    @tally.accepted_retries += 1
   }
 }
 
@@ -230,7 +238,7 @@ fn Witness.read_notice(edit self, node: Str, notice: Notice, line: Str) {
       }
 
       _ = @told_confirmed.swap_remove(request.id)
-      @verbs.increment(verb)
+      @tally.verbs.increment(verb)
     }
     :confirmed(_) => {
       expect @told[request.id] == standing and not @told_confirmed.has(request.id)
@@ -244,13 +252,14 @@ fn Witness.read_notice(edit self, node: Str, notice: Notice, line: Str) {
         ": {subject} can never be placed: {canceled.request.title()} is canceled\n"
       )
       @told_hopeless.add(request.id)
-      @verbs.increment("can never be placed")
+      @tally.verbs.increment("can never be placed")
     }
   }
 
   @told[request.id] = standing
 }
 
+// Checks each rule at every node that's up.
 fn Witness.check(edit self) {
   @read_notices()
   for at in 0..@network.machines.size {
@@ -259,61 +268,32 @@ fn Witness.check(edit self) {
     count = node.log.confirmed.size
     rows = model.run(order)
 
-    // Rules 1 to 3: the places are the model's, and a request comes after the one it depends on.
-    expect node.schedule.entries.map(entry => (entry.standing(), node.is_confirmed(entry)))
-      == rows.map(row => (row.standing, row.is_confirmed(count)))
+    check_against_model(node, rows)
     check_for_harm(rows)
-
-    // Rule 4: every node confirms the same things, for all time.
-    if count > @confirmed.size { @confirmed.extend(order[@confirmed.size..count]) }
-    expect order[..count] == @confirmed[..count]
+    @check_confirmed_order(order[..count])
     @check_what_lasts(node.name, rows, count)
-
-    // Rule 5: nothing is there twice, and nothing is forgotten, even in a crash.
-    ids = Set.of(order.map(request => request.id))
-    edit view = @shown.get_or_insert(node.name, View {})
-    expect ids.size == order.size and count >= view.confirmed and ids.has_all(view.ids)
-    view.confirmed = count
-    view.ids = ids
-
-    // Rule 5: no title has two rows.
-    titles = order.filter(request => not request.is_cancellation()).map(row => Text(row.title()))
-    expect Set.of(titles).size == titles.size
-
-    // Rule 8: a retry comes after all that its desk had heard of.
-    for position, request in order {
-      heard = @retried.get(request.title()) else continue
-      expect order[..position].count(other => heard.has(other.id)) == heard.size
-    }
-
-    // Rules 5 and 7: each request is just what a teacher asked for, and wasn't refused.
-    expect order.all(request => @accepted.has(request))
-
-    // Rule 6: tentative requests are in the common order.
-    expect order[count..].map(request => (request.id.stamp, request.id.desk.value)).is_sorted()
-
-    // A teacher who came here has been told what the schedule now says.
-    for row in rows {
-      id = row.request.id
-      if id.desk.value != node.name { continue }
-      expect @told[id] == row.standing and @told_confirmed.has(id) == row.is_confirmed(count)
-
-      // Rule 9: they've been told if their wait can't end. That stays so, unless they cancel.
-      if row.standing is not :canceled {
-        expect @told_hopeless.has(id) == (row.hopeless_cause(rows, count) is not none)
-      }
-    }
+    @check_nothing_is_lost(node.name, order, count)
+    check_nothing_is_repeated(order)
+    @check_all_was_asked_for(order)
+    check_common_order(order[count..])
+    @check_retries_wait_their_turn(order)
+    @check_teachers_know(node.name, rows, count)
   }
 
-  // Rule 9: no desk has ever confirmed a place for anyone who was told to give up.
-  expect not @told_hopeless.any(id => @confirmed_places.has(id))
+  @check_hopeless_is_never_placed()
+}
+
+// Rules 1 to 3: the places are the model's, and a request comes after the one it depends on.
+fn check_against_model(node: Node, rows: [Row]) {
+  expect node.schedule.entries.map(entry => (entry.standing(), node.is_confirmed(entry)))
+    == rows.map(row => (row.standing, row.is_confirmed(node.log.confirmed.size)))
 }
 
 fn clash(a: Slot, b: Slot) -> Bool {
   a.room == b.room and max(a.start, b.start) < min(a.end, b.end)
 }
 
-// Looks at where everyone has ended up, without asking how they got there.
+// Rules 1 to 3 again: this looks at where everyone has ended up, without asking how they got there.
 fn check_for_harm(rows: [Row]) {
   var held = Map<RequestId, Slot>()
   for row in rows {
@@ -336,6 +316,12 @@ fn check_for_harm(rows: [Row]) {
   }
 }
 
+// Rule 4: every node confirms the same things, for all time.
+fn Witness.check_confirmed_order(edit self, confirmed: [Request]) {
+  if confirmed.size > @confirmed.size { @confirmed.extend(confirmed[@confirmed.size..]) }
+  expect confirmed == @confirmed[..confirmed.size]
+}
+
 // Rule 4: a confirmed place is lost only by canceling that booking, and that's for good once it's
 // confirmed.
 fn Witness.check_what_lasts(edit self, node: Str, rows: [Row], count: Size) {
@@ -351,6 +337,59 @@ fn Witness.check_what_lasts(edit self, node: Str, rows: [Row], count: Size) {
     view.lasting[id] = row.standing
     if row.standing is :placed(slot) { expect @confirmed_places.get_or_insert(id, slot) == slot }
   }
+}
+
+// Rules 5 and 10: no request or confirmation is forgotten, even in a crash.
+fn Witness.check_nothing_is_lost(edit self, node: Str, order: [Request], count: Size) {
+  ids = Set.of(order.map(request => request.id))
+  edit view = @shown.get_or_insert(node, View {})
+  expect count >= view.confirmed and ids.has_all(view.ids)
+  view.confirmed = count
+  view.ids = ids
+}
+
+// Rule 5: no request is there twice, and no title has two rows.
+fn check_nothing_is_repeated(order: [Request]) {
+  expect Set.of(order.map(request => request.id)).size == order.size
+  titles = order.filter(request => not request.is_cancellation()).map(row => Text(row.title()))
+  expect Set.of(titles).size == titles.size
+}
+
+// Rules 5 and 7: each request is just what a teacher asked for, and wasn't refused.
+fn Witness.check_all_was_asked_for(self, order: [Request]) {
+  expect order.all(request => @accepted.has(request))
+}
+
+// Rule 6: tentative requests are in the common order.
+fn check_common_order(tentative: [Request]) {
+  expect tentative.map(request => (request.id.stamp, request.id.desk.value)).is_sorted()
+}
+
+// Rule 8: a retry comes after all that its desk had heard of.
+fn Witness.check_retries_wait_their_turn(self, order: [Request]) {
+  for position, request in order {
+    heard = @retried.get(request.title()) else continue
+    expect order[..position].count(other => heard.has(other.id)) == heard.size
+  }
+}
+
+// A teacher who came to this node has been told what its schedule now says.
+fn Witness.check_teachers_know(self, node: Str, rows: [Row], count: Size) {
+  for row in rows {
+    id = row.request.id
+    if id.desk.value != node { continue }
+    expect @told[id] == row.standing and @told_confirmed.has(id) == row.is_confirmed(count)
+
+    // Rule 9: they've been told if their wait can't end. That stays so, unless they cancel.
+    if row.standing is not :canceled {
+      expect @told_hopeless.has(id) == (row.hopeless_cause(rows, count) is not none)
+    }
+  }
+}
+
+// Rule 9: no desk has ever confirmed a place for anyone who was told to give up.
+fn Witness.check_hopeless_is_never_placed(self) {
+  expect not @told_hopeless.any(id => @confirmed_places.has(id))
 }
 
 fn words(standing: Standing) -> Text {
@@ -456,47 +495,51 @@ fn any_step(edit rng: random.Rng) -> Step {
 }
 
 // Generated lists are mostly short, so these runs make sure that faults meet real reshuffling.
-// Returns how often each kind of change was announced.
-fn busy_runs(canceling: F64, retrying: F64 = 0.0) -> Map<Text, Int> {
-  var verbs = Map<Text, Int>()
+fn busy_runs(canceling: F64, retrying: F64 = 0.0) -> Tally {
+  var tally = Tally {}
   for seed in 0..100 {
-    var witness = Witness.new(seed), rng = random.stream(seed, 1), whims = random.stream(seed, 2)
-    var returns = random.stream(seed, 3)
+    var witness = Witness { ..Witness.new(seed), tally }
+
+    // Cancellations and retries each draw from their own stream, so they only add steps to a run. A
+    // seed has the same other steps at any rate of either, so a run that fails can be compared with
+    // one that has none.
+    var rng = random.stream(seed, 1)
+    var cancel_rng = random.stream(seed, 2), retry_rng = random.stream(seed, 3)
     witness.perform(:faults(25, 25, 4, 15))
     for _ in 0..100 {
       witness.perform(any_step(edit rng))
-      if whims.chance(canceling) {
-        witness.perform(:cancel(whims.below(4), u8(whims.below(256))))
+      if cancel_rng.chance(canceling) {
+        witness.perform(:cancel(cancel_rng.below(4), u8(cancel_rng.below(256))))
       }
 
-      if returns.chance(retrying) {
-        (at, pick) = (returns.below(4), u8(returns.below(256)))
+      if retry_rng.chance(retrying) {
+        (at, pick) = (retry_rng.below(4), u8(retry_rng.below(256)))
         witness.perform(
-          if returns.chance(0.9) {
+          if retry_rng.chance(0.9) {
             :retry(at, pick)
           } else {
-            :follow(at, any_wish(edit returns), pick)
+            :follow(at, any_wish(edit retry_rng), pick)
           }
         )
       }
     }
 
     witness.finish()
-    for verb, count in witness.verbs { verbs.get_or_insert(verb, 0) += count }
+    tally = witness.tally
   }
 
-  verbs
+  tally
 }
 
 test "the rules hold through long, busy runs" {
   set_time_limit(120s)
-  verbs = busy_runs(canceling: 0.0)
+  verbs = busy_runs(canceling: 0.0).verbs
   expect verbs["is displaced"] + verbs["moves up"] > 200
 }
 
 test "the rules hold through long, busy runs with cancellations" {
   set_time_limit(120s)
-  verbs = busy_runs(canceling: 0.3)
+  verbs = busy_runs(canceling: 0.3).verbs
   expect verbs["is canceled"] > 200 and verbs["moves up"] > 100
   expect verbs["is restored"] > 0 and verbs["changes"] > 0
   expect verbs["can never be placed"] > 50
@@ -504,9 +547,10 @@ test "the rules hold through long, busy runs with cancellations" {
 
 test "the rules hold through long, busy runs with retries" {
   set_time_limit(120s)
-  verbs = busy_runs(canceling: 0.1, retrying: 0.6)
-  expect verbs["retried"] > 200
+  tally = busy_runs(canceling: 0.1, retrying: 0.6)
+  expect tally.accepted_retries > 200
   for refusal in Refusal.all {
-    if refusal is not :unknown_to_cancel { expect verbs[refusal.name] > 20 }
+    // A retry can get any refusal but a cancellation's.
+    if refusal is not :unknown_to_cancel { expect tally.refused_retries[refusal] > 20 }
   }
 }

@@ -1,55 +1,97 @@
 # Room bookings with fallbacks
 
-Teachers at a meditation center book rooms at desks that are rarely online. Each request ranks the
-rooms and times that would do, and may follow another booking. A desk answers at once, passes
-requests on when it meets a neighbor, and reruns them in a common order. The office makes that order
-permanent as requests reach it. A booking can be canceled at any desk, and its room goes to whoever
-is waiting. A teacher who was turned away can ask again at any desk. This program has the rules for
-those nodes, and plays them on a simulated network with faulty links and crashes.
+Teachers at a meditation center book rooms at desks that are rarely online. Each booking ranks the
+rooms and times that would do, and may have to follow another, as a talk follows a sitting. A desk
+answers at once, but its answer is only *tentative*. Whenever two desks are in touch, they swap what
+they've heard and work out their schedules again, which can move a booking down its list. The office
+has the last word: it *confirms* bookings in the order that they reach it.
 
-    stet build                                    # writes tmp/main
-    tmp/main play examples/morning.txt            # prints examples/morning.out
-    tmp/main invent --seed 2 --desks 4 --loss 40 --cancel 10 | tmp/main play --seed 5
+This program has the rules that the desks and the office follow, and plays them on a simulated network
+with faulty links and crashes. You give it a script of what happens, and it prints what each teacher
+is told. It doesn't store bookings or use a real network.
 
-`play` prints what each teacher is told, and the schedules wherever the script says `show`:
+## Try it
+In this script, two desks promise the same hall before either has heard from the other. Run it from
+the project's folder.
 
-    At tick 3, garden, lodge:
-      tentative  yoga     hall 2027-03-01 09:30 to 10:30
-      tentative  sitting  hall 2027-03-01 14:00 to 15:00  (displaced)
-                            not hall 2027-03-01 09:00 to 10:00: taken by yoga
+```sh
+stet build
+tmp/main play <<'END'
+rooms hall annex
+desks garden lodge
+book garden yoga: hall 2027-03-01 09:00 to 10:00
+book lodge sitting: hall 2027-03-01 09:00 to 10:00, annex 2027-03-01 09:00 to 10:00
+link garden lodge
+wait 3
+show lodge
+heal
+show
+END
+```
 
-Rows are in the order that they're run. One is *displaced* if it's now worse off than when its desk
-accepted it. A canceled booking keeps its row, with `canceled` as its place, and a cancellation has no
-row. The same script and seed always give the same output.
+This is all that `play` prints:
 
-A teacher who's left unplaced behind a booking that's confirmed as canceled is told so, once, and can
-then book again:
+```
+tick 0  garden: yoga is accepted: hall 2027-03-01 09:00 to 10:00
+tick 0  lodge: sitting is accepted: hall 2027-03-01 09:00 to 10:00
+tick 3  lodge: sitting is displaced: annex 2027-03-01 09:00 to 10:00 (was hall 2027-03-01 09:00 to 10:00)
 
-    tick 8  lodge: talk can never be placed: sitting is canceled
+At tick 3, lodge:
+  tentative  yoga     hall 2027-03-01 09:00 to 10:00
+  tentative  sitting  annex 2027-03-01 09:00 to 10:00  (displaced)
+                        not hall 2027-03-01 09:00 to 10:00: taken by yoga
 
-`invent` prints a random script with up to 100,000 desks, and `invent --help` lists its options.
-`--cancel N` adds `cancel` lines for about N percent of the requests, mostly at the desk that took the
-booking, and leaves the other lines as they'd be without it.
+tick 7  garden: yoga is confirmed: hall 2027-03-01 09:00 to 10:00
+tick 7  lodge: sitting is confirmed: annex 2027-03-01 09:00 to 10:00
+
+At tick 7, office, garden, lodge:
+  confirmed  yoga     hall 2027-03-01 09:00 to 10:00
+  confirmed  sitting  annex 2027-03-01 09:00 to 10:00  (displaced)
+                        not hall 2027-03-01 09:00 to 10:00: taken by yoga
+
+7 ticks, 44 messages, 0 duplicated, 0 lost
+```
+
+Time passes in *ticks*. Once the desks are linked, the lodge learns of the yoga and moves the sitting
+to its second choice. Then `heal` links both desks to the office, which confirms both bookings.
+
+A line that starts with `tick` is a *notice* to a teacher, a refusal, a crash or a restart. Each `show` prints
+schedules, which have a row for each booking, in the order that they were given their turns.
+- A booking is *unplaced* if none of its choices fits. The `not` lines under a row say what was in the
+  way of each better choice.
+- A row is marked *displaced* if it's now worse off than its desk's first offer.
+- A canceled booking keeps its row, with `canceled` as its place. A cancellation has no row.
+- A row is confirmed once its booking is, and so is any cancellation that canceled it or gave it its
+  place. So a tentative cancellation can turn a confirmed row tentative.
+
+If a talk is unplaced and its sitting is confirmed as canceled, the desk says `talk can never be
+placed: sitting is canceled`, so that the teacher can book again.
+
+`play` also takes a file. examples/morning.txt adds a crash and bad links, and prints
+examples/morning.out. The same script and `--seed` always give the same output.
+
+`invent` makes up a script with up to 100,000 desks, and `invent --help` lists its options. With
+`--cancel N`, it adds `cancel` lines for about N percent of the bookings, mostly at the desk that took
+the booking, and leaves the other lines as they'd be without it.
+
+```sh
+tmp/main invent --seed 2 --desks 4 --loss 40 --cancel 10 | tmp/main play --seed 5
+```
 
 The exit code is 1 for a mistake in the script, 2 for a wrong option or an unreadable file, and 3 if
-the output can't be written. A closed pipe ends it quietly, with 141.
+the output can't be written. A closed pipe ends the program quietly, with 141.
 
 ## Scripts
-A script has one command on each line, and `#` starts a comment. Names and titles are single words,
-and no two bookings share a title. Invisible characters are dropped, including the direction marks that
-come with pasted Hebrew or Arabic. There's always a node called `office`, and links start out down.
-
-A line ends with LF or CR LF, but the last is played even if it has neither. So a script that was cut
-short can't always be told from a whole one: `cancel office sitting-12`, without its last character,
-cancels `sitting-1` if there's such a booking.
+A script has one command on each line, and `#` starts a comment. A *node* is a desk or the office.
+There's always a node called `office`, and links start out down.
 
 | Command | What it does |
 |-|-|
 | `rooms NAME...`, `desks NAME...` | Declares them, before they're used. `heal` uses every desk, so none can be declared after it. |
 | `book NODE TITLE: CHOICE, CHOICE...` | Makes a request, best choice first. A choice is `hall 2027-03-01 09:00 to 10:00`, or `hut 2027-03-01 18:00 to 2027-03-03 08:00`. |
 | `book NODE TITLE after TITLE: CHOICE...` | The same, but it can't start until that other booking is over. |
-| `retry NODE TITLE` | Asks again for the booking that an earlier `book` line describes. If it was refused, NODE takes it as it would take that line now, and becomes its desk. It can be refused for the same reasons, or because NODE already has it, or because another desk has accepted it. |
-| `cancel NODE TITLE` | Cancels a booking that an earlier line made, and then tries the unplaced ones again, in order. It's `done`, or else `blocked by` a booking that follows that one and has a place. |
+| `retry NODE TITLE` | Asks again for the booking that an earlier `book` line describes. If it was refused, NODE takes it as it would take that line now, and becomes its desk. It's refused if any desk has already accepted the booking. |
+| `cancel NODE TITLE` | Cancels a booking that an earlier line made, and then tries the unplaced ones again, in order, even those that were confirmed as unplaced. It's `done`, or else `blocked by` a booking that follows that one and has a place. |
 | `link NODE NODE`, `cut NODE NODE` | Brings a link up or down. |
 | `faults loss 20 duplicate 10 delay 3 crash 5` | Sets the percentage of messages that are lost or sent twice, the most extra ticks that one takes, and the percentage of saves at which a node crashes. Any that's left out is 0. |
 | `crash NODE TICKS` | Takes a node down for that long. Only what it had saved survives. |
@@ -57,95 +99,94 @@ cancels `sitting-1` if there's such a booking.
 | `heal` | Ends the faults, restarts any node that's down, links each desk to the office, and waits until everything is confirmed everywhere. |
 | `show [NODE...]` | Prints those nodes' schedules, or those of all that have been declared. |
 
+Names and titles are single words. A booking can't be edited, and no two share a title, even if one is
+canceled. Invisible characters are dropped, including the direction marks that come with pasted Hebrew
+or Arabic, but a name with any other control character is a mistake.
+
+**A script can be cut short without anyone noticing.** A line ends with LF or CR LF, but the last is
+played even if it has neither. So `cancel office sitting-12`, without its last character, cancels
+`sitting-1` if there's such a booking.
+
 ## What's proved
-These hold on the network that `play` runs, with any number of desks, whatever is lost, repeated,
-delayed or cut off, and whatever crashes. The numbers are those of the rules in NOTES.md. Here a
-*node* is a desk or the office, and a *request* is a booking or a cancellation.
+Stet's prover has checked these rules for any number of desks, whatever messages are lost, repeated or
+delayed, and whatever crashes. The numbers are those in NOTES.md. A *request* is a booking or a
+cancellation, and a node makes its schedule by giving each request that it has heard of a turn.
 
 1. No schedule ever has two bookings in one room at the same moment.
-2. Each booking gets its first choice that fits at its place in the node's order. Straight after a
-   booking is canceled, the unplaced ones are tried again, in order, and ahead of any later request. A
-   booking that has a place isn't moved by that. None is left unplaced while one of its choices fits.
-3. If one booking follows another, as a talk follows a sitting, the talk has a place only if the
-   sitting has one that ends by the time the talk starts. No request reaches a node, or is run, ahead
-   of the booking that it follows or cancels.
-4. A place that a node has confirmed stays confirmed there, in the same room and at the same time,
-   unless that very booking is canceled, even tentatively. A booking that's confirmed as canceled stays
-   so, and a confirmed cancellation keeps its outcome. The same holds at any other node that has heard
-   all the confirmations that this one had. No node ever confirms another place for the booking.
-5. An accepted request is never lost or changed. It has just what the teacher asked for: the title, the
-   choices and the booking to follow, or else the booking to cancel. Its desk has it whenever that desk
-   is up, and so does any node that has had it once. No node runs a request twice, or runs one that
-   wasn't accepted.
+2. Each booking gets its first choice that fits at its turn, and none is left unplaced while one of
+   its choices fits. A freed room goes to the unplaced bookings, in order, ahead of any later request.
+   A booking that already has a place isn't moved by that.
+3. A talk has a place only if its sitting has one that ends by the time the talk starts. No node has a
+   request without the booking that it follows or cancels, or gives it the earlier turn.
+4. A place that a node has confirmed stays confirmed there, unless that very booking is canceled, even
+   tentatively. A confirmed cancellation keeps its outcome, and the booking that it canceled never
+   comes back. Any node that has heard of those confirmations agrees, and no node ever confirms another
+   place for the booking.
+5. An accepted request is just what the teacher asked for, and is never lost or changed. Its desk has
+   it whenever that desk is up, and so does any node that has had it once. No node has a request twice,
+   or has one that wasn't accepted. No title is accepted twice, but see the first limit below.
+6. Two desks that have heard of the same requests and confirmations have the same schedule. When `heal`
+   ends, every node is up and has confirmed every accepted request.
+7. An accepted retry has just the title, choices and booking to follow that were read from its `book`
+   line, and belongs to the desk that took it.
+8. No request, even a retry, gets its turn ahead of one that its desk had already heard of.
+9. If a desk says that a booking can never be placed, no node confirms a place for it, earlier or
+   later. The booking that it names really is confirmed as canceled, and this one follows it, directly
+   or through a chain.
+10. A node knows only what it has saved on its disk, and a crash and a restart change nothing in its
+    schedule.
 
-   No title is accepted twice, however often it's retried. **But that rests on the simulator, and not
-   on the nodes' rules.** It keeps one list of the titles that any desk has accepted, and refuses a
-   retry by that list. A real disconnected desk would have no such list, and could book the teacher
-   twice, or bring back a canceled booking. In its place, a real center would need teachers who ask
-   again only when they know that they were turned away. Hearing nothing isn't enough: a teacher whose
-   desk crashed just after saving hasn't been told either way.
-6. Two desks that have heard of the same requests and confirmations have the same schedule. Requests
-   that reach the office in one message are confirmed in the common order. A node that takes in a
-   neighbor's answer then knows of all that the neighbor had. When `heal` ends, every node is up, and
-   has confirmed every accepted request.
-7. A retry that's accepted has the title, the choices, in order, and the booking to follow that were
-   read from its `book` line. The desk that took it becomes its desk.
-8. No node ever runs a retry ahead of a request that its desk had heard of, or without that request.
-9. If a node gives notice that a booking can never be placed, no node confirms a place for it, earlier
-   or later. The booking that the notice names is confirmed as canceled, and this one follows it,
-   directly or through a chain. That the notice is given at all, and just once, is only tested.
-10. A running node has just the requests and confirmations that its saved journal gives, in that order.
-    A crash and a restart change nothing in its schedule.
+Some smaller things are proved too.
+- **Refusals.** A refusal changes nothing that any node has saved. With random crashes off, a desk
+  that's up accepts any booking that follows no other, unless some desk has accepted that title.
+- **Cancellations.** One is blocked just when a booking that follows has a place. It then names the
+  first such booking, and changes nothing. Otherwise its booking is canceled and holds no room, and
+  canceling it again changes nothing.
+- **Notices and rows.** A notice's new place or outcome is the one in the schedule, and it says
+  "confirmed" only if that's so. A first offer is the first choice that fitted at the desk. Whether a
+  row counts as confirmed or displaced is decided as described above, and putting a schedule into
+  words can't crash the program.
+- **Messages.** Linked nodes keep asking each other for news. With loss and random crashes off, a
+  question that reaches a node is answered with all that the asker lacks, and an answer that reaches
+  one leaves it knowing of all that the sender did. The office confirms requests that arrive together
+  in the same order that the desks give them.
 
-It's also proved that:
-- A cancellation is blocked just when a booking that follows has a place, and then it names the first
-  such booking and changes nothing. Otherwise its booking is canceled and holds no room. Canceling that
-  again changes nothing.
-- A row counts as confirmed just when its request is, and so is any cancellation that canceled it or
-  gave it its place.
-- A desk that's up, with random crashes off, accepts any booking or retry that follows no other,
-  unless some desk has already accepted its title.
-- A retry that isn't accepted changes nothing that any node has saved.
-- The new place or outcome in a notice is the one in the node's schedule, and a notice says
-  "confirmed" only if that's so.
-- With loss and random crashes off, a message that comes due at a node that's up, over a link that's
-  up, is dealt with in full. A question is answered with all that the asker lacks, and an answer is
-  taken in whole.
-- A booking's first offer is its first choice that fits at its desk when it's made. Unless it's
-  canceled, it counts as displaced just when the teacher ranked that offer ahead of what it has now.
-- Putting a node's schedule into words never panics.
-
-All of these have the same limits:
-- They start where a command is handed to a node, and stop at the schedules and notices that the nodes
-  hold, before those are printed. Only rule 7 reaches back further, to finding a retry's `book` line.
-- They suppose that no message is corrupted, no saved record is torn, no disk is lost and no node lies.
-  The simulation has none of those faults.
-- They don't rule out running out of memory, or a panic anywhere but in putting a schedule into words.
+### The limits of the proofs
+- **Only the simulator keeps a retry from booking a teacher twice.** It has one list of the titles
+  that any desk has accepted, and refuses a retry by that list. A real disconnected desk would have no
+  such list, and could book the teacher twice, or bring back a canceled booking. A real center would
+  need teachers who ask again only when they know that they were turned away. Hearing nothing isn't
+  enough: a teacher whose desk crashed just after saving hasn't been told either way.
+- The proofs start where a command is handed to a node, and stop at the nodes' schedules and notices,
+  before those are printed. Only rule 7 reaches back further, to finding a retry's `book` line.
+- They suppose that no message is corrupted, no save is left half written, no disk is lost and no node
+  lies. The simulation has none of those faults.
+- They don't rule out that the program runs out of memory, or stops with an internal error anywhere but
+  in putting a schedule into words.
 
 ## What's only tested
-- That each line of a script is read rightly, and that its command, even a `retry`, is handed to the
-  node that it names.
-- That messages are sent and come due, so that news gets through: it crosses a good link in three
-  ticks, `heal` ends within five, and requests also cross bad links.
-- That teachers get each notice, once and in order, even across a crash, and that its `(was ...)` is
-  right. That the first offer that's saved is the place that the teacher was told.
-- That a teacher whose booking can never be placed is told as soon as their desk knows, and of the
-  nearest canceled booking.
-- That a refusal is given only for what wasn't accepted, and gives the true reason. That a desk accepts
-  a request to follow or cancel a booking that it has heard of.
-- That the `not` lines give the reasons at a booking's last try.
-- The words that are printed, and `invent`.
+- Each line of a script is read rightly, and its command is handed to the node that it names.
+- News gets through. It crosses a good link in three ticks and a bad one in the end, and `heal` ends
+  within five.
+- Teachers get each notice, once and in order, even across a crash. Its `(was ...)` is right, and the
+  first offer that's saved is the place that the teacher was told.
+- A teacher whose booking can never be placed is told so, just once, as soon as their desk knows. The
+  notice names the nearest canceled booking.
+- A refusal is given only for what wasn't accepted, and gives the true reason. A desk accepts a request
+  to follow or cancel a booking that it has heard of.
+- The `not` lines give the right reasons, the printed words are right, and `invent` does as it says.
 
 src/whole_system.tests checks the rules and the notices after every tick under random faults, and
-compares each schedule with a plain model, and with the words that are printed for it.
-test/large.sh, test/canceling.sh and test/retrying.sh check the printed text of large runs, and
-test/crashing.sh that random crashes make a run at most ten times as slow.
+compares each schedule with a plain model. The scripts in test/ check the printed text of large runs,
+and that random crashes make a run at most ten times as slow. Two things are checked as the program
+runs: that a choice ends after it starts, and that a booking's first offer is one of its choices.
 
-Two things are checked at run time: a slot ends after it starts, and a request's first offer is one
-of its choices.
+To check all of this yourself, run `stet prove --thorough` and `stet test --thorough --scripts`.
 
+## How long it takes
 A node searches its whole schedule to place a request, so each doubling of a large run takes about five
-times as long. A restart copies a checkpoint from the node's disk, and runs only what was saved since.
+times as long. Crashes add to that, since each restart copies a schedule from the node's disk and
+brings it up to date. These times vary severalfold with the machine and its load.
 
 | Script | With no crashes | With 5%, as `invent` has by default |
 |-|-|-|
@@ -158,9 +199,13 @@ At the default rates, 2,000 invented requests take under a second, even with `--
 queue for one slot is slow: 2,000 who all want it, and then cancel in turn, take about three seconds.
 
 ## The code
-The nodes' rules are in src/requests.stet, entries.stet, placing.stet, schedules.stet (running an
-order), logs.stet (order and gossip) and nodes.stet. There, a cancellation is a kind of request.
-machines.stet and networks.stet are the simulation. steps.stet says what running each request has to
-do, and histories.stet proves rules 1 to 3 from that. soundness.stet defines what always holds of a
-network, priority.stet adds what rule 8 needs, and agreement.stet proves rules 3 to 6 and 8 to 10 from
-those. The rest is the command. NOTES.md has the rules.
+| Files in src/ | What they hold |
+|-|-|
+| requests, entries, placing, schedules | What a request is, and how an order of them becomes a schedule. |
+| logs, nodes, notices | How a node orders requests, passes them on and tells its teachers. |
+| errands, machines, networks, serving, gossip, packets | The simulation of teachers' visits, crashes and links. |
+| steps, histories | What each request's turn has to do, and the proof of rules 1 to 3 from that. |
+| soundness, priority, agreement | What always holds of a network, and the proof of rules 3 to 6 and 8 to 10 from that. |
+| main, scripts, slot_text, player, reports, inventor | The command. |
+
+NOTES.md has the rules that must always hold, and the finer ones that this page leaves out.

@@ -3,6 +3,7 @@ import server/scenarios { CommandResult, run_command, write_file }
 
 const morning: [u8] = embed "../examples/morning.txt"
 const morning_transcript: [u8] = embed "../examples/morning.out"
+const readme: [u8] = embed "../README.md"
 
 fn with_tool(scene: fn()) {
   scenarios.run(main, autostart: false, files: [("morning", morning.utf8_lossy())], scene)
@@ -11,6 +12,15 @@ fn with_tool(scene: fn()) {
 test "the example's transcript" with scenarios {
   with_tool(() => {
     expect run_command("play morning") == CommandResult { stdout: morning_transcript.utf8_lossy() }
+  })
+}
+
+test "README.md shows all that its script prints" with scenarios {
+  page = readme.utf8_lossy()
+  rest = page.cut_text("tmp/main play <<'END'\n").1 else panic("README.md has no script")
+  with_tool(() => {
+    played = run_command("play", input: rest.cut_text("END\n").0)
+    expect played.exit_code == 0 and rest.contains("```\n{played.stdout}```\n")
   })
 }
 

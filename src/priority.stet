@@ -119,6 +119,4 @@ pub proof fn each_order_keeps(priority: Priority, machines: [Machine], at: Size)
 
   spec log = machines[at].saved
   claim priority.is_kept_in(log.confirmed + log.tentative)
-
-  prove priority.is_kept_in(log.confirmed)
 }

@@ -59,7 +59,7 @@ A line that starts with `tick` is a *notice* to a teacher, a refusal, a crash or
 schedules, which have a row for each booking, in the order that they were given their turns.
 - A booking is *unplaced* if none of its choices fits. The `not` lines under a row say what was in the
   way of each better choice.
-- A row is marked *displaced* if it's now worse off than its desk's first offer.
+- A booking is marked *displaced* if it isn't canceled, and is worse off than at its desk's first offer.
 - A canceled booking keeps its row, with `canceled` as its place. A cancellation has no row.
 - A row is confirmed once its booking is, and so is any cancellation that canceled it or gave it its
   place. So a tentative cancellation can turn a confirmed row tentative.
@@ -120,8 +120,8 @@ cancellation, and a node makes its schedule by giving each request that it has h
    request without the booking that it follows or cancels, or gives it the earlier turn.
 4. A place that a node has confirmed stays confirmed there, unless that very booking is canceled, even
    tentatively. A confirmed cancellation keeps its outcome, and the booking that it canceled never
-   comes back. Any node that has heard of those confirmations agrees, and no node ever confirms another
-   place for the booking.
+   comes back. The same goes for any other node once it has heard of all that this one had confirmed.
+   No node ever confirms another place for the booking.
 5. An accepted request is just what the teacher asked for, and is never lost or changed. Its desk has
    it whenever that desk is up, and so does any node that has had it once. No node has a request twice,
    or has one that wasn't accepted. No title is accepted twice, but see the first limit below.
@@ -146,10 +146,9 @@ Some smaller things are proved too.
   "confirmed" only if that's so. A first offer is the first choice that fitted at the desk. Whether a
   row counts as confirmed or displaced is decided as described above, and putting a schedule into
   words can't crash the program.
-- **Messages.** Linked nodes keep asking each other for news. With loss and random crashes off, a
-  question that reaches a node is answered with all that the asker lacks, and an answer that reaches
-  one leaves it knowing of all that the sender did. The office confirms requests that arrive together
-  in the same order that the desks give them.
+- **Messages.** With loss and random crashes off, a node that's asked for news answers with all that
+  the asker lacks. A node that gets such an answer then knows of all that the sender did. If several
+  requests reach the office in one message, it confirms them in the order that the desks use.
 
 ### The limits of the proofs
 - **Only the simulator keeps a retry from booking a teacher twice.** It has one list of the titles
